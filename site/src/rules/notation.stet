@@ -1,0 +1,109 @@
+// The way that a tune is typed, as in "C D:1/2 F#5:2 | - C+E+G:3".
+import ./note { Note }
+
+// This many ticks can make halves, quarters, triplets and dotted notes.
+pub const ticks_per_beat = 48
+pub const most_beats = 64
+
+// A player has four fingers on the treble side, and one on the basses.
+pub const largest_chord = 5
+
+// The coach plans again while someone is playing, so a tune has to be quick to plan.
+pub const longest_tune = 600
+
+pub type Length = Int where 1 <= it <= most_beats * ticks_per_beat
+
+pub type Mark = notes(notes: List<Note>, length: Length) | rest(length: Length) | bar | line_break
+
+pub type Misprint =
+  | not_a_note(word: Text)
+  | bad_length(word: Text)
+  | large_chord(word: Text)
+  | too_long
+
+pub fn Misprint.message(self) -> Text {
+  match self {
+    :not_a_note(word) => "“{word}” isn't a note. Try C, F#4 or Bb5, or C+E+G for a chord."
+    :bad_length(word) =>
+      "“{word}” needs a length such as :2, :1/2 or :1.5, of up to {most_beats} beats."
+    :large_chord(word) => "“{word}” needs too many fingers. A chord can have {largest_chord} notes."
+    :too_long => "That's more than {longest_tune} notes. Try one part at a time."
+  }
+}
+
+pub fn parse(text: Str) -> List<Mark> fails Misprint {
+  var marks = List<Mark>()
+  for number, line in text.lines() {
+    if number > 0 { marks.push(:line_break) }
+    spaced = line.replace("|", " | ")
+    for word in spaced.words() { marks.push(parse_word(word)) }
+  }
+
+  if marks.count(mark => mark is :notes(_, _)) > longest_tune { fail Misprint.too_long }
+  marks
+}
+
+fn parse_word(word: Str) -> Mark {
+  if word == "|" { return :bar }
+  (names, beats) = word.cut(':')
+  length = parse_length(beats else "1") else fail Misprint.bad_length(word)
+  if names == "-" { return :rest(length) }
+
+  var notes = List<Note>()
+  for name in names.split('+') {
+    note = Note.parse(name) else fail Misprint.not_a_note(word)
+    if not notes.any(other => other.pitch() == note.pitch()) { notes.push(note) }
+  }
+
+  if notes.size > largest_chord { fail Misprint.large_chord(word) }
+  :notes(notes, length)
+}
+
+fn parse_length(beats: Str) -> Length? {
+  (above, below) = beats.cut('/')
+  count = (try above.to_float()) / (try (below else "1").to_float())
+  Length.of(try (count * F64(ticks_per_beat)).round().to_int())
+}
+
+pub fn print(marks: [Mark]) -> Text {
+  var text = ""
+  for mark in marks {
+    if mark != :line_break and not text.is_empty() and not text.ends_with("\n") { text.add(" ") }
+    text.add(mark.word())
+  }
+
+  text
+}
+
+pub fn Mark.word(self) -> Text {
+  match self {
+    :notes(notes, length) => notes.map(note => note.typed()).join("+") + suffix(length)
+    :rest(length) => "-{suffix(length)}"
+    :bar => "|"
+    :line_break => "\n"
+  }
+}
+
+fn suffix(length: Length) -> Text {
+  if length == ticks_per_beat { return "" }
+  var below = 1
+  while length * below % ticks_per_beat != 0 { below += 1 }
+  above = length * below / ticks_per_beat
+  if below == 1 { ":{above}" } else { ":{above}/{below}" }
+}
+
+// Returns none if a note would become too high or too low to write.
+pub fn transposed(marks: [Mark], semitones: Int) -> List<Mark>? {
+  var moved = List<Mark>()
+  for mark in marks {
+    if mark is :notes(notes, length) {
+      shifted = notes.filter_map(note => Note.at(note.pitch() + semitones))
+      if shifted.size < notes.size { return none }
+      moved.push(:notes(shifted, length))
+    } else {
+      moved.push(mark)
+    }
+  }
+
+  moved
+}

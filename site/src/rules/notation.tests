@@ -1,0 +1,39 @@
+fn tidied(text: Str) -> Text { print(parse(text)) }
+
+test "notes, chords, rests and bars are read, each with its length" {
+  expect tidied("c  D5:2|f#:0.5 -:1.5\nC+E+G:2/3") == "C4 D5:2 | F#4:1/2 -:3/2\nC4+E4+G4:2/3"
+  expect parse("A:1/4") == [:notes([Note { letter: :a }], 12)]
+  expect parse("  ").is_empty()
+}
+
+test "a pitch that's written twice in a chord counts once" { expect tidied("C#+E+Db") == "C#4+E4" }
+
+test "a misprint is quoted" {
+  expect parse("C H D") fails Misprint.not_a_note("H")
+  expect parse("C+") fails Misprint.not_a_note("C+")
+  expect parse("C+D+E+F+G+A") fails Misprint.large_chord("C+D+E+F+G+A")
+}
+
+test "a length has to be a sensible number of beats" {
+  word = each("C:", "C:0", "C:-1", "C:1/0", "C:0/0", "C:65", "C:x", "C:1e300", "C:1:1")
+  expect parse(word) fails Misprint.bad_length(_)
+}
+
+test "a tune can have 600 notes" {
+  expect parse("C ".repeat(600)).size == 600
+  expect parse("C ".repeat(601)) fails Misprint.too_long
+}
+
+test "any text is read or refused, without a panic" (text: Text) {
+  _ = parse(text) catch _ { return }
+}
+
+test "every length reads back" (length: Length) {
+  expect parse(print([:rest(length)])) == [:rest(length)]
+}
+
+test "transposing moves the notes, and keeps everything else" {
+  moved = transposed(parse("C E:2 |\n- B+D5"), 2)
+  expect moved.map(marks => print(marks)) == "D4 F#4:2 |\n- C#5+E5"
+  expect transposed(parse("C0"), -1) is none
+}
