@@ -1,0 +1,55 @@
+// What can stop a tune from being played.
+import ./bellows { Loudness, travel }
+import ./grip { can_finger, has_pitch }
+import ./note { Note }
+import ./tune { Chord }
+import ./tuning { Button }
+
+pub fn air_for(chord: Chord, loudness: Loudness) -> Int {
+  chord.notes.size * loudness.pressure * chord.milliseconds
+}
+
+pub fn can_play(box: [Button], chord: Chord, loudness: Loudness) -> Bool {
+  can_finger(box, chord.pitches()) and air_for(chord, loudness) <= travel
+}
+
+fn has_note(box: [Button], note: Note) -> Bool {
+  has_pitch(box, note.pitch(), :push) or has_pitch(box, note.pitch(), :pull)
+}
+
+// The tune's notes that no button has, in the order that they first come.
+pub fn missing_notes(box: [Button], chords: [Chord]) -> List<Note> {
+  claim every note: Note {
+    result.has(note)
+      == (chords.any(chord => chord.notes.has(note))
+        and box.all(button => button.push != note.pitch() and button.pull != note.pitch()))
+  }
+
+  without_repeats(chords.flat_map(chord => chord.notes).filter(note => not has_note(box, note)))
+}
+
+fn without_repeats<T: Equal + Copy>(items: [T]) -> List<T> {
+  claim every item: T { result.has(item) == items.has(item) }
+
+  var kept = List<T>()
+  for item in items {
+    if not kept.has(item) { kept.push(item) }
+  }
+
+  kept
+}
+
+// A sentence for each kind of obstacle that the tune has, which names the notes at fault.
+pub fn explain(box: [Button], chords: [Chord], loudness: Loudness) -> List<Text> {
+  missing = missing_notes(box, chords)
+  on_box = chords.filter(chord => chord.notes.all(note => has_note(box, note)))
+  split = on_box.filter(chord => not can_finger(box, chord.pitches()))
+  breathless = on_box.filter(chord => air_for(chord, loudness) > travel)
+  listed("Not on this box", missing.map(note => note.name()))
+    + listed("Needs a push and a pull at once", split.map(chord => chord.name()))
+    + listed("Longer than the bellows last at this loudness", breathless.map(chord => chord.name()))
+}
+
+fn listed(trouble: Str, names: [Text]) -> List<Text> {
+  if names.is_empty() { [] } else { ["{trouble}: {without_repeats(names).join(", ")}."] }
+}
