@@ -67,8 +67,8 @@ fn parse_length(beats: Str) -> Length? {
 
 pub fn print(marks: [Mark]) -> Text {
   var text = ""
-  for mark in marks {
-    if mark != :line_break and not text.is_empty() and not text.ends_with("\n") { text.add(" ") }
+  for i, mark in marks {
+    if i > 0 and mark != :line_break and marks[i - 1] != :line_break { text.add(" ") }
     text.add(mark.word())
   }
 
