@@ -1,9 +1,14 @@
 // The boxes that the page can be, and the two notes under each of their buttons.
 import ./note { Pitch }
 
-pub table Direction | title: Str | arrow: Str {
-  push              | "Push"     | "←"
-  pull              | "Pull"     | "→"
+// `sign` says whether the bellows close or open.
+pub table Direction | title: Str | arrow: Str | sign: Int {
+  push              | "Push"     | "←"        | -1
+  pull              | "Pull"     | "→"        | 1
+}
+
+pub fn Direction.opposite(self) -> Direction {
+  if self == :push { :pull } else { :push }
 }
 
 // Each row of buttons lies along a row of the computer's keyboard.

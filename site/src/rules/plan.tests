@@ -1,0 +1,65 @@
+import ./helpers { slow_tune }
+import ./note { Note }
+import ./tuning { Direction, Tuning }
+
+fn plan_of(tuning: Tuning, text: Str, loudness: Loudness = :medium) -> Plan {
+  Plan.of(tuning.buttons(), slow_tune(text), loudness) else panic("the tune can be played")
+}
+
+fn tablature(plan: Plan) -> Text {
+  words = plan.moves.map(move => {
+    air = if move.breath() is none { "" } else { "air " }
+    "{air}{move.grip.direction.arrow}{move.grip.caps()}"
+  })
+
+  words.join(" ")
+}
+
+test "a scale goes in and out along one row, and needs no air" {
+  plan = plan_of(:one_row, "C D E F G A B C5")
+  expect tablature(plan) == "←D →D ←F →F ←G →G →H ←H"
+  expect (plan.reversals(), plan.breaths()) == (6, 0)
+}
+
+test "a run of pushes begins with the bellows open" {
+  expect plan_of(:one_row, "C:2 E:2").moves[0].before == 255_000
+  expect tablature(plan_of(:one_row, "C:6")) == "←D"
+}
+
+test "a second row saves a breath that one row has to take" {
+  expect plan_of(:one_row, "E:3 C:3 E:3").breaths() > 0
+  expect tablature(plan_of(:g_c, "E:3 C:3 E:3")) == "←F →R ←F"
+}
+
+test "a breath is taken early if there's a rest or a bar line for it" {
+  expect tablature(plan_of(:one_row, "C C C - C | C C C")) == "←D ←D ←D air ←D ←D ←D ←D"
+  expect tablature(plan_of(:one_row, "C C C C | C C C")) == "←D ←D ←D ←D air ←D ←D ←D"
+}
+
+test "louder playing and chords need more breaths" {
+  expect plan_of(:one_row, "C:3 C:3 C:3", loudness: :soft).breaths() == 0
+  expect plan_of(:one_row, "C:3 C:3 C:3").breaths() == 1
+  expect plan_of(:one_row, "C:3 C:3 C:3", loudness: :loud).breaths() == 2
+  expect plan_of(:one_row, "C+E:3 C+E:3 C+E:3").breaths() == 2
+}
+
+test "a tune with an obstacle has no plan, and an empty one has no moves" {
+  expect Plan.of(Tuning.g_c.buttons(), slow_tune(each("C C#", "F+G", "C:7")), :medium) is none
+  expect plan_of(:g_c, "").moves.is_empty()
+}
+
+// The proof covers calls that return, so this checks that the search always does.
+test "the search finds a way through any playable notes" (
+  tuning: Tuning,
+  loudness: Loudness,
+  picks: List<(u8, Direction, u16)>,
+) {
+  box = tuning.buttons()
+  longest = travel / loudness.pressure
+  chords = picks.filter_map(((button, direction, time)) => {
+    note = try Note.at(box[Int(button) % box.size].pitch(direction))
+    Chord { notes: [note], milliseconds: longest - Int(time) % longest }
+  })
+
+  expect Plan.of(box, chords, loudness)?.moves.size == picks.size
+}

@@ -1,0 +1,126 @@
+// The search for a comfortable way through a tune. It only chooses among grips and places to
+// breathe, and plan.stet makes a correct fingering of whatever it chooses.
+import ./bellows { Loudness, Position, room, travel }
+import ./grip { Grip }
+import ./obstacle { air_for }
+import ./tune { Chord }
+
+const percent = travel / 100
+const breathing_marks: List<Position> = [0, 15 * percent, 50 * percent, 85 * percent, travel]
+
+// Routes that end this close together, on the same grip, count as the same.
+const grain = 4 * percent
+
+// Nobody plays exactly to plan, so the last of the travel at each end is kept as a reserve.
+const reserve = 12 * percent
+
+// A chord, and the grips to choose from.
+pub data Stage { chord: Chord, grips: List<Grip> }
+
+// `grip` is a position among its stage's grips.
+pub data Choice { grip: Int, start: Position }
+
+// The cheapest way found to the end of a stage. `parent` is its place among the stage before's.
+data Route { choice: Choice, end: Position, cost: Int, parent: Int = 0 }
+
+// Gives a choice for each stage. The first chord starts at one of `openings` if it can.
+pub fn cheapest(stages: [Stage], loudness: Loudness, openings: [Position]) -> List<Choice> {
+  var layers = List<List<Route>>()
+  for i, stage in stages {
+    air = air_for(stage.chord, loudness)
+    routes = if i == 0 {
+      first_routes(stage, air, openings)
+    } else {
+      later_routes(stage, air, stages[i - 1], layers[i - 1])
+    }
+
+    layers.push(thinned(routes))
+  }
+
+  trace_back(layers)
+}
+
+fn first_routes(stage: Stage, air: Int, openings: [Position]) -> List<Route> {
+  var routes = List<Route>()
+  for number, grip in stage.grips {
+    for opening in openings {
+      starts: List<Position> = if air <= room(opening, grip.direction) {
+        [opening]
+      } else {
+        breathing_marks
+      }
+
+      routes.append(starts.filter_map(start => leg(stage, number, air, opening, start)))
+    }
+  }
+
+  routes
+}
+
+fn later_routes(stage: Stage, air: Int, previous: Stage, so_far: [Route]) -> List<Route> {
+  var routes = List<Route>()
+  for parent, route in so_far {
+    starts = [route.end] + copy breathing_marks
+    for number, grip in stage.grips {
+      spent = route.cost + finger_cost(previous.grips[route.choice.grip], grip)
+      for start in starts {
+        next = leg(stage, number, air, route.end, start) else continue
+        routes.push(Route { ..next, cost: spent + next.cost, parent })
+      }
+    }
+  }
+
+  routes
+}
+
+// One stage by itself, or none if its chord has no room at `start`.
+fn leg(stage: Stage, grip: Int, air: Int, before: Position, start: Position) -> Route? {
+  direction = stage.grips[grip].direction
+  if air > room(start, direction) { return none }
+  end: Position = start + direction.sign * air
+  cost = breath_cost(stage.chord, (start - before).abs()) + reserve_cost(end)
+  Route { choice: Choice { grip, start }, end, cost }
+}
+
+fn thinned(routes: [Route]) -> List<Route> {
+  var best = Map<Int, Route>()
+  for route in routes {
+    edit kept = best.get_or_insert(route.choice.grip * travel + route.end / grain, route)
+    if route.cost < kept.cost { kept = route }
+  }
+
+  best.values()
+}
+
+fn trace_back(layers: [List<Route>]) -> List<Choice> {
+  last = layers.last() else return []
+  var route =
+    last.min_by(it => it.cost) else panic("a playable chord fits at one end of the travel")
+  var choices: List<Choice> = [route.choice]
+  for i in reverse 0..layers.size - 1 {
+    route = layers[i][route.parent]
+    choices.push(route.choice)
+  }
+
+  choices.reversed()
+}
+
+// A breath interrupts the tune, which matters least in a rest, and next least at a bar line.
+fn breath_cost(chord: Chord, distance: Int) -> Int {
+  if distance == 0 { return 0 }
+  interruption = if chord.pause > 0 { 30 } else if chord.starts_bar { 120 } else { 200 }
+  interruption + distance / (4 * percent)
+}
+
+fn reserve_cost(position: Position) -> Int {
+  2 * max(reserve - min(position, travel - position), 0) / percent
+}
+
+// The hand is taken to be where the chord's last note is.
+fn finger_cost(from: Grip, to: Grip) -> Int {
+  left = from.buttons[from.buttons.size - 1]
+  reached = to.buttons[to.buttons.size - 1]
+  row_change = if left.row == reached.row { 0 } else { 5 }
+  reversal = if from.direction == to.direction { 0 } else { 1 }
+  2 * (left.place - reached.place).abs() + row_change + reversal
+}
