@@ -44,7 +44,7 @@ main > section { padding: 0.9rem 1.1rem; border: 1px solid var(--line); border-r
   background: radial-gradient(ellipse 60% 60% at 50% 28%, #4a3526, transparent), var(--panel);
 }
 
-.stage { position: relative; min-height: 11rem; }
+.stage { position: relative; }
 
 @media (width < 600px) {
   main { padding: 0.5rem; }

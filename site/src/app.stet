@@ -2,6 +2,7 @@
 import ./rules/tuning { Tuning }
 import ./state/input
 import ./state/settings
+import ./views/accordion { Accordion }
 import ./views/fingerboard { Fingerboard }
 import ./views/readout { Readout }
 
@@ -9,7 +10,7 @@ view Page() {
   <main class="dark" on.keydown={input.key_down(event)} on.keyup={input.key_up(event)}>
     <Masthead/>
     <section id="instrument" tabindex="-1" aria-label="The squeezebox">
-      <div class="stage"><Readout/></div>
+      <div class="stage"><Accordion/><Readout/></div>
       <Fingerboard/>
     </section>
   </main>

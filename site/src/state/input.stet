@@ -1,11 +1,29 @@
 // The learner's keys, mouse and fingers.
-import ../rules/bellows { Hands }
+import ../rules/bellows { Hands, Position }
 import ../rules/controls { Control, Controls }
 import ./settings
 
-pub var held = Controls()
+// The picture can be grabbed anywhere, so `hand` is the pointer's place plus an `offset`, which
+// makes it start out level with the bellows.
+pub data Drag { pointer: Int, offset: Int, hand: Int }
 
-pub fn hands() -> Hands { @held.hands(settings.box, settings.loudness) }
+pub var held = Controls()
+pub var drag: Drag? = none
+
+pub fn hands(position: Position) -> Hands {
+  on_keys = @held.hands(settings.box, settings.loudness)
+  hand = @drag?.hand else return on_keys
+  Hands { ..on_keys, arm: bellows.drag(position, hand) }
+}
+
+pub fn grab(event: PointerEvent, place: Int, position: Position) {
+  if event.button != 0 { return }
+  @drag = Drag { pointer: event.id, offset: position - place, hand: position }
+}
+
+pub fn move_hand(event: PointerEvent, place: Int) {
+  if edit @drag is some(drag) and drag.pointer == event.id { drag.hand = place + drag.offset }
+}
 
 pub fn key_down(event: KeyEvent) {
   // A Mac doesn't report the keys that are let go while Command is down.
@@ -40,9 +58,15 @@ pub fn click(control: Control, event: PointerEvent) {
   if event.click_count == 0 { @held.toggle_latch(control) }
 }
 
-pub fn pointer_up(event: PointerEvent) { @held.release_all(:pointer(event.id)) }
+pub fn pointer_up(event: PointerEvent) {
+  @held.release_all(:pointer(event.id))
+  if @drag?.pointer == event.id { @drag = none }
+}
 
-pub fn let_go() { @held = Controls() }
+pub fn let_go() {
+  @held = Controls()
+  @drag = none
+}
 
 // A key that's let go in another window is never reported.
 task let_go_on_leaving {

@@ -19,4 +19,6 @@ task play {
   }
 }
 
-fn advance(milliseconds: Size) { @motion = squeeze(@motion.to, input.hands(), milliseconds) }
+fn advance(milliseconds: Size) {
+  @motion = squeeze(@motion.to, input.hands(@motion.to), milliseconds)
+}

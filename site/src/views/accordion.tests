@@ -1,0 +1,60 @@
+import test_tabs { BrowserTab, css, open_tab, wait }
+import ../helpers { hold, percent_open, sounding, text_of }
+
+with test_tabs
+
+fn grab(tab: BrowserTab) {
+  tab.point_at(css("#accordion"), 500.0, 120.0)
+  tab.pointer_down()
+}
+
+fn drag_to(tab: BrowserTab, x: F64) {
+  tab.point_at(css("#accordion"), x, 120.0)
+  wait(50ms)
+}
+
+test "dragging right pulls, dragging left pushes, and letting go is silent" {
+  tab = open_tab("/")
+  tab.key_down("d")
+  grab(tab)
+  drag_to(tab, 600.0)
+  expect (sounding(tab), text_of(tab, "#pressure")) == ("D4", "100%")
+  drag_to(tab, 400.0)
+  expect sounding(tab) == "C4"
+  tab.pointer_up()
+  wait(50ms)
+  expect (sounding(tab), text_of(tab, "#pressure")) == ("–", "0%")
+}
+
+test "a gentle drag is quieter, and falls silent once the bellows catch up with the hand" {
+  tab = open_tab("/")
+  tab.key_down("d")
+  grab(tab)
+  drag_to(tab, 520.0)
+  expect 30 <= (text_of(tab, "#pressure").replace("%", "").to_int() else 0) <= 40
+  wait(2s)
+  expect (sounding(tab), percent_open(tab)) == ("–", 55)
+}
+
+test "one finger holds a button while another drags, and an interruption lets go of both" {
+  tab = open_tab("/")
+  tab.finger_down("Key G: push G4, pull A4", 20.0, 20.0)
+  tab.finger_down(css("#accordion"), 500.0, 120.0, finger: 2)
+  tab.finger_move(css("#accordion"), 640.0, 120.0, finger: 2)
+  wait(50ms)
+  expect sounding(tab) == "A4"
+  tab.cancel_touch()
+  expect hold(tab, "d") == "–"
+  expect hold(tab, "left") == "–"
+}
+
+test "the rail shows where the bellows are, and the air that's left" {
+  tab = open_tab("/")
+  expect tab.attribute(css(".bead"), "cx") == "536"
+  _ = hold(tab, "space right", time: 1s)
+  expect tab.attribute(css(".bead"), "cx") == "706"
+  tab.key_down("d")
+  tab.key_down("left")
+  wait(50ms)
+  expect tab.attribute(css(".air-left"), "x2") == "366"
+}
