@@ -2,13 +2,29 @@
 import ./rules/tuning { Tuning }
 import ./state/input
 import ./state/settings
+import ./state/speaker
 import ./views/accordion { Accordion }
 import ./views/fingerboard { Fingerboard }
 import ./views/readout { Readout }
 
 view Page() {
-  <main class="dark" on.keydown={input.key_down(event)} on.keyup={input.key_up(event)}>
+  <main
+    class="dark"
+    on.keydown={
+      speaker.wake()
+      input.key_down(event)
+    }
+    on.pointerdown={if not event.touch { speaker.wake() }}
+    on.pointerup={speaker.wake()}
+    on.click={speaker.wake()}
+    on.keyup={input.key_up(event)}
+  >
     <Masthead/>
+    if speaker.is_unavailable {
+      <p class="alert warning" role="alert">
+        "There's no sound, which needs a recent browser and an https address."
+      </p>
+    }
     <section id="instrument" tabindex="-1" aria-label="The squeezebox">
       <div class="stage"><Accordion/><Readout/></div>
       <Fingerboard/>

@@ -44,3 +44,16 @@ test "another box has other notes, and is remembered" {
 }
 
 test "the browser's shortcuts don't play" { expect hold(open_tab("/"), "ctrl d left") == "–" }
+
+test "leaving the tab ends the note, and lets go of the keys" {
+  tab = open_tab("/")
+  tab.key_down("d")
+  tab.key_down("left")
+  wait(100ms)
+  expect sounding(tab) == "C4"
+  tab.hide()
+  expect sounding(tab) == "–"
+  tab.show()
+  wait(100ms)
+  expect sounding(tab) == "–"
+}

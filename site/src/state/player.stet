@@ -22,3 +22,12 @@ task play {
 fn advance(milliseconds: Size) {
   @motion = squeeze(@motion.to, input.hands(@motion.to), milliseconds)
 }
+
+// A hidden tab gets no frames, so its last note would sound for ever.
+task fall_silent_when_hidden {
+  loop {
+    await Window.wait_for(["visibilitychange"])
+    input.let_go()
+    @motion = Motion.still(@motion.to)
+  }
+}
