@@ -34,6 +34,7 @@ main {
 
 main > header { display: flex; flex-wrap: wrap; align-items: center; justify-content: space-between; gap: 0.5rem; }
 h1 { margin: 0; font-size: 1.7rem; font-weight: 600; }
+h2 { margin: 0; font-size: 1.25rem; font-weight: 600; }
 h1 span { color: var(--tone); font-style: italic; }
 
 main > section { padding: 0.9rem 1.1rem; border: 1px solid var(--line); border-radius: 14px; background: var(--panel); }
@@ -45,6 +46,11 @@ main > section { padding: 0.9rem 1.1rem; border: 1px solid var(--line); border-r
 }
 
 .stage { position: relative; }
+
+@media (width >= 1100px) {
+  main { grid-template-columns: minmax(0, 1fr) 22rem; }
+  main > header, main > .alert { grid-column: 1 / -1; }
+}
 
 @media (width < 600px) {
   main { padding: 0.5rem; }

@@ -4,6 +4,7 @@ import ./state/input
 import ./state/settings
 import ./state/speaker
 import ./views/accordion { Accordion }
+import ./views/editor { Editor }
 import ./views/fingerboard { Fingerboard }
 import ./views/readout { Readout }
 
@@ -29,6 +30,7 @@ view Page() {
       <div class="stage"><Accordion/><Readout/></div>
       <Fingerboard/>
     </section>
+    <Editor/>
   </main>
 }
 

@@ -1,0 +1,39 @@
+section { display: flex; flex-direction: column; gap: 0.85rem; }
+
+.songs { display: grid; grid-template-columns: repeat(auto-fit, minmax(8rem, 1fr)); gap: 0.35rem; }
+.songs [aria-pressed="true"] { border-color: var(--brass); background: #e3b55322; color: var(--brass); }
+
+textarea {
+  flex: 1;
+  min-height: 8rem;
+  max-height: none;
+  padding: 0.6rem 0.7rem;
+  background: #f5edd9;
+  color: var(--ink);
+  caret-color: var(--ink);
+  font: 0.85rem / 1.65 ui-monospace, Menlo, Consolas, "Liberation Mono", monospace;
+  field-sizing: fixed;
+  resize: none;
+}
+
+textarea::placeholder { color: #6d6150; }
+
+.troubles {
+  display: grid;
+  gap: 0.5rem;
+  padding: 0.6rem 0.75rem;
+  border: 1px solid #ff8d7a66;
+  border-radius: 8px;
+  background: #ff6a5018;
+  overflow-wrap: anywhere;
+}
+
+.troubles p { margin: 0; color: #ffc2b5; }
+
+#notation { display: grid; grid-template-columns: auto 1fr auto 1fr; gap: 0.15rem 0.6rem; margin: 0; font-size: 0.78rem; }
+#notation dt { color: var(--brass); font-family: ui-monospace, monospace; }
+#notation dd { margin: 0; color: var(--muted-foreground); white-space: nowrap; }
+
+.manner { display: grid; grid-template-columns: 5rem 1fr; align-items: center; gap: 0.6rem; }
+.manner .segmented { display: flex; width: 100%; }
+.manner .segmented button { flex: 1; }

@@ -1,0 +1,80 @@
+// Where a tune is chosen or typed.
+import ../rules/bellows { Loudness }
+import ../rules/songs { Song }
+import ../rules/tune { fastest, slowest }
+import ../state/book
+import ../state/settings
+
+pub view Editor() {
+  <section id="editor" aria-label="The tune">
+    <h2>"The tune"</h2>
+    <div class="songs" role="group" aria-label="Tunes">
+      for song in Song.all {
+        <button class="small" aria-pressed={song == book.song} on.click={book.open(song)}>
+          {song.title}
+        </button>
+      }
+    </div>
+    <textarea
+      aria-label="Notes"
+      aria-describedby="notation"
+      placeholder="Type some notes, such as C D E C | E F G:2"
+      spellcheck="false"
+      autocapitalize="off"
+      value={book.text}
+      on.input={book.write(value)}
+      on.keydown.escape={Window.focus("instrument")}
+    ></textarea>
+    <Troubles/>
+    <Legend/>
+    <Manner/>
+  </section>
+}
+
+view Troubles() {
+  if not book.troubles.is_empty() {
+    <div class="troubles" role="alert">
+      for trouble in book.troubles { <p>{trouble}</p> }
+    </div>
+  }
+}
+
+view Legend() {
+  <dl id="notation">
+    <dt>"C"</dt><dd>"middle C"</dd>
+    <dt>"F#5 Bb3"</dt><dd>"other octaves"</dd>
+    <dt>"C+E"</dt><dd>"a chord"</dd>
+    <dt>"G:2 G:1/2"</dt><dd>"length in beats"</dd>
+    <dt>"-"</dt><dd>"a rest"</dd>
+    <dt>"|"</dt><dd>"a bar line"</dd>
+  </dl>
+}
+
+view Manner() {
+  <div class="manner">
+    <span>"Loudness"</span>
+    <div class="segmented" role="group" aria-label="Loudness">
+      for loudness in Loudness.all {
+        <button
+          aria-pressed={loudness == settings.loudness}
+          on.click={settings.choose_loudness(loudness)}
+        >
+          {loudness.title}
+        </button>
+      }
+    </div>
+    <span id="tempo">"Tempo {book.tempo}"</span>
+
+    // The slider keeps the arrow keys, which would otherwise work the bellows.
+    <input
+      type="range"
+      aria-label="Beats a minute"
+      min={slowest}
+      max={fastest}
+      value={book.tempo}
+      on.input={book.set_tempo(value)}
+      on.keydown={if event.key.starts_with("Arrow") { event.stop_propagation() }}
+      on.pointerup={Window.focus("instrument")}
+    />
+  </div>
+}

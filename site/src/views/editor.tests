@@ -1,0 +1,47 @@
+import test_tabs { open_tab }
+import ../helpers { hold, percent_open, text_of }
+
+with test_tabs
+
+test "unavailable notes are named, and depend on the box" {
+  tab = open_tab("/")
+  tab.type("Notes", "C Eb F G#")
+  expect text_of(tab, ".troubles p") == "Not on this box: E♭4, G♯4."
+  tab.click("D/G")
+  expect text_of(tab, ".troubles p") == "Not on this box: C4, E♭4, F4, G♯4."
+  tab.click("B/C")
+  expect text_of(tab, ".troubles p") == ""
+}
+
+test "a misprint is quoted" {
+  tab = open_tab("/")
+  tab.type("Notes", "C H")
+  expect text_of(tab, ".troubles p") == "“H” isn't a note. Try C, F#4 or Bb5, or C+E+G for a chord."
+}
+
+test "what's typed outlasts opening another tune, and a reload" {
+  tab = open_tab("/")
+  tab.click("My own tune")
+  tab.type("Notes", "C D E")
+  tab.type("Beats a minute", "72")
+  tab.click("First scale")
+  expect text_of(tab, "#tempo") == "Tempo 80"
+  tab.reload()
+  tab.click("My own tune")
+  expect (tab.value("Notes"), text_of(tab, "#tempo")) == ("C D E", "Tempo 72")
+}
+
+test "typing doesn't play, until Escape gives the keys back" {
+  tab = open_tab("/")
+  tab.focus("Notes")
+  expect hold(tab, "d left") == "–"
+  tab.press("escape")
+  expect hold(tab, "d left") == "C4"
+}
+
+test "the arrow keys play at the chosen loudness" {
+  tab = open_tab("/")
+  tab.click("Loud")
+  _ = hold(tab, "d right", time: 1s)
+  expect percent_open(tab) == 75
+}
