@@ -50,6 +50,8 @@ main > section { padding: 0.9rem 1.1rem; border: 1px solid var(--line); border-r
 @media (width >= 1100px) {
   main { grid-template-columns: minmax(0, 1fr) 22rem; }
   main > header, main > .alert { grid-column: 1 / -1; }
+  #instrument, #coach { grid-column: 1; }
+  #editor { grid-area: 2 / 2 / 4; }
 }
 
 @media (width < 600px) {

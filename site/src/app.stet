@@ -4,6 +4,7 @@ import ./state/input
 import ./state/settings
 import ./state/speaker
 import ./views/accordion { Accordion }
+import ./views/coach { Coach }
 import ./views/editor { Editor }
 import ./views/fingerboard { Fingerboard }
 import ./views/readout { Readout }
@@ -30,6 +31,7 @@ view Page() {
       <div class="stage"><Accordion/><Readout/></div>
       <Fingerboard/>
     </section>
+    <Coach/>
     <Editor/>
   </main>
 }

@@ -1,4 +1,14 @@
-import test_tabs { BrowserTab, css, wait }
+import test_tabs { BrowserTab, css, open_tab, wait }
+
+// On this box a note has one button, and at this tempo a beat of it uses a sixth of the travel.
+pub fn open_tune(notes: Str) -> BrowserTab {
+  tab = open_tab("/")
+  tab.click("One-row C")
+  tab.click("My own tune")
+  tab.type("Beats a minute", "60")
+  tab.type("Notes", notes)
+  tab
+}
 
 pub fn text_of(tab: BrowserTab, selector: Str) -> Text { tab.texts(css(selector)).join(" / ") }
 

@@ -17,9 +17,11 @@ pub action wake() {
     return
   }
 
-  if @audio is none { @audio = AudioContext() }
-  if @audio is some(context) and context.state != :running {
-    await context.resume() catch _ {}
+  match @audio {
+    none => @audio = AudioContext()
+    some(context) => if context.state != :running {
+      await context.resume() catch _ {}
+    }
   }
 }
 

@@ -1,0 +1,57 @@
+.chart { --graph: 3.6rem; display: flex; gap: 0.5rem; }
+
+.axis {
+  display: flex;
+  flex-direction: column;
+  justify-content: space-between;
+  height: calc(var(--graph) + 0.8rem);
+  color: var(--muted-foreground);
+  font-size: 0.7rem;
+}
+
+ol {
+  display: flex;
+  flex: 1;
+  min-width: 0;
+  margin: 0;
+  padding: 0.4rem 2px;
+  overflow-x: auto;
+  list-style: none;
+  scrollbar-width: thin;
+}
+
+li { display: flex; flex: none; margin: 0; }
+li.bar { box-shadow: -1px 0 0 #ffffff30; }
+
+.step {
+  position: relative;
+  display: flex;
+  flex-direction: column;
+  align-items: center;
+  gap: 0.15rem;
+  padding: calc(var(--graph) + 0.2rem) 0.3rem 0.2rem;
+  line-height: 1.25;
+  white-space: nowrap;
+}
+
+.rest { --tone: #8d8178; width: 1.1rem; }
+
+svg { position: absolute; top: 0; left: 0; width: 100%; height: var(--graph); overflow: visible; background: #0000002e; }
+polygon { fill: var(--tone); opacity: 0.16; }
+polyline { fill: none; stroke: var(--tone); stroke-width: 2.5; stroke-linecap: round; vector-effect: non-scaling-stroke; }
+.valve polyline, .rest polyline { stroke-dasharray: 1 5; }
+
+b { color: var(--tone); font-size: 0.72rem; }
+small { color: var(--muted-foreground); font-size: 0.75rem; }
+.caps { display: flex; gap: 2px; }
+
+kbd {
+  min-width: 1.6rem;
+  padding: 0 0.35rem;
+  border: 0;
+  border-radius: 0.8rem;
+  background: var(--tone);
+  color: var(--ink);
+  font: 700 0.82rem / 1.6rem var(--font-sans);
+  text-align: center;
+}
