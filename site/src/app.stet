@@ -9,6 +9,8 @@ import ./views/editor { Editor }
 import ./views/fingerboard { Fingerboard }
 import ./views/readout { Readout }
 
+with speaker.Audio = speaker.BrowserAudio {}
+
 view Page() {
   <main
     class="dark"
@@ -16,8 +18,6 @@ view Page() {
       speaker.wake()
       input.key_down(event)
     }
-    on.pointerdown={if not event.touch { speaker.wake() }}
-    on.pointerup={speaker.wake()}
     on.click={speaker.wake()}
     on.keyup={input.key_up(event)}
   >
@@ -27,7 +27,13 @@ view Page() {
         "There's no sound, which needs a recent browser and an https address."
       </p>
     }
-    <section id="instrument" tabindex="-1" aria-label="The squeezebox">
+    <section
+      id="instrument"
+      tabindex="-1"
+      aria-label="The squeezebox"
+      on.pointerdown={if not event.touch { speaker.wake() }}
+      on.pointerup={speaker.wake()}
+    >
       <div class="stage"><Accordion/><Readout/></div>
       <Fingerboard/>
     </section>

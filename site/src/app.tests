@@ -1,7 +1,8 @@
 import test_tabs { css, open_tab, wait }
-import ./helpers { hold, percent_open, sounding, text_of }
+import ./helpers { NoAudio, hold, percent_open, sounding, text_of }
+import ./state/speaker { Audio }
 
-with test_tabs
+with test_tabs, Audio = NoAudio {}
 
 test "a key gives one note on the push, another on the pull, and none by itself" {
   tab = open_tab("/")
@@ -56,4 +57,10 @@ test "leaving the tab ends the note, and lets go of the keys" {
   tab.show()
   wait(100ms)
   expect sounding(tab) == "–"
+}
+
+test "a browser that can't make sound is told so" {
+  tab = open_tab("/")
+  tab.press("d")
+  expect tab.is_visible("There's no sound, which needs a recent browser and an https address.")
 }

@@ -1,4 +1,11 @@
 import test_tabs { BrowserTab, css, open_tab, wait }
+import ./state/speaker { Audio }
+
+pub data NoAudio {}
+
+pub NoAudio is Audio {
+  fn is_supported(self) -> Bool { false }
+}
 
 // On this box a note has one button, and at this tempo a beat of it uses a sixth of the travel.
 pub fn open_tune(notes: Str) -> BrowserTab {

@@ -4,6 +4,17 @@ import sound
 import ../rules/synth { Synth }
 import ./player
 
+// Most tests answer no to this, which lets them run in the simulated browser.
+pub port Audio {
+  is_supported() -> Bool
+}
+
+pub data BrowserAudio {}
+
+pub BrowserAudio is Audio {
+  fn is_supported(self) -> Bool { window.supports("AudioContext") }
+}
+
 var audio: AudioContext? = none
 pub var is_unavailable = false
 
@@ -12,7 +23,7 @@ pub var is_unavailable = false
 pub action wake() {
   overlap if running
 
-  if not window.supports("AudioContext") {
+  if not Audio.is_supported() {
     @is_unavailable = true
     return
   }

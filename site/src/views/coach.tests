@@ -1,7 +1,8 @@
 import test_tabs { css }
-import ../helpers { open_tune, text_of }
+import ../helpers { NoAudio, open_tune, text_of }
+import ../state/speaker { Audio }
 
-with test_tabs
+with test_tabs, Audio = NoAudio {}
 
 test "the chart lists each move, and draws the bellows through it" {
   tab = open_tune("C:6 D:3 C+E:3")

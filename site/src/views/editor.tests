@@ -1,7 +1,8 @@
 import test_tabs { open_tab }
-import ../helpers { hold, percent_open, text_of }
+import ../helpers { NoAudio, hold, percent_open, text_of }
+import ../state/speaker { Audio }
 
-with test_tabs
+with test_tabs, Audio = NoAudio {}
 
 test "unavailable notes are named, and depend on the box" {
   tab = open_tab("/")
