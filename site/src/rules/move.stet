@@ -1,5 +1,6 @@
 // One move of a fingering, which is a chord, its buttons, and the stretch of travel that it uses.
 import ./bellows { Arm, Hands, Loudness, Position, direction_between, end_of_travel, room, squeeze }
+import ./controls { Control }
 import ./grip { Grip }
 import ./obstacle { air_for }
 import ./tune { Chord }
@@ -41,4 +42,22 @@ pub spec fn is_faithful(move: Move, box: [Button], loudness: Loudness) -> Bool {
     and motion.sound.pressure == loudness.pressure
     and motion.to == move.end
     and (motion.to - move.start).abs() == whole_distance
+}
+
+// The part of a fingering that's lit, which is either a move's breath or its chord.
+pub data Cue { index: Int, move: Move, is_breath: Bool }
+
+pub fn Cue.direction(self) -> Direction {
+  if @is_breath and @move.breath() is some(direction) { direction } else { @move.grip.direction }
+}
+
+pub fn Cue.controls(self) -> List<Control> {
+  var controls: List<Control> = [:arm(@direction())]
+  if @is_breath {
+    controls.push(:valve)
+  } else {
+    for button in @move.grip.buttons { controls.push(:button(button.cap())) }
+  }
+
+  controls
 }

@@ -18,6 +18,9 @@ pub BrowserAudio is Audio {
 var audio: AudioContext? = none
 pub var is_unavailable = false
 
+// The coach plays a repeated note with no change of air, so only this tells the two apart.
+live recital_stroke: Int? = if player.mode is :listening(_) { player.cue?.index } else { none }
+
 // A browser allows sound only after a click, a key press or the end of a touch, and a phone may
 // suspend it later. So each of those calls this.
 pub action wake() {
@@ -48,8 +51,9 @@ task follow_player {
 
   node.connect(context.destination)
   loop {
-    latest = copy player.motion.sound
+    (latest, stroke) = (copy player.motion.sound, @recital_stroke)
     await reeds.run((edit it) => it.play(latest))
-    await until player.motion.sound != latest
+    await until player.motion.sound != latest or @recital_stroke != stroke
+    if player.motion.sound == latest { await reeds.run((edit it) => it.strike_again()) }
   }
 }

@@ -31,6 +31,7 @@ svg.held { cursor: grabbing; }
 .rail { stroke: var(--line); stroke-width: 6; stroke-linecap: round; }
 .air-left { stroke: var(--tone); }
 .bead { fill: var(--tone, var(--brass)); }
+.mark { fill: var(--air); }
 .rail-end { fill: var(--muted-foreground); font-size: 13px; }
 
 /* The readout moves below a narrow picture, so the space that's kept for it is cropped away. */

@@ -105,13 +105,7 @@ view Case(x: F64) {
 }
 
 view Stud(button: Button, x: Int, y: Int) {
-  <circle
-    class="stud"
-    class.down={input.held.is_down(:button(button.cap()))}
-    cx={x}
-    cy={y}
-    r="6.5"
-  />
+  <circle class="stud" class.down={player.is_down(:button(button.cap()))} cx={x} cy={y} r="6.5"/>
 }
 
 // The strap stretches toward the hand, which shows how hard it's pushing or pulling.
@@ -136,6 +130,9 @@ view Rail() {
     <line class="rail" x1={x_of(0)} x2={x_of(travel)}/>
     if player.motion.direction() is some(direction) {
       <line class="rail air-left" x1={@x} x2={x_of(end_of_travel(direction))}/>
+    }
+    if player.cue is some(cue) and cue.is_breath {
+      <path class="mark" d="M {x_of(cue.move.start)} 4 l -7 13 h 14 z"/>
     }
     <circle class="bead" cx={@x} r="6"/>
   </g>

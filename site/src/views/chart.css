@@ -17,6 +17,7 @@ ol {
   padding: 0.4rem 2px;
   overflow-x: auto;
   list-style: none;
+  scroll-behavior: smooth;
   scrollbar-width: thin;
 }
 
@@ -29,12 +30,14 @@ li.bar { box-shadow: -1px 0 0 #ffffff30; }
   flex-direction: column;
   align-items: center;
   gap: 0.15rem;
-  padding: calc(var(--graph) + 0.2rem) 0.3rem 0.2rem;
+  padding: calc(var(--graph) + 0.2rem) 0 0.2rem;
   line-height: 1.25;
   white-space: nowrap;
 }
 
-.rest { --tone: #8d8178; width: 1.1rem; }
+.step[aria-current="true"] { z-index: 1; border-radius: 6px; background: #ffffff1a; box-shadow: 0 0 0 2px var(--tone); }
+.played { opacity: 0.4; }
+.rest { --tone: #8d8178; }
 
 svg { position: absolute; top: 0; left: 0; width: 100%; height: var(--graph); overflow: visible; background: #0000002e; }
 polygon { fill: var(--tone); opacity: 0.16; }
@@ -54,4 +57,8 @@ kbd {
   color: var(--ink);
   font: 700 0.82rem / 1.6rem var(--font-sans);
   text-align: center;
+}
+
+@media (prefers-reduced-motion: reduce) {
+  ol { scroll-behavior: auto; }
 }

@@ -1,30 +1,54 @@
 // A fingering from left to right. A line shows how far open the bellows are, and below it are the
 // direction, the keys and the notes.
 import ../rules/bellows { Position, percent_open }
-import ../rules/move { Move }
+import ../rules/move { Cue, Move }
 
-pub view Chart(moves: [Move]) {
+// Widths are in pixels.
+fn silence_width(move: Move) -> Int {
+  if move.breath() is not none { 64 } else if move.chord.pause > 0 { 18 } else { 0 }
+}
+
+// A longer chord is wider, and every chord has room for its keys.
+fn notes_width(move: Move) -> Int {
+  max(min(34 + move.chord.milliseconds / 30, 160), 12 + 28 * move.grip.buttons.size)
+}
+
+pub view Chart(moves: [Move], cue: Cue?) {
+  live reached = cue?.index
+
+  // This scrolls only the chart. scroll_into_view would also move the page, under someone's
+  // fingers.
+  task keep_up {
+    restart on @reached
+
+    index = @reached else return
+    out_of_sight = moves[..(index - 2).clamp(0, moves.size)]
+    Window.scroll("moves", out_of_sight.sum(move => silence_width(move) + notes_width(move)), 0)
+  }
+
   <div class="chart">
     <div class="axis" aria-hidden="true"><span>"open"</span><span>"shut"</span></div>
     <ol id="moves" aria-label="The fingering">
       for i, move in moves key i {
-        <li class.bar={move.chord.starts_bar}>
+        <li id="move-{i}" class.bar={move.chord.starts_bar} class.played={i < (@reached else 0)}>
           if move.breath() is not none {
-            <Breath move={move}/>
+            <Breath move={move} is_lit={@reached == i and cue?.is_breath == true}/>
           } else if move.chord.pause > 0 {
-            <span class="step rest"><Slope from={move.start} to={move.start}/></span>
+            <span class="step rest" style.width="{silence_width(move)}px">
+              <Slope from={move.start} to={move.start}/>
+            </span>
           }
-          <Notes move={move}/>
+          <Notes move={move} is_lit={@reached == i and cue?.is_breath == false}/>
         </li>
       }
     </ol>
   </div>
 }
 
-view Breath(move: Move) {
+view Breath(move: Move, is_lit: Bool) {
   direction = move.breath() else return
 
-  <span class="step valve">
+  <span class="step valve" style.width="{silence_width(move)}px" aria-current={is_lit}>
     <Slope from={move.before} to={move.start}/>
     <b>"Air {direction.arrow}"</b>
     <span class="caps"><kbd>"Space"</kbd></span>
@@ -32,13 +56,10 @@ view Breath(move: Move) {
   </span>
 }
 
-view Notes(move: Move) {
+view Notes(move: Move, is_lit: Bool) {
   direction = move.grip.direction
 
-  <span
-    class="step {direction.name}"
-    style.min-width="{min(34 + move.chord.milliseconds / 30, 160)}px"
-  >
+  <span class="step {direction.name}" aria-current={is_lit} style.width="{notes_width(move)}px">
     <Slope from={move.start} to={move.end}/>
     <b>{direction.title}</b>
     <span class="caps">

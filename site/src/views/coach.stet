@@ -1,6 +1,8 @@
 // The coach's plan for the tune.
+import icons { Icon }
 import ../rules/plan { Plan }
 import ../state/book
+import ../state/player
 import ./chart { Chart }
 
 pub view Coach() {
@@ -9,14 +11,24 @@ pub view Coach() {
       <header>
         <h2>{book.song.title}</h2>
         <p id="summary">{summary(plan)}</p>
+        <Transport/>
       </header>
-      <Chart moves={plan.moves}/>
+      <Chart moves={plan.moves} cue={player.cue}/>
     } else if book.troubles.is_empty() {
       <p class="waiting">"Enter a tune, and the coach will plan its pushes, pulls and breaths."</p>
     } else {
       <p class="waiting">"The coach can't plan this tune yet. The reason is under its notes."</p>
     }
   </section>
+}
+
+view Transport() {
+  <div class="transport">
+    <button class="ghost" disabled={player.mode is :free} on.click={player.stop()}>
+      <Icon name={icons.square}/>"Stop"
+    </button>
+    <button on.click={player.listen()}><Icon name={icons.play}/>"Listen"</button>
+  </div>
 }
 
 fn summary(plan: Plan) -> Text {

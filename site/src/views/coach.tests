@@ -1,5 +1,5 @@
-import test_tabs { css }
-import ../helpers { NoAudio, open_tune, text_of }
+import test_tabs { css, wait }
+import ../helpers { NoAudio, open_tune, percent_open, sounding, text_of }
 import ../state/speaker { Audio }
 
 with test_tabs, Audio = NoAudio {}
@@ -28,4 +28,30 @@ test "there's no fingering for a tune that's unplayable or empty" {
   tab.type("Notes", "- |")
   expect text_of(tab, "#coach")
     == "Enter a tune, and the coach will plan its pushes, pulls and breaths."
+}
+
+test "Listen plays the plan on the instrument, and lights each step" {
+  tab = open_tune("C+E+G:2 C+E+G:2 D")
+  tab.click("Listen")
+  wait(1s)
+  expect (sounding(tab), percent_open(tab)) == ("C4 E4 G4", 50)
+  expect text_of(tab, ".lit kbd") == "D / F / G / ←"
+  wait(1250ms)
+  expect (sounding(tab), text_of(tab, ".lit kbd")) == ("–", "Space / →")
+  expect text_of(tab, "[aria-current=true]") == "Air → Space to 100%"
+  wait(2500ms)
+  expect (sounding(tab), text_of(tab, "[aria-current=true]")) == ("D4", "Pull D D4")
+  wait(1s)
+  expect (sounding(tab), percent_open(tab)) == ("–", 17)
+  expect tab.is_disabled("Stop") and tab.count(css(".lit")) == 0
+}
+
+test "listening ends at Stop, or when the plan changes" {
+  tab = open_tune("C:3")
+  tab.click("Listen")
+  wait(100ms)
+  expect sounding(tab) == "C4"
+  tab.click(each("Stop", "Soft", "B/C", "First scale"))
+  wait(100ms)
+  expect sounding(tab) == "–" and tab.count(css(".lit")) == 0
 }

@@ -68,6 +68,9 @@ kbd { padding: 0; border: 0; background: none; box-shadow: none; color: inherit;
 .lever[aria-pressed="true"] { background: var(--tone); color: var(--ink); }
 .lever.valve { flex: 1; margin-left: 0.7em; }
 
+.keys .pad.lit { box-shadow: 0 0 0 0.15em var(--panel), 0 0 0 0.35em var(--tone), 0 0 1.6em 0.4em var(--tone); z-index: 1; }
+.keys .note-button.lit[aria-pressed="false"] { background: color-mix(in srgb, var(--tone) 45%, white); }
+
 /* A phone needs all of its width for the buttons. */
 @container (width < 560px) {
   .fingerboard { width: 100%; gap: 6px; font-size: 13px; }

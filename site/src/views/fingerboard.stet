@@ -13,6 +13,8 @@ pub view Fingerboard() {
     class="fingerboard"
     class.pushing={@direction == :push}
     class.pulling={@direction == :pull}
+    class.push={player.cue?.direction() == :push}
+    class.pull={player.cue?.direction() == :pull}
     role="group"
     aria-label="Buttons"
   >
@@ -58,7 +60,8 @@ view Pad(control: Control, children: view(), ...button) {
   <button
     type="button"
     class="plain pad"
-    aria-pressed={input.held.is_down(control)}
+    class.lit={player.is_lit(control)}
+    aria-pressed={player.is_down(control)}
     on.pointerdown={input.pointer_down(control, event)}
     on.pointermove={}
     on.pointerup={input.pointer_up(event)}
