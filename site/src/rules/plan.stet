@@ -3,7 +3,7 @@ import ./bellows { Loudness, Position, travel }
 import ./grip { Grip, gives, grips_for }
 import ./move { Move, is_faithful }
 import ./obstacle { air_for, can_play }
-import ./route { Stage }
+import ./route { Choice, Stage }
 import ./tune { Chord }
 import ./tuning { Button }
 
@@ -17,6 +17,9 @@ const openings: List<Position> = [
   travel,
   0,
 ]
+
+// A new plan leaves this many of the next moves on the buttons that they had.
+const settled_moves = 2
 
 pub type Plan { box: List<Button>, pub readonly loudness: Loudness, pub readonly moves: List<Move> }
   // Every move plays its chord in full, within the bellows' travel.
@@ -34,14 +37,63 @@ pub fn Plan.of(box: [Button], chords: [Chord], loudness: Loudness) -> Plan? {
   if not chords.all(chord => can_play(box, chord, loudness)) { return none }
   stages = chords.map(chord => Stage { chord, grips: grips_for(box, chord.pitches()) })
   choices = route.cheapest(stages, loudness, openings)
-  var plan = Plan { box, loudness, moves: [] }
-  for i, stage in stages {
-    choice = choices[i]
-    before = plan.moves.last()?.end else choice.start
-    plan.moves.push(Move(stage.chord, stage.grips[choice.grip], loudness, before, choice.start))
+  laid_out(box, loudness, stages, choices, choices.first()?.start else 0)
+}
+
+// The same tune, for bellows that have turned out to be at `position`. It keeps its fingering if
+// that still has enough air.
+pub fn Plan.resumed_at(self, position: Position) -> Plan {
+  claim result.box == @box and result.loudness == @loudness
+  claim result.moves.map(move => move.chord) == @moves.map(move => move.chord)
+  claim if result.moves.first() is some(first) { first.before == position }
+
+  stages = List.filled_by(@moves.size, i => @second_thoughts(i))
+  choices =
+    route.retrace(@moves, @loudness, position) else route.cheapest(stages, @loudness, [position])
+  laid_out(@box, @loudness, stages, choices, position)
+}
+
+// A move's own grip comes first, and is the only one for a move that the fingers are reaching for.
+fn Plan.second_thoughts(self, index: Int) -> Stage {
+  move = @moves[index]
+  var grips: List<Grip> = [move.grip]
+  if index >= settled_moves {
+    grips.append(grips_for(@box, move.chord.pitches()).filter(grip => grip != move.grip))
   }
 
-  plan
+  Stage { chord: move.chord, grips }
+}
+
+spec fn is_sound(stage: Stage, box: [Button], loudness: Loudness) -> Bool {
+  air_for(stage.chord, loudness) <= travel
+    and every grip in stage.grips { gives(grip, box, stage.chord.pitches()) }
+}
+
+fn laid_out(
+  box: [Button],
+  loudness: Loudness,
+  stages: [Stage],
+  choices: [Choice],
+  opening: Position,
+) -> Plan {
+  proved require every stage in stages { is_sound(stage, box, loudness) }
+  claim result.box == box and result.loudness == loudness
+  claim result.moves.map(move => move.chord) == stages.map(stage => stage.chord)
+  claim if result.moves.first() is some(first) { first.before == opening }
+
+  var moves = List<Move>()
+  for i, stage in stages {
+    choice = choices[i]
+    before = moves.last()?.end else opening
+    moves.push(Move(stage.chord, stage.grips[choice.grip], loudness, before, choice.start))
+  }
+
+  Plan { box, loudness, moves }
+}
+
+// What's left once the first `count` moves have been made.
+pub fn Plan.after(self, count: Size) -> Plan {
+  Plan { box: @box, loudness: @loudness, moves: @moves[count..] }
 }
 
 pub fn Plan.breaths(self) -> Int { @moves.count(move => move.breath() is not none) }

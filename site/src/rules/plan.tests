@@ -63,3 +63,14 @@ test "the search finds a way through any playable notes" (
 
   expect Plan.of(box, chords, loudness)?.moves.size == picks.size
 }
+
+test "a plan keeps its fingering from anywhere that has enough air" {
+  resumed = plan_of(:g_c, "E E E E").resumed_at(210_000)
+  expect tablature(resumed) == "←F ←F ←F ←F" and resumed.moves[3].end == 10_000
+}
+
+test "with less air it changes its later buttons, or else adds a breath" {
+  plan = plan_of(:g_c, "E E E E")
+  expect tablature(plan.resumed_at(140_000)) == "←F ←F →T →T"
+  expect tablature(plan.resumed_at(0)) == "air ←F ←F ←F ←F"
+}

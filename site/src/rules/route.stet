@@ -2,6 +2,7 @@
 // breathe, and plan.stet makes a correct fingering of whatever it chooses.
 import ./bellows { Loudness, Position, room, travel }
 import ./grip { Grip }
+import ./move { Move }
 import ./obstacle { air_for }
 import ./tune { Chord }
 
@@ -13,6 +14,9 @@ const grain = 4 * percent
 
 // Nobody plays exactly to plan, so the last of the travel at each end is kept as a reserve.
 const reserve = 12 * percent
+
+// A breath that stops this far short of its mark has been taken.
+const near_enough = 4 * percent
 
 // A chord, and the grips to choose from.
 pub data Stage { chord: Chord, grips: List<Grip> }
@@ -38,6 +42,25 @@ pub fn cheapest(stages: [Stage], loudness: Loudness, openings: [Position]) -> Li
   }
 
   trace_back(layers)
+}
+
+// Follows the same grips and breaths from a new opening, or gives none if the air would run out.
+// Each choice is of the first grip.
+pub fn retrace(moves: [Move], loudness: Loudness, opening: Position) -> List<Choice>? {
+  var choices = List<Choice>(), position = opening
+  for move in moves {
+    air = air_for(move.chord, loudness)
+    start = if still_breathes(move, air, position) { move.start } else { position }
+    position = try Position.of(start + move.grip.direction.sign * air)
+    choices.push(Choice { grip: 0, start })
+  }
+
+  choices
+}
+
+pub fn still_breathes(move: Move, air: Int, position: Position) -> Bool {
+  direction = move.breath() else return false
+  (move.start - position) * direction.sign > near_enough or air > room(position, move.grip.direction)
 }
 
 fn first_routes(stage: Stage, air: Int, openings: [Position]) -> List<Route> {
@@ -108,8 +131,11 @@ fn trace_back(layers: [List<Route>]) -> List<Choice> {
 // A breath interrupts the tune, which matters least in a rest, and next least at a bar line.
 fn breath_cost(chord: Chord, distance: Int) -> Int {
   if distance == 0 { return 0 }
-  interruption = if chord.pause > 0 { 30 } else if chord.starts_bar { 120 } else { 200 }
-  interruption + distance / (4 * percent)
+  interruption = if chord.pause >= 200 { 4 } else if chord.starts_bar { 120 } else { 200 }
+
+  // The valve is too quick for a small breath to be easy.
+  fuss = if distance < 20 * percent { 40 } else { 0 }
+  interruption + fuss + distance / (10 * percent)
 }
 
 fn reserve_cost(position: Position) -> Int {
