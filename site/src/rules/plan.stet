@@ -93,7 +93,7 @@ fn laid_out(
 
 // What's left once the first `count` moves have been made.
 pub fn Plan.after(self, count: Size) -> Plan {
-  Plan { box: @box, loudness: @loudness, moves: @moves[count..] }
+  Plan { box: copy @box, loudness: @loudness, moves: @moves[count..] }
 }
 
 pub fn Plan.breaths(self) -> Int { @moves.count(move => move.breath() is not none) }

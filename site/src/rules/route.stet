@@ -60,7 +60,8 @@ pub fn retrace(moves: [Move], loudness: Loudness, opening: Position) -> List<Cho
 
 pub fn still_breathes(move: Move, air: Int, position: Position) -> Bool {
   direction = move.breath() else return false
-  (move.start - position) * direction.sign > near_enough or air > room(position, move.grip.direction)
+  (move.start - position) * direction.sign > near_enough
+    or air > room(position, move.grip.direction)
 }
 
 fn first_routes(stage: Stage, air: Int, openings: [Position]) -> List<Route> {

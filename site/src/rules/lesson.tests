@@ -1,0 +1,105 @@
+import ./bellows { Arm, Hands, Pressure, end_of_travel, squeeze }
+import ./helpers { slow_tune }
+import ./notation
+import ./songs { Song }
+import ./tuning { Direction, Tuning }
+
+data Pupil { lesson: Lesson, position: Position }
+
+fn Pupil.new(tuning: Tuning, chords: [Chord]) -> Pupil {
+  plan = Plan.of(tuning.buttons(), chords, :medium) else panic("the tune can be played")
+  Pupil { lesson: Lesson(plan, 0), position: plan.moves[0].before }
+}
+
+fn Pupil.hold(edit self, hands: Hands, milliseconds: Int) {
+  for _ in 0..milliseconds / 20 {
+    motion = squeeze(@position, hands, 20)
+    @position = motion.to
+    @lesson.hear(motion, 20)
+  }
+}
+
+// A space among the keys is the air valve.
+fn Pupil.play(edit self, keys: Str, direction: Direction, milliseconds: Int) {
+  buttons = Tuning.g_c.buttons().filter(button => keys.contains(button.cap()))
+  arm = Arm { toward: end_of_travel(direction), pressure: 50 }
+  @hold(Hands { buttons, is_valve_open: keys.has(' '), arm }, milliseconds)
+}
+
+fn Pupil.lit(self) -> Text {
+  cue = @lesson.cue() else return "done"
+  if cue.is_breath { "air" } else { "{cue.index}: {cue.move.chord.name()}" }
+}
+
+test "the light waits through silence, the wrong direction and an extra note" {
+  var pupil = Pupil(:one_row, slow_tune("C E"))
+  pupil.play("", :push, 2000)
+  pupil.play("D", :pull, 1200)
+  pupil.play("DF", :push, 600)
+  expect pupil.lit() == "0: C4" and pupil.lesson.percent_played() == 0
+  pupil.play("D", :push, 980)
+  expect pupil.lit() == "0: C4" and pupil.lesson.percent_played() == 98
+  pupil.play("D", :push, 20)
+  expect pupil.lit() == "1: E4"
+}
+
+test "a clipped note counts, but a brush of the button doesn't" {
+  (time, expected) = each((320, "0: C4"), (340, "1: E4"))
+  var pupil = Pupil(:one_row, slow_tune("C E"))
+  pupil.play("D", :push, time)
+  pupil.play("", :push, 20)
+  expect pupil.lit() == expected
+}
+
+test "the right note counts on any button" {
+  var pupil = Pupil(:g_c, slow_tune("C"))
+  pupil.play("R", :pull, 1000)
+  expect pupil.lit() == "done"
+}
+
+test "one long note isn't two" {
+  var pupil = Pupil(:one_row, slow_tune("C:1/2 C:1/2"))
+  pupil.play("D", :push, 1500)
+  pupil.play("", :push, 20)
+  expect pupil.lit() == "1: C4"
+  pupil.play("D", :push, 500)
+  expect pupil.lit() == "done"
+}
+
+test "wasting air brings a breath before it has run out, and taking it lights the note again" {
+  var pupil = Pupil(:one_row, slow_tune("C"))
+  pupil.play("F", :push, 2020)
+  expect pupil.lit() == "air" and pupil.position == 49_000
+  pupil.play(" ", :pull, 400)
+  expect pupil.lit() == "0: C4"
+}
+
+type Reaction = Int where 20 <= it <= 600
+type Touch = Int where 10 <= it <= 100
+
+test "someone who follows the lights gets to the end, however late or hard she plays" (
+  reaction: Reaction,
+  touch: Touch,
+) {
+  song = each(Song.saints, Song.silent_night)
+  var pupil = Pupil(:g_c, tune.chords_of(notation.parse(song.text), song.tempo))
+  for _ in 0..100 {
+    cue = pupil.lesson.cue() else break
+    arm = Arm { toward: end_of_travel(cue.direction()), pressure: touch }
+    hands = if cue.is_breath {
+      Hands { is_valve_open: true, arm }
+    } else {
+      Hands { buttons: cue.move.grip.buttons, arm }
+    }
+
+    lit = pupil.lit()
+    while pupil.lit() == lit {
+      expect room(pupil.position, cue.direction()) > 0
+      pupil.hold(hands, reaction)
+    }
+
+    pupil.hold(Hands {}, 20)
+  }
+
+  expect pupil.lit() == "done"
+}
