@@ -1,9 +1,11 @@
 // A button accordion, with a coach that plans its pushes and pulls.
 import ./rules/tuning { Tuning }
 import ./state/input
+import ./state/player
 import ./state/settings
 import ./state/speaker
 import ./views/accordion { Accordion }
+import ./views/advice { Advice }
 import ./views/coach { Coach }
 import ./views/editor { Editor }
 import ./views/fingerboard { Fingerboard }
@@ -16,9 +18,8 @@ view Page() {
     class="dark"
     on.keydown={
       speaker.wake()
-      input.key_down(event)
+      if event.key == "Escape" { player.stop() } else { input.key_down(event) }
     }
-    on.click={speaker.wake()}
     on.keyup={input.key_up(event)}
   >
     <Masthead/>
@@ -35,6 +36,7 @@ view Page() {
       on.pointerup={speaker.wake()}
     >
       <div class="stage"><Accordion/><Readout/></div>
+      <Advice/>
       <Fingerboard/>
     </section>
     <Coach/>

@@ -44,6 +44,18 @@ pub spec fn is_faithful(move: Move, box: [Button], loudness: Loudness) -> Bool {
     and (motion.to - move.start).abs() == whole_distance
 }
 
+pub fn breaths(moves: [Move]) -> Int { moves.count(move => move.breath() is not none) }
+
+// How often the bellows turn round between one chord and the next.
+pub fn reversals(moves: [Move]) -> Int {
+  var count = 0
+  for i in 1..moves.size {
+    if moves[i].grip.direction != moves[i - 1].grip.direction { count += 1 }
+  }
+
+  count
+}
+
 // The part of a fingering that's lit, which is either a move's breath or its chord.
 pub data Cue { index: Int, move: Move, is_breath: Bool }
 

@@ -95,15 +95,3 @@ fn laid_out(
 pub fn Plan.after(self, count: Size) -> Plan {
   Plan { box: copy @box, loudness: @loudness, moves: @moves[count..] }
 }
-
-pub fn Plan.breaths(self) -> Int { @moves.count(move => move.breath() is not none) }
-
-// How often the bellows turn round between one chord and the next.
-pub fn Plan.reversals(self) -> Int {
-  var count = 0
-  for i in 1..@moves.size {
-    if @moves[i].grip.direction != @moves[i - 1].grip.direction { count += 1 }
-  }
-
-  count
-}

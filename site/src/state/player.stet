@@ -1,7 +1,8 @@
 // The instrument as it's played, from frame to frame.
 import ../rules/bellows { Motion, squeeze, travel }
 import ../rules/controls { Control }
-import ../rules/move { Cue }
+import ../rules/lesson { Lesson }
+import ../rules/move { Cue, Move }
 import ../rules/recital { Recital }
 import ./book
 import ./input
@@ -9,7 +10,7 @@ import ./input
 // A frame that's later than this counts as this long, so that a stalled page doesn't lurch.
 const longest_frame = 100
 
-pub type Mode = free | listening(recital: Recital)
+pub type Mode = free | listening(recital: Recital) | practicing(lesson: Lesson)
 
 pub var mode = Mode.free
 pub var motion = Motion.still(travel / 2)
@@ -17,10 +18,25 @@ pub var motion = Motion.still(travel / 2)
 pub live cue: Cue? = match @mode {
   :free => none
   :listening(recital) => recital.cue()
+  :practicing(lesson) => lesson.cue()
 }
 
+// The plan, with any changes that the coach has made to it during a practice.
+pub live moves: List<Move> = if @mode is :practicing(lesson) {
+  lesson.moves()
+} else {
+  book.fingering?.moves else []
+}
+
+pub live percent_played = if @mode is :practicing(lesson) { lesson.percent_played() } else { 0 }
+
 live lit: List<Control> = @cue?.controls() else []
-live hands = if @mode is :listening(recital) { recital.hands() } else { input.hands(@motion.to) }
+
+pub live hands = if @mode is :listening(recital) {
+  recital.hands()
+} else {
+  input.hands(@motion.to)
+}
 
 pub fn is_lit(control: Control) -> Bool { @lit.has(control) }
 
@@ -38,6 +54,14 @@ pub fn listen() {
   input.let_go()
   @motion = recital.motion
   @mode = :listening(recital)
+}
+
+pub fn practice(first: Size) {
+  plan = book.fingering else return
+  move = plan.moves.get(first) else return
+  input.let_go()
+  @motion = Motion.still(move.before)
+  @mode = :practicing(Lesson(plan, first))
 }
 
 pub fn stop() { @mode = :free }
@@ -65,9 +89,11 @@ fn advance(milliseconds: Size) {
     recital.advance(milliseconds)
     @motion = recital.motion
     if recital.cue() is none { stop() }
-  } else {
-    @motion = squeeze(@motion.to, @hands, milliseconds)
+    return
   }
+
+  @motion = squeeze(@motion.to, @hands, milliseconds)
+  if edit @mode is :practicing(lesson) { lesson.hear(@motion, milliseconds) }
 }
 
 // A hidden tab gets no frames, so its last note would sound for ever.

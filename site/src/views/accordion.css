@@ -38,3 +38,8 @@ svg.held { cursor: grabbing; }
 @container (width < 760px) {
   svg { width: 120%; margin-left: -20%; }
 }
+
+/* In a short window the picture shrinks, to keep the coach's chart in sight. */
+@container (width >= 760px) {
+  svg { width: clamp(32rem, (100dvh - 535px) * 900 / 284, 100%); margin-inline: auto; }
+}

@@ -36,6 +36,19 @@ li.bar { box-shadow: -1px 0 0 #ffffff30; }
 }
 
 .step[aria-current="true"] { z-index: 1; border-radius: 6px; background: #ffffff1a; box-shadow: 0 0 0 2px var(--tone); }
+
+/* This bar fills as the lit chord is played. */
+button[aria-current="true"]::after {
+  content: "";
+  position: absolute;
+  inset: 0 auto 0 0;
+  width: var(--played);
+  background: var(--tone);
+  opacity: 0.25;
+}
+
+button.step { cursor: pointer; }
+button.step:hover { background: #ffffff12; }
 .played { opacity: 0.4; }
 .rest { --tone: #8d8178; }
 

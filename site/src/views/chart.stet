@@ -13,7 +13,7 @@ fn notes_width(move: Move) -> Int {
   max(min(34 + move.chord.milliseconds / 30, 160), 12 + 28 * move.grip.buttons.size)
 }
 
-pub view Chart(moves: [Move], cue: Cue?) {
+pub view Chart(moves: [Move], cue: Cue?, on.pick: Size, ...div) {
   live reached = cue?.index
 
   // This scrolls only the chart. scroll_into_view would also move the page, under someone's
@@ -26,7 +26,7 @@ pub view Chart(moves: [Move], cue: Cue?) {
     Window.scroll("moves", out_of_sight.sum(move => silence_width(move) + notes_width(move)), 0)
   }
 
-  <div class="chart">
+  <div class="chart" ...>
     <div class="axis" aria-hidden="true"><span>"open"</span><span>"shut"</span></div>
     <ol id="moves" aria-label="The fingering">
       for i, move in moves key i {
@@ -38,7 +38,11 @@ pub view Chart(moves: [Move], cue: Cue?) {
               <Slope from={move.start} to={move.start}/>
             </span>
           }
-          <Notes move={move} is_lit={@reached == i and cue?.is_breath == false}/>
+          <Notes
+            move={move}
+            is_lit={@reached == i and cue?.is_breath == false}
+            on.click={on.pick(i)}
+          />
         </li>
       }
     </ol>
@@ -56,17 +60,23 @@ view Breath(move: Move, is_lit: Bool) {
   </span>
 }
 
-view Notes(move: Move, is_lit: Bool) {
+view Notes(move: Move, is_lit: Bool, ...button) {
   direction = move.grip.direction
 
-  <span class="step {direction.name}" aria-current={is_lit} style.width="{notes_width(move)}px">
+  <button
+    title="Practice from here"
+    class="plain step {direction.name}"
+    aria-current={is_lit}
+    style.width="{notes_width(move)}px"
+    ...
+  >
     <Slope from={move.start} to={move.end}/>
     <b>{direction.title}</b>
     <span class="caps">
       for button in move.grip.buttons key button.cap() { <kbd>{button.cap()}</kbd> }
     </span>
     <small>{move.chord.notes.map(note => note.name()).join(" ")}</small>
-  </span>
+  </button>
 }
 
 view Slope(from: Position, to: Position) {

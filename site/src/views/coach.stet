@@ -1,19 +1,26 @@
 // The coach's plan for the tune.
 import icons { Icon }
-import ../rules/plan { Plan }
+import ../rules/move { Move, breaths, reversals }
 import ../state/book
 import ../state/player
+import ../state/settings
+import ../state/speaker
 import ./chart { Chart }
 
 pub view Coach() {
   <section id="coach" aria-label="The coach">
-    if book.fingering is some(plan) and not plan.moves.is_empty() {
+    if not player.moves.is_empty() {
       <header>
         <h2>{book.song.title}</h2>
-        <p id="summary">{summary(plan)}</p>
+        <p id="summary">{summary(player.moves)}</p>
         <Transport/>
       </header>
-      <Chart moves={plan.moves} cue={player.cue}/>
+      <Chart
+        moves={player.moves}
+        cue={player.cue}
+        on.pick={practice(value)}
+        style.--played="{player.percent_played}%"
+      />
     } else if book.troubles.is_empty() {
       <p class="waiting">"Enter a tune, and the coach will plan its pushes, pulls and breaths."</p>
     } else {
@@ -27,15 +34,26 @@ view Transport() {
     <button class="ghost" disabled={player.mode is :free} on.click={player.stop()}>
       <Icon name={icons.square}/>"Stop"
     </button>
-    <button on.click={player.listen()}><Icon name={icons.play}/>"Listen"</button>
+    <button on.click={listen()}><Icon name={icons.play}/>"Listen"</button>
+    <button class="primary" on.click={practice(0)}><Icon name={icons.lightbulb}/>"Practice"</button>
   </div>
 }
 
-fn summary(plan: Plan) -> Text {
+fn listen() {
+  speaker.wake()
+  player.listen()
+}
+
+fn practice(first: Size) {
+  speaker.wake()
+  player.practice(first)
+}
+
+fn summary(moves: [Move]) -> Text {
   [
-    plan.moves.size.with_noun("note", "notes"),
-    plan.reversals().with_noun("reversal", "reversals"),
-    plan.breaths().with_noun("breath", "breaths"),
-    plan.loudness.name,
+    moves.size.with_noun("note", "notes"),
+    reversals(moves).with_noun("reversal", "reversals"),
+    breaths(moves).with_noun("breath", "breaths"),
+    settings.loudness.name,
   ].join(" · ")
 }

@@ -72,7 +72,7 @@ kbd { padding: 0; border: 0; background: none; box-shadow: none; color: inherit;
 .keys .note-button.lit[aria-pressed="false"] { background: color-mix(in srgb, var(--tone) 45%, white); }
 
 /* A phone needs all of its width for the buttons. */
-@container (width < 560px) {
+@media (width < 640px) {
   .fingerboard { width: 100%; gap: 6px; font-size: 13px; }
   .keys { gap: 0.6cqw; }
   .inner { padding-left: 4.55cqw; }

@@ -1,0 +1,64 @@
+import test_tabs { css, open_tab, wait }
+import ../helpers { NoAudio, hold, open_tune, percent_open, text_of }
+import ./speaker { Audio }
+
+with test_tabs, Audio = NoAudio {}
+
+test "practice lights each move as it's reached, and waits for the right one" {
+  tab = open_tune("C+E+G:2 E:5 F")
+  tab.click("Practice")
+  expect percent_open(tab) == 100
+  expect text_of(tab, "#advice") == "Hold D F G and push ← for C4 + E4 + G4"
+  _ = hold(tab, "d f g left", time: 2100ms)
+  expect text_of(tab, ".lit kbd") == "Space / →"
+  expect text_of(tab, "#advice") == "Breathe: hold Space and pull → to the mark at 100%"
+  expect tab.attribute(css(".mark"), "d") == "M 706 4 l -7 13 h 14 z"
+  _ = hold(tab, "space right", time: 1100ms)
+  expect text_of(tab, ".lit kbd") == "F / ←"
+  _ = hold(tab, "f left", time: 2s)
+  expect text_of(tab, ".lit kbd") == "F / →"
+  _ = hold(tab, "g right", time: 500ms)
+  expect text_of(tab, "[aria-current=true]") == "Pull F F4"
+  _ = hold(tab, "f right", time: 1100ms)
+  expect text_of(tab, "#advice") == "That's the whole tune. Well played!"
+}
+
+test "a learner who wastes air is given a breath that wasn't in the plan" {
+  tab = open_tune("C D")
+  tab.click("Practice")
+  _ = hold(tab, "g left", time: 2500ms)
+  expect text_of(tab, ".step") == "Air → Space to 50% / Push D C4 / Pull D D4"
+  expect text_of(tab, "#summary") == "2 notes · 1 reversal · 1 breath · medium"
+}
+
+test "a click on a move practices from there, Practice starts over, and Escape stops" {
+  tab = open_tune("C D E")
+  tab.click(css("#move-1 button"))
+  expect (text_of(tab, "#advice"), percent_open(tab)) == ("Hold D and pull → for D4", 33)
+  tab.click("Practice")
+  expect text_of(tab, "#advice") == "Hold D and push ← for C4"
+  tab.press("escape")
+  expect tab.count(css(".lit")) == 0
+}
+
+test "changing the tune ends a practice" {
+  tab = open_tune("C D E")
+  tab.click(css("#move-2 button"))
+  tab.type("Notes", "G")
+  wait(50ms)
+  expect tab.count(css(".lit")) == 0 and text_of(tab, ".step") == "Push G G4"
+}
+
+test "someone who gets no sound is told why" {
+  (keys, advice) = each(
+    ("d", "Still bellows"),
+    ("left", "The bellows are airtight"),
+    ("space left", "Out of air! Pull"),
+    ("space right", "Out of travel! Push"),
+  )
+
+  tab = open_tab("/")
+  for key in keys.words() { tab.key_down(key) }
+  wait(1s)
+  expect text_of(tab, "#advice").starts_with(advice)
+}
