@@ -45,9 +45,6 @@ main > section { padding: 0.9rem 1.1rem; border: 1px solid var(--line); border-r
   background: radial-gradient(ellipse 60% 60% at 50% 28%, #4a3526, transparent), var(--panel);
 }
 
-/* This appears in the middle of a press, so it mustn't move or cover what's being pressed. */
-main > .alert { position: fixed; inset: auto 1rem 1rem auto; z-index: 1; margin: 0 0 0 1rem; pointer-events: none; }
-
 .stage { position: relative; }
 
 @media (width >= 1100px) {

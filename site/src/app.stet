@@ -1,4 +1,5 @@
 // A button accordion, with a coach that plans its pushes and pulls.
+import widgets/toasts
 import ./rules/tuning { Tuning }
 import ./state/input
 import ./state/player
@@ -23,11 +24,6 @@ view Page() {
     on.keyup={input.key_up(event)}
   >
     <Masthead/>
-    if speaker.is_unavailable {
-      <p class="alert warning" role="alert">
-        "There's no sound, which needs a recent browser and an https address."
-      </p>
-    }
     <section
       id="instrument"
       tabindex="-1"
@@ -41,6 +37,7 @@ view Page() {
     </section>
     <Coach/>
     <Editor/>
+    <toasts.ToastList/>
   </main>
 }
 

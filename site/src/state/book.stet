@@ -1,9 +1,11 @@
 // The tune that's open, and the coach's plan for it.
 import json { Json }
 import storage
+import widgets/toasts
 import ../rules/notation { Mark, Misprint }
 import ../rules/obstacle
 import ../rules/plan { Plan }
+import ../rules/remedy { Remedy, remedies_for }
 import ../rules/songs { Song }
 import ../rules/tune { Tempo, chords_of }
 import ./settings
@@ -30,7 +32,7 @@ fn reading_of(typed: Str) -> Reading {
   Reading { marks }
 }
 
-live saved = storage.slot("tunes", Book {})
+live saved = storage.slot("tunes", Book {}, on.outside_change: rewrite.stop())
 live reading = reading_of(@text)
 
 pub live song = @saved.value.open
@@ -38,6 +40,8 @@ pub live text = @saved.value.draft(@song).text
 pub live tempo = @saved.value.draft(@song).tempo
 pub live chords = chords_of(@reading.marks, @tempo)
 pub live fingering = Plan.of(settings.box, @chords, settings.loudness)
+pub live remedies = remedies_for(@reading.marks, @tempo, settings.tuning, settings.loudness)
+pub live can_restore = @song != :own and @text != @song.text
 
 pub live troubles: List<Text> = if @reading.misprint is some(misprint) {
   [misprint.message()]
@@ -45,12 +49,43 @@ pub live troubles: List<Text> = if @reading.misprint is some(misprint) {
   obstacle.explain(settings.box, @chords, settings.loudness)
 }
 
-pub fn open(chosen: Song) { @saved.change(it => it.open = chosen) }
+pub fn open(chosen: Song) {
+  rewrite.stop()
+  @saved.change(it => it.open = chosen)
+}
 
 pub fn write(typed: Str) {
+  rewrite.stop()
+  save(typed)
+}
+
+// Replaces the whole text, and offers to undo that. Any later change stops this action, which takes
+// the offer away, since undoing would then lose something else.
+action rewrite(replacement: Text, notice: Text) {
+  restart if running
+
+  before = copy @text
+  save(replacement)
+  if await toasts.show_with_button(notice, "Undo") { save(before) }
+}
+
+fn save(typed: Str) {
   @saved.change(it => it.keep(Draft { ..it.draft(it.open), text: typed }))
 }
 
 pub fn set_tempo(chosen: Tempo) {
   @saved.change(it => it.keep(Draft { ..it.draft(it.open), tempo: chosen }))
+}
+
+pub fn restore() { rewrite(@song.text, "The original notes are back.") }
+
+pub fn apply(remedy: Remedy) {
+  match remedy {
+    :soften(loudness) => settings.choose_loudness(loudness)
+    :change_box(tuning) => settings.choose_tuning(tuning)
+    :transpose(semitones) => {
+      moved = notation.transposed(@reading.marks, semitones) else return
+      rewrite(notation.print(moved), "The tune is in a new key.")
+    }
+  }
 }

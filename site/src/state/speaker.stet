@@ -1,6 +1,7 @@
 // Runs the synthesizer on the browser's audio thread, and tells it what the instrument is doing.
 import browser
 import sound
+import widgets/toasts
 import ../rules/synth { Synth }
 import ./player
 
@@ -16,7 +17,7 @@ pub BrowserAudio is Audio {
 }
 
 var audio: AudioContext? = none
-pub var is_unavailable = false
+var is_unavailable = false
 
 // The coach plays a repeated note with no change of air, so only this tells the two apart.
 live recital_stroke: Int? = if player.mode is :listening(_) { player.cue?.index } else { none }
@@ -56,4 +57,13 @@ task follow_player {
     await until player.motion.sound != latest or @recital_stroke != stroke
     if player.motion.sound == latest { await reeds.run((edit it) => it.strike_again()) }
   }
+}
+
+task explain_silence {
+  await until @is_unavailable
+  toasts.show(
+    "There's no sound, which needs a recent browser and an https address.",
+    kind: :warning,
+    duration: 0s,
+  )
 }

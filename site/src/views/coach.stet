@@ -16,6 +16,7 @@ pub view Coach() {
         <Transport/>
       </header>
       <Chart
+        key={book.song}
         moves={player.moves}
         cue={player.cue}
         on.pick={practice(value)}

@@ -7,7 +7,12 @@ import ../state/settings
 
 pub view Editor() {
   <section id="editor" aria-label="The tune">
-    <h2>"The tune"</h2>
+    <header>
+      <h2>"The tune"</h2>
+      if book.can_restore {
+        <button class="link" on.click={book.restore()}>"Restore the original"</button>
+      }
+    </header>
     <div class="songs" role="group" aria-label="Tunes">
       for song in Song.all {
         <button class="small" aria-pressed={song == book.song} on.click={book.open(song)}>
@@ -35,6 +40,9 @@ view Troubles() {
   if not book.troubles.is_empty() {
     <div class="troubles" role="alert">
       for trouble in book.troubles { <p>{trouble}</p> }
+      for remedy in book.remedies key remedy.label() {
+        <button class="small" on.click={book.apply(remedy)}>{remedy.label()}</button>
+      }
     </div>
   }
 }

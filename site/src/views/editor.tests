@@ -46,3 +46,31 @@ test "the arrow keys play at the chosen loudness" {
   _ = hold(tab, "d right", time: 1s)
   expect percent_open(tab) == 75
 }
+
+test "a missing note comes with a box that has it" {
+  tab = open_tab("/")
+  tab.click("Greensleeves")
+  expect text_of(tab, ".troubles p") == "Not on this box: G♯4."
+  tab.click("Use the B/C box")
+  expect text_of(tab, "#summary").starts_with("37 notes")
+}
+
+test "moving a tune to another key can be undone, until something else is typed" {
+  tab = open_tab("/")
+  tab.type("Notes", "C# F G#:2")
+  tab.click("Move it up 1 semitone")
+  expect tab.value("Notes") == "D4 F#4 A4:2"
+  tab.click("Undo")
+  expect tab.value("Notes") == "C# F G#:2"
+  tab.click("Move it up 1 semitone")
+  tab.type("Notes", "C")
+  expect not tab.is_visible("Undo")
+}
+
+test "a song's own notes can be restored" {
+  tab = open_tab("/")
+  tab.click("First scale")
+  tab.type("Notes", "G")
+  tab.click("Restore the original")
+  expect tab.value("Notes") == "C D E F | G A B C5\nB A G F | E D C:2"
+}
