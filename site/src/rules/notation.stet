@@ -92,6 +92,17 @@ fn suffix(length: Length) -> Text {
   if below == 1 { ":{above}" } else { ":{above}/{below}" }
 }
 
+pub fn with_mark(text: Str, mark: Mark) -> Text {
+  needs_space = text.bytes.last() is some(last) and not last.is_space()
+  if needs_space { "{text} {mark.word()}" } else { "{text}{mark.word()}" }
+}
+
+pub fn without_last_word(text: Str) -> Text {
+  trimmed = text.trim()
+  gap = trimmed.bytes.find_last_where(byte => byte.is_space() or byte == '|') else 0
+  trimmed[..gap].trim()
+}
+
 // Returns none if a note would become too high or too low to write.
 pub fn transposed(marks: [Mark], semitones: Int) -> List<Mark>? {
   var moved = List<Mark>()

@@ -37,3 +37,8 @@ test "transposing moves the notes, and keeps everything else" {
   expect moved.map(marks => print(marks)) == "D4 F#4:2 |\n- C#5+E5"
   expect transposed(parse("C0"), -1) is none
 }
+
+test "removing the last word leaves the notes before it" {
+  expect without_last_word(each("C D E:2 ", "C D|E", "C D |", "C D\nE♭")) == "C D"
+  expect without_last_word(each("C", " ")) == ""
+}

@@ -4,6 +4,7 @@ import ../rules/songs { Song }
 import ../rules/tune { fastest, slowest }
 import ../state/book
 import ../state/settings
+import ./piano { Piano }
 
 pub view Editor() {
   <section id="editor" aria-label="The tune">
@@ -32,6 +33,7 @@ pub view Editor() {
     ></textarea>
     <Troubles/>
     <Legend/>
+    <Piano/>
     <Manner/>
   </section>
 }

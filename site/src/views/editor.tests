@@ -74,3 +74,16 @@ test "a song's own notes can be restored" {
   tab.click("Restore the original")
   expect tab.value("Notes") == "C D E F | G A B C5\nB A G F | E D C:2"
 }
+
+test "the piano enters a tune, and says which way each note is played" {
+  tab = open_tab("/")
+  tab.click("My own tune")
+  tab.click("Add C4: push or pull")
+  tab.click("1½")
+  tab.click("Add F4: pull")
+  tab.click("Rest")
+  tab.click("Add G♯5: not on this box")
+  expect tab.value("Notes") == "C4 F4:3/2 -:3/2 G#5:3/2"
+  tab.click("Remove the last note")
+  expect tab.value("Notes") == "C4 F4:3/2 -:3/2"
+}
