@@ -2,7 +2,8 @@
 import json { Json }
 import storage
 import widgets/toasts
-import ../rules/notation { Mark, Misprint }
+import ../abc/abc
+import ../rules/notation { Mark }
 import ../rules/obstacle
 import ../rules/plan { Plan }
 import ../rules/remedy { Remedy, remedies_for }
@@ -25,11 +26,24 @@ fn Book.keep(edit self, draft: Draft) {
   @drafts.push(draft)
 }
 
-data Reading { marks: List<Mark> = [], misprint: Misprint? = none }
+// A tune in ABC isn't planned until it's been converted, so that its notes can be seen and edited.
+data Reading { marks: List<Mark> = [], complaint: Text? = none, converted: Text? = none }
 
 fn reading_of(typed: Str) -> Reading {
-  marks = notation.parse(typed) catch misprint { return Reading { misprint } }
+  if abc.is_abc(typed) { return reading_of_abc(typed) }
+  marks = notation.parse(typed) catch misprint { return Reading { complaint: misprint.message() } }
   Reading { marks }
+}
+
+fn reading_of_abc(typed: Str) -> Reading {
+  marks = abc.read(typed) catch e {
+    return Reading { complaint: "This ABC can't be read at “{e.near}”." }
+  }
+
+  Reading {
+    complaint: "This is in ABC, and has to be converted.",
+    converted: notation.print(marks),
+  }
 }
 
 live saved = storage.slot("tunes", Book {}, on.outside_change: rewrite.stop())
@@ -41,10 +55,11 @@ pub live tempo = @saved.value.draft(@song).tempo
 pub live chords = chords_of(@reading.marks, @tempo)
 pub live fingering = Plan.of(settings.box, @chords, settings.loudness)
 pub live remedies = remedies_for(@reading.marks, @tempo, settings.tuning, settings.loudness)
+pub live can_convert = @reading.converted is not none
 pub live can_restore = @song != :own and @text != @song.text
 
-pub live troubles: List<Text> = if @reading.misprint is some(misprint) {
-  [misprint.message()]
+pub live troubles: List<Text> = if @reading.complaint is some(complaint) {
+  [complaint]
 } else {
   obstacle.explain(settings.box, @chords, settings.loudness)
 }
@@ -78,6 +93,11 @@ pub fn set_tempo(chosen: Tempo) {
 }
 
 pub fn restore() { rewrite(@song.text, "The original notes are back.") }
+
+pub fn convert() {
+  converted = @reading.converted else return
+  rewrite(converted, "Converted, with repeats written out and ornaments left out.")
+}
 
 pub fn apply(remedy: Remedy) {
   match remedy {

@@ -24,7 +24,7 @@ pub view Editor() {
     <textarea
       aria-label="Notes"
       aria-describedby="notation"
-      placeholder="Type some notes, such as C D E C | E F G:2"
+      placeholder="Type some notes, such as C D E C | E F G:2, or pick them on the piano below, or paste a tune in ABC."
       spellcheck="false"
       autocapitalize="off"
       value={book.text}
@@ -42,6 +42,9 @@ view Troubles() {
   if not book.troubles.is_empty() {
     <div class="troubles" role="alert">
       for trouble in book.troubles { <p>{trouble}</p> }
+      if book.can_convert {
+        <button class="small" on.click={book.convert()}>"Convert it"</button>
+      }
       for remedy in book.remedies key remedy.label() {
         <button class="small" on.click={book.apply(remedy)}>{remedy.label()}</button>
       }

@@ -87,3 +87,12 @@ test "the piano enters a tune, and says which way each note is played" {
   tab.click("Remove the last note")
   expect tab.value("Notes") == "C4 F4:3/2 -:3/2"
 }
+
+test "a jig in ABC is converted, and then planned" {
+  tab = open_tab("/")
+  tab.click("My own tune")
+  tab.paste("Notes", "T:The Kesh\nM:6/8\nK:Gmaj\n|:G3 GAB:|")
+  tab.click("Convert it")
+  expect tab.value("Notes") == "G4:3/2 G4:1/2 A4:1/2 B4:1/2 | G4:3/2 G4:1/2 A4:1/2 B4:1/2"
+  expect text_of(tab, "#summary").starts_with("8 notes")
+}

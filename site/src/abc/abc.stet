@@ -1,0 +1,182 @@
+// Reads one tune in ABC, the notation that most folk tunes are shared in. Ornaments and guitar
+// chords are left out, and anything else that isn't understood is refused.
+import scan { Scanner }
+import ../rules/notation { Length, Mark, ticks_per_beat }
+import ../rules/note { Accidental, Letter, Note, Octave }
+import ./key { Key }
+import ./symbols { Symbol, as_played }
+
+const whole_note = F64(4 * ticks_per_beat)
+const digits = ascii_set("0123456789")
+const ignored = ascii_set(" \t\r\\`~.)HLMPTuv")
+
+pub data Unreadable { near: Text }
+
+// A note, a chord, or a rest if it has no notes. `units` is its length as it's written.
+data Written { notes: List<Note>, units: F64 }
+
+data Reader {
+  key: Key = Key {},
+  // In ticks. The meter sets the unit of length only if the tune doesn't.
+  unit: F64? = none,
+  meter_unit: F64 = whole_note / 8.0,
+  // An accidental lasts until the end of its bar.
+  accidentals: Map<Letter, Accidental> = Map(),
+  triplet_notes_left: Int = 0,
+  next_stretch: F64 = 1.0,
+  symbols: List<Symbol> = [],
+}
+
+// Every tune in ABC has a line that gives its key.
+pub fn is_abc(text: Str) -> Bool { text.lines().any(line => line.trim().starts_with("K:")) }
+
+pub fn read(text: Str) -> List<Mark> fails Unreadable {
+  var reader = Reader {}
+  for whole_line in text.lines() {
+    line = whole_line.cut('%').0.trim()
+    if is_field(line) { reader.read_field(line) } else { reader.read_music(line) }
+  }
+
+  as_played(reader.symbols)
+}
+
+// A line such as "G:|" is a note and a repeat.
+fn is_field(text: Str) -> Bool {
+  text.bytes is ['A'..='Z' | 'w', ':', ..] and not text[2..].starts_with("|")
+}
+
+fn Reader.read_field(edit self, field: Str) {
+  value = field[2..].trim()
+  match field[0] {
+    'K' => @key = Key.parse(value) else fail Unreadable { near: field }
+    'L' => @unit = whole_note * (ratio(value) else fail Unreadable { near: field })
+    'M' => if ratio(value) is some(meter) and meter < 0.75 and @symbols.is_empty() {
+      @meter_unit = whole_note / 16.0
+    }
+
+    // A second voice or a second tune mustn't be run on to the end of the first.
+    'V' | 'X' => if not @symbols.is_empty() { fail Unreadable { near: field } }
+    else => return
+  }
+}
+
+fn ratio(text: Str) -> F64? {
+  (above, below) = text.cut('/')
+  (try above.to_float()) / (try (try below).to_float())
+}
+
+fn Reader.read_music(edit self, line: Str) {
+  if line.is_empty() { return }
+  var scanner = scan.new(line)
+  while not scanner.is_at_end() {
+    if scanner.eat("(3") {
+      @triplet_notes_left = 3
+    } else if scanner.eat("-") {
+      @symbols.push(:tie)
+    } else if read_bar(edit scanner) is some(signs) {
+      @symbols.append(signs)
+      @accidentals = Map()
+    } else if not skip_ornament(edit scanner) {
+      @read_sound(edit scanner)
+    }
+  }
+
+  @symbols.push(:mark(:line_break))
+}
+
+// Each sign comes before any that it begins with.
+const bar_signs: List<(Text, List<Symbol>)> = [
+  (":||:", [:repeat_end, :repeat_start]),
+  (":|:", [:repeat_end, :repeat_start]),
+  ("::", [:repeat_end, :repeat_start]),
+  (":|2", [:repeat_end]),
+  (":|]", [:repeat_end]),
+  (":|", [:repeat_end]),
+  ("||:", [:repeat_start]),
+  ("|:", [:repeat_start]),
+  ("|1", [:first_ending]),
+  ("[1", [:first_ending]),
+  ("||", [:double_bar]),
+  ("|]", [:double_bar]),
+  ("|2", [:mark(:bar)]),
+  ("[2", [:mark(:bar)]),
+  ("|", [:mark(:bar)]),
+]
+
+fn read_bar(edit scanner: Scanner) -> List<Symbol>? {
+  for (sign, meaning) in bar_signs {
+    if scanner.eat(sign) { return meaning }
+  }
+
+  none
+}
+
+fn skip_ornament(edit scanner: Scanner) -> Bool {
+  for (open, close) in [("\"", "\""), ("!", "!"), ("\{", "}")] {
+    if scanner.rest.strip_prefix(open) is some(inside) and inside.contains(close) {
+      _ = scanner.eat(open)
+      _ = scanner.eat_until_text(close)
+      return scanner.eat(close)
+    }
+  }
+
+  scanner.eat("(") or not scanner.eat_while(ignored).is_empty()
+}
+
+fn Reader.read_sound(edit self, edit scanner: Scanner) {
+  refusal = Unreadable { near: scanner.rest.first_bytes(12) }
+  written = @read_chord(edit scanner) else fail refusal
+  ticks = written.units * (@unit else @meter_unit) * @read_stretch(edit scanner)
+  length = Length.of(ticks.round().to_int() else fail refusal) else fail refusal
+  @symbols.push(
+    :mark(if written.notes.is_empty() { :rest(length) } else { :notes(written.notes, length) })
+  )
+}
+
+// What triplets and dotted pairs, such as "A>B", do to the length of the note that was just read.
+fn Reader.read_stretch(edit self, edit scanner: Scanner) -> F64 {
+  dotted = if scanner.eat(">") { 1.5 } else if scanner.eat("<") { 0.5 } else { 1.0 }
+  stretch = dotted * replace(edit @next_stretch, 2.0 - dotted)
+  if @triplet_notes_left == 0 { return stretch }
+  @triplet_notes_left -= 1
+  stretch * 2.0 / 3.0
+}
+
+fn Reader.read_chord(edit self, edit scanner: Scanner) -> Written? {
+  if scanner.eat("z") {
+    return Written { notes: [], units: read_units(edit scanner) }
+  }
+
+  if not scanner.eat("[") { return @read_note(edit scanner) }
+  var chord = try @read_note(edit scanner)
+  while not scanner.eat("]") { chord.notes.append((try @read_note(edit scanner)).notes) }
+  chord.units *= read_units(edit scanner)
+  chord
+}
+
+fn Reader.read_note(edit self, edit scanner: Scanner) -> Written? {
+  sign = read_accidental(edit scanner)
+  name = "{try scanner.next()}"
+  letter = try Letter.from_name(name.lower_ascii())
+  var octave = if name == letter.title { 4 } else { 5 }
+  while scanner.eat("'") { octave += 1 }
+  while scanner.eat(",") { octave -= 1 }
+
+  if sign is some(written) { @accidentals[letter] = written }
+  accidental = @accidentals.get(letter) else @key.accidental(letter)
+  note = Note { letter, accidental, octave: try Octave.of(octave) }
+  Written { notes: [note], units: read_units(edit scanner) }
+}
+
+fn read_accidental(edit scanner: Scanner) -> Accidental? {
+  if scanner.eat("^") { return :sharp }
+  if scanner.eat("_") { return :flat }
+  if scanner.eat("=") { :natural } else { none }
+}
+
+// Reads a length such as "3", "3/2" or "/", which is a half.
+fn read_units(edit scanner: Scanner) -> F64 {
+  var units = scanner.eat_while(digits).to_float() else 1.0
+  while scanner.eat("/") { units /= (scanner.eat_while(digits).to_float() else 2.0) }
+  units
+}

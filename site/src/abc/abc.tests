@@ -1,0 +1,44 @@
+fn converted(music: Str, in_key: Str = "C") -> Text {
+  notation.print(read("X:1\nT:A test\nL:1/4\nK:{in_key}\n{music}"))
+}
+
+test "octaves, lengths, rests and chords" {
+  expect converted("C, C c c' z2 D/ E3/2 [CE]2") == "C3 C4 C5 C6 -:2 D4:1/2 E4:3/2 C4+E4:2"
+  expect converted("A>B A<B (3CDE F") == "A4:3/2 B4:1/2 A4:1/2 B4:3/2 C4:2/3 D4:2/3 E4:2/3 F4"
+}
+
+test "the unit is an eighth, or a sixteenth in a short meter" {
+  expect notation.print(read("M:6/8\nK:C\nC")) == "C4:1/2"
+  expect notation.print(read("M:2/4\nK:C\nC")) == "C4:1/4"
+}
+
+test "the key and the mode set the sharps and flats" {
+  expect converted("FCGB", in_key: each("D", "Edor", "A mixolydian", "Bm")) == "F#4 C#4 G4 B4"
+  expect converted("BEAF", in_key: each("Bb", "Gmin")) == "Bb4 Eb4 A4 F4"
+}
+
+test "an accidental lasts to the bar line, or over it by a tie" {
+  expect converted("=F F | F", in_key: "G") == "F4 F4 | F#4"
+  expect converted("^G- | G G") == "G#4:2 | G4"
+}
+
+test "repeats and their endings are written out" {
+  expect converted("C |: D | E :| F") == "C4 | D4 | E4 | D4 | E4 | F4"
+  expect converted("C |1 D :|2 E || F :|") == "C4 | D4 | C4 | E4 | F4 | F4"
+  expect converted("|: C :: D :|") == "C4 | C4 | D4 | D4"
+}
+
+test "ornaments, guitar chords, slurs and comments are left out" {
+  expect converted(`"Am"~A {g}(B c) !trill!d % e`) == "A4 B4 C5 D5"
+}
+
+test "what isn't understood is refused" {
+  expect converted(
+    each("C ^^D", "(5CDEFG", "[CE", "C\nV:2\nE", "C\nX:2", "C0", "C \"D")
+  ) fails Unreadable { .. }
+  expect converted("C", in_key: "D ^g") fails Unreadable { near: "K:D ^g" }
+}
+
+test "any text is read or refused, without a panic" (music: Text, in_key: Text) {
+  _ = converted(music, in_key: each("C", in_key)) catch _ { return }
+}
