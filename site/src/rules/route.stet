@@ -84,7 +84,12 @@ fn first_routes(stage: Stage, air: Int, openings: [Position]) -> List<Route> {
 fn later_routes(stage: Stage, air: Int, previous: Stage, so_far: [Route]) -> List<Route> {
   var routes = List<Route>()
   for parent, route in so_far {
-    starts = [route.end] + copy breathing_marks
+    // A breath forgets where the bellows were, so only each grip's cheapest route needs to try one.
+    var starts: List<Position> = [route.end]
+    if so_far.find_where(other => other.choice.grip == route.choice.grip) == parent {
+      starts.extend(breathing_marks)
+    }
+
     for number, grip in stage.grips {
       spent = route.cost + finger_cost(previous.grips[route.choice.grip], grip)
       for start in starts {
@@ -106,6 +111,7 @@ fn leg(stage: Stage, grip: Int, air: Int, before: Position, start: Position) -> 
   Route { choice: Choice { grip, start }, end, cost }
 }
 
+// Keeps one of each set of routes that count as the same, and puts the cheapest first.
 fn thinned(routes: [Route]) -> List<Route> {
   var best = Map<Int, Route>()
   for route in routes {
@@ -113,13 +119,12 @@ fn thinned(routes: [Route]) -> List<Route> {
     if route.cost < kept.cost { kept = route }
   }
 
-  best.values()
+  best.values().sorted_by(route => route.cost)
 }
 
 fn trace_back(layers: [List<Route>]) -> List<Choice> {
   last = layers.last() else return []
-  var route =
-    last.min_by(it => it.cost) else panic("a playable chord fits at one end of the travel")
+  var route = last.first() else panic("a playable chord fits at one end of the travel")
   var choices: List<Choice> = [route.choice]
   for i in reverse 0..layers.size - 1 {
     route = layers[i][route.parent]

@@ -38,14 +38,7 @@ li.bar { box-shadow: -1px 0 0 #ffffff30; }
 .step[aria-current="true"] { z-index: 1; border-radius: 6px; background: #ffffff1a; box-shadow: 0 0 0 2px var(--tone); }
 
 /* This bar fills as the lit chord is played. */
-button[aria-current="true"]::after {
-  content: "";
-  position: absolute;
-  inset: 0 auto 0 0;
-  width: var(--played);
-  background: var(--tone);
-  opacity: 0.25;
-}
+.progress { position: absolute; inset: 0 auto 0 0; background: var(--tone); opacity: 0.25; }
 
 button.step { cursor: pointer; }
 button.step:hover { background: #ffffff12; }

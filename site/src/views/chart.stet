@@ -3,6 +3,8 @@
 import ../rules/bellows { Position, percent_open }
 import ../rules/move { Cue, Move }
 
+const moves_in_sight = 40
+
 // Widths are in pixels.
 fn silence_width(move: Move) -> Int {
   if move.breath() is not none { 64 } else if move.chord.pause > 0 { 18 } else { 0 }
@@ -13,8 +15,11 @@ fn notes_width(move: Move) -> Int {
   max(min(34 + move.chord.milliseconds / 30, 160), 12 + 28 * move.grip.buttons.size)
 }
 
-pub view Chart(moves: [Move], cue: Cue?, on.pick: Size, ...div) {
+pub view Chart(moves: [Move], cue: Cue?, percent_played: Int, on.pick: Size) {
   live reached = cue?.index
+
+  // Every move ahead shifts a little with each note of a practice, so the far ones aren't drawn.
+  live drawn_count = @reached.map(index => min(index + moves_in_sight, moves.size)) else moves.size
 
   // This scrolls only the chart. scroll_into_view would also move the page, under someone's
   // fingers.
@@ -26,10 +31,10 @@ pub view Chart(moves: [Move], cue: Cue?, on.pick: Size, ...div) {
     Window.scroll("moves", out_of_sight.sum(move => silence_width(move) + notes_width(move)), 0)
   }
 
-  <div class="chart" ...>
+  <div class="chart">
     <div class="axis" aria-hidden="true"><span>"open"</span><span>"shut"</span></div>
     <ol id="moves" aria-label="The fingering">
-      for i, move in moves key i {
+      for i, move in moves[..@drawn_count] key i {
         <li id="move-{i}" class.bar={move.chord.starts_bar} class.played={i < (@reached else 0)}>
           if move.breath() is not none {
             <Breath move={move} is_lit={@reached == i and cue?.is_breath == true}/>
@@ -42,7 +47,9 @@ pub view Chart(moves: [Move], cue: Cue?, on.pick: Size, ...div) {
             move={move}
             is_lit={@reached == i and cue?.is_breath == false}
             on.click={on.pick(i)}
-          />
+          >
+            <span class="progress" style.width="{percent_played}%"></span>
+          </Notes>
         </li>
       }
     </ol>
@@ -60,7 +67,8 @@ view Breath(move: Move, is_lit: Bool) {
   </span>
 }
 
-view Notes(move: Move, is_lit: Bool, ...button) {
+// The children are drawn only while the chord is lit.
+view Notes(move: Move, is_lit: Bool, children: view(), ...button) {
   direction = move.grip.direction
 
   <button
@@ -76,6 +84,7 @@ view Notes(move: Move, is_lit: Bool, ...button) {
       for button in move.grip.buttons key button.cap() { <kbd>{button.cap()}</kbd> }
     </span>
     <small>{move.chord.notes.map(note => note.name()).join(" ")}</small>
+    if is_lit { children() }
   </button>
 }
 

@@ -20,7 +20,7 @@ pub view Coach() {
         moves={player.moves}
         cue={player.cue}
         on.pick={practice(value)}
-        style.--played="{player.percent_played}%"
+        percent_played={player.percent_played}
       />
     } else if book.troubles.is_empty() {
       <p class="waiting">"Enter a tune, and the coach will plan its pushes, pulls and breaths."</p>
