@@ -14,7 +14,7 @@
   color-scheme: dark;
 }
 
-body { background: #14100e; }
+html, body { background: #14100e; }
 
 /* Whatever is about a push, a pull or the air valve takes its color from --tone. */
 .push { --tone: var(--push); }
@@ -34,7 +34,7 @@ main {
 
 main > header { display: flex; flex-wrap: wrap; align-items: center; justify-content: space-between; gap: 0.5rem; }
 h1 { margin: 0; font-size: 1.7rem; font-weight: 600; }
-h2 { margin: 0; font-size: 1.25rem; font-weight: 600; }
+h2 { margin: 0; font: 600 1.35rem / 1.3 var(--font-heading); }
 h1 span { color: var(--tone); font-style: italic; }
 
 main > section { padding: 0.9rem 1.1rem; border: 1px solid var(--line); border-radius: 14px; background: var(--panel); }
@@ -48,7 +48,7 @@ main > section { padding: 0.9rem 1.1rem; border: 1px solid var(--line); border-r
 .stage { position: relative; }
 
 @media (width >= 1100px) {
-  main { grid-template-columns: minmax(0, 1fr) 22rem; }
+  main { grid-template-columns: minmax(0, 1fr) 22rem; grid-template-rows: auto auto 1fr; }
   main > header { grid-column: 1 / -1; }
   #instrument, #coach { grid-column: 1; }
   #editor { grid-area: 2 / 2 / 4; }

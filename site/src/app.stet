@@ -11,6 +11,7 @@ import ./views/coach { Coach }
 import ./views/editor { Editor }
 import ./views/fingerboard { Fingerboard }
 import ./views/readout { Readout }
+import ./views/tips { Tips }
 
 with speaker.Audio = speaker.BrowserAudio {}
 
@@ -37,6 +38,7 @@ view Page() {
     </section>
     <Coach/>
     <Editor/>
+    <Tips/>
     <toasts.ToastList/>
   </main>
 }

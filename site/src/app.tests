@@ -64,3 +64,19 @@ test "a browser that can't make sound is told so" {
   tab.press("d")
   expect tab.is_visible("There's no sound, which needs a recent browser and an https address.")
 }
+
+test "the page fits a phone, and a laptop shows the instrument and the chart together" {
+  set_time_limit(120s)
+  tab = open_tab("/")
+  chart = tab.bounding_box(css("#moves"))
+  expect chart.y + chart.height < 800.0
+  for width in [360, 700, 1100] {
+    tab.resize(width, 800)
+    expect not tab.overflows_horizontally(css("html, #instrument, #editor"))
+  }
+}
+
+test "clicking and typing at random breaks nothing" {
+  set_time_limit(120s)
+  open_tab("/").run_random_steps(40)
+}

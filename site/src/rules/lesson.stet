@@ -58,7 +58,7 @@ pub fn Lesson.hear(edit self, motion: Motion, milliseconds: Size) {
   if @credit >= air or (not is_right and 3 * @credit >= air) {
     @lingering = if is_right { heard } else { [] }
     @move_on(motion.to)
-  } else if not is_right and is_out_of_date(move, air, motion) {
+  } else if not is_right and @is_out_of_date(move, air, motion) {
     @ahead = @ahead.resumed_at(motion.to)
   }
 }
@@ -69,9 +69,10 @@ fn Lesson.move_on(edit self, position: Position) {
   @credit = 0
 }
 
-// While the bellows are moving, the plan is left alone unless what's lit has become wrong.
-fn is_out_of_date(move: Move, air: Int, motion: Motion) -> Bool {
-  if motion.direction() is none { return motion.to != move.before }
+// While the bellows are moving, or a chord is partly played, the plan is left alone unless what's
+// lit has become wrong.
+fn Lesson.is_out_of_date(self, move: Move, air: Int, motion: Motion) -> Bool {
+  if motion.direction() is none and @credit == 0 { return motion.to != move.before }
   if move.breath() is not none { return not still_breathes(move, air, motion.to) }
-  air > room(motion.to, move.grip.direction)
+  air - @credit > room(motion.to, move.grip.direction)
 }

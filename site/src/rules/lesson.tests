@@ -74,6 +74,15 @@ test "wasting air brings a breath before it has run out, and taking it lights th
   expect pupil.lit() == "0: C4"
 }
 
+test "a pause in a long note doesn't bring a breath that the rest of it can do without" {
+  var pupil = Pupil(:one_row, slow_tune("C:6"))
+  pupil.play("D", :push, 1000)
+  pupil.play("", :push, 100)
+  expect pupil.lit() == "0: C4"
+  pupil.play("D", :push, 5000)
+  expect pupil.lit() == "done"
+}
+
 type Reaction = Int where 20 <= it <= 600
 type Touch = Int where 10 <= it <= 100
 

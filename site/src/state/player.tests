@@ -15,7 +15,9 @@ test "practice lights each move as it's reached, and waits for the right one" {
   expect tab.attribute(css(".mark"), "d") == "M 706 4 l -7 13 h 14 z"
   _ = hold(tab, "space right", time: 1100ms)
   expect text_of(tab, ".lit kbd") == "F / ←"
-  _ = hold(tab, "f left", time: 2s)
+  _ = hold(tab, "f left", time: 1025ms)
+  expect tab.attribute(css(".progress"), "style") == "width: 20%;"
+  _ = hold(tab, "f left", time: 1s)
   expect text_of(tab, ".lit kbd") == "F / →"
   _ = hold(tab, "g right", time: 500ms)
   expect text_of(tab, "[aria-current=true]") == "Pull F F4"

@@ -32,7 +32,7 @@ svg.held { cursor: grabbing; }
 .air-left { stroke: var(--tone); }
 .bead { fill: var(--tone, var(--brass)); }
 .mark { fill: var(--air); }
-.rail-end { fill: var(--muted-foreground); font-size: 13px; }
+.rail-end { fill: var(--muted-foreground); font-size: 16px; }
 
 /* The readout moves below a narrow picture, so the space that's kept for it is cropped away. */
 @container (width < 760px) {
@@ -41,5 +41,5 @@ svg.held { cursor: grabbing; }
 
 /* In a short window the picture shrinks, to keep the coach's chart in sight. */
 @container (width >= 760px) {
-  svg { width: clamp(32rem, (100dvh - 535px) * 900 / 284, 100%); margin-inline: auto; }
+  svg { width: clamp(32rem, (100dvh - 545px) * 900 / 284, 100%); margin-inline: auto; }
 }

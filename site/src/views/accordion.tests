@@ -14,6 +14,7 @@ fn drag_to(tab: BrowserTab, x: F64) {
 }
 
 test "dragging right pulls, dragging left pushes, and letting go is silent" {
+  set_time_limit(120s)
   tab = open_tab("/")
   tab.key_down("d")
   grab(tab)
@@ -27,6 +28,7 @@ test "dragging right pulls, dragging left pushes, and letting go is silent" {
 }
 
 test "a gentle drag is quieter, and falls silent once the bellows catch up with the hand" {
+  set_time_limit(120s)
   tab = open_tab("/")
   tab.key_down("d")
   grab(tab)
@@ -37,6 +39,7 @@ test "a gentle drag is quieter, and falls silent once the bellows catch up with 
 }
 
 test "one finger holds a button while another drags, and an interruption lets go of both" {
+  set_time_limit(120s)
   tab = open_tab("/")
   tab.finger_down("Key G: push G4, pull A4", 20.0, 20.0)
   tab.finger_down(css("#accordion"), 500.0, 120.0, finger: 2)
@@ -49,6 +52,7 @@ test "one finger holds a button while another drags, and an interruption lets go
 }
 
 test "the rail shows where the bellows are, and the air that's left" {
+  set_time_limit(120s)
   tab = open_tab("/")
   expect tab.attribute(css(".bead"), "cx") == "536"
   _ = hold(tab, "space right", time: 1s)

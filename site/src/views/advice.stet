@@ -47,7 +47,7 @@ pub view Advice() {
     } else if player.mode is :practicing(_) {
       <strong>"That's the whole tune. Well played!"</strong>
     } else {
-      "Hold a button and drag the bellows: left to "
+      "Hold a key and drag the bellows: left to "
       <b class="push">"push"</b>
       " its top note, right to "
       <b class="pull">"pull"</b>" its bottom note."

@@ -41,13 +41,18 @@ view Transport() {
 }
 
 fn listen() {
-  speaker.wake()
+  get_ready()
   player.listen()
 }
 
 fn practice(first: Size) {
-  speaker.wake()
+  get_ready()
   player.practice(first)
+}
+
+fn get_ready() {
+  speaker.wake()
+  Window.scroll_into_view("instrument")
 }
 
 fn summary(moves: [Move]) -> Text {

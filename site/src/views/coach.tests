@@ -1,4 +1,4 @@
-import test_tabs { css, wait }
+import test_tabs { css, open_tab, wait }
 import ../helpers { NoAudio, open_tune, percent_open, sounding, text_of }
 import ../state/speaker { Audio }
 
@@ -54,4 +54,15 @@ test "listening ends at Stop, or when the plan changes" {
   tab.click(each("Stop", "Soft", "B/C", "First scale"))
   wait(100ms)
   expect sounding(tab) == "–" and tab.count(css(".lit")) == 0
+}
+
+test "the chart scrolls to keep the lit move in sight" {
+  set_time_limit(120s)
+  tab = open_tab("/")
+  tab.set_reduced_motion(true)
+  tab.set_frame_rate(10)
+  tab.click("Listen")
+  wait(14s)
+  expect tab.bounding_box(css("[aria-current=true]")).overlaps(tab.bounding_box(css("#moves")))
+  expect not tab.bounding_box(css("#move-0")).overlaps(tab.bounding_box(css("#moves")))
 }

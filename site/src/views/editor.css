@@ -2,7 +2,7 @@ section { display: flex; flex-direction: column; gap: 0.85rem; }
 
 header { display: flex; align-items: baseline; justify-content: space-between; }
 
-.songs { display: grid; grid-template-columns: repeat(auto-fit, minmax(8rem, 1fr)); gap: 0.35rem; }
+.songs { display: grid; grid-template-columns: repeat(auto-fit, minmax(7.3rem, 1fr)); gap: 0.35rem; }
 .songs [aria-pressed="true"] { border-color: var(--brass); background: #e3b55322; color: var(--brass); }
 
 textarea {
@@ -33,7 +33,7 @@ textarea::placeholder { color: #6d6150; }
 
 .troubles p { width: 100%; margin: 0; color: #ffc2b5; }
 
-#notation { display: grid; grid-template-columns: auto 1fr auto 1fr; gap: 0.15rem 0.6rem; margin: 0; font-size: 0.78rem; }
+#notation { display: grid; grid-template-columns: auto 1fr auto 1fr; align-items: baseline; gap: 0.15rem 0.6rem; margin: 0; font-size: 0.78rem; }
 #notation dt { color: var(--brass); font-family: ui-monospace, monospace; }
 #notation dd { margin: 0; color: var(--muted-foreground); white-space: nowrap; }
 

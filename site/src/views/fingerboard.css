@@ -25,7 +25,7 @@
   line-height: 1;
   cursor: pointer;
   touch-action: none;
-  transition: translate 40ms, box-shadow 80ms;
+  transition: translate 40ms;
 }
 
 .pad[aria-pressed="true"] { translate: 0 3px; --edge: 0; }
