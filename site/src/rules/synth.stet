@@ -35,7 +35,14 @@ fn sawtooth(phase: F64, step: F64) -> F64 {
   2.0 * phase - 1.0 + just_after * just_after - just_before * just_before
 }
 
-data Voice { pitch: Pitch, in_tune: Reed, sharp: Reed, is_blown: Bool = true, level: F64 = 0.0 }
+data Voice {
+  pitch: Pitch,
+  in_tune: Reed,
+  sharp: Reed,
+  is_blown: Bool = true,
+  level: F64 = 0.0,
+  lifted_for: F64 = 0.0,
+}
 
 fn Voice.new(pitch: Pitch, rate: F64) -> Voice {
   hertz = 440.0 * 2.0.pow(F64(pitch - 69) / 12.0)
@@ -49,8 +56,9 @@ fn Voice.new(pitch: Pitch, rate: F64) -> Voice {
   }
 }
 
-fn Voice.next(edit self, is_lifted: Bool, rate: F64) -> F64 {
-  if @is_blown and not is_lifted {
+fn Voice.next(edit self, rate: F64) -> F64 {
+  @lifted_for = max(@lifted_for - 1.0 / rate, 0.0)
+  if @is_blown and @lifted_for == 0.0 {
     @level += (1.0 - @level) / (attack * rate)
   } else {
     @level -= @level / (release * rate)
@@ -65,7 +73,6 @@ pub type Synth {
   voices: List<Voice> = [],
   wanted_pressure: F64 = 0.0,
   pressure: F64 = 0.0,
-  lifted_for: F64 = 0.0,
   muffled: F64 = 0.0,
 }
 
@@ -81,7 +88,10 @@ pub fn Synth.play(edit self, sound: Sound) {
   if not sound.pitches.is_empty() { @wanted_pressure = F64(sound.pressure) / 100.0 }
 }
 
-pub fn Synth.strike_again(edit self) { @lifted_for = lift }
+// Puts a gap in the notes that are sounding now. Any that start afterward don't wait for it.
+pub fn Synth.strike_again(edit self) {
+  for edit voice in @voices { voice.lifted_for = lift }
+}
 
 pub fn Synth.fill(edit self, edit block: [F32]) {
   for edit sample in block { sample = F32(@next()) }
@@ -90,10 +100,9 @@ pub fn Synth.fill(edit self, edit block: [F32]) {
 
 fn Synth.next(edit self) -> F64 {
   if @voices.is_empty() { return 0.0 }
-  @lifted_for = max(@lifted_for - 1.0 / @rate, 0.0)
   @pressure += (@wanted_pressure - @pressure) / (swell * @rate)
   var mix = 0.0
-  for edit voice in @voices { mix += voice.next(@lifted_for > 0.0, @rate) }
+  for edit voice in @voices { mix += voice.next(@rate) }
 
   // A reed that's blown harder is brighter as well as louder.
   cutoff = tau * (1100.0 + 3200.0 * @pressure)

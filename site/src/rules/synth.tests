@@ -63,3 +63,11 @@ test "a note that's struck again has a gap before it" {
   gap = peak(listen(edit synth, 5))
   expect peak(listen(edit synth, 100)) > 10.0 * gap
 }
+
+test "a new note doesn't wait for that gap" {
+  var synth = playing([69], 50)
+  synth.strike_again()
+  synth.play(Sound { pitches: [72], pressure: 50 })
+  _ = listen(edit synth, 30)
+  expect peak(listen(edit synth, 5)) > 0.1
+}

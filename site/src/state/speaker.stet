@@ -55,7 +55,7 @@ task follow_player {
     (latest, stroke) = (copy player.motion.sound, @recital_stroke)
     await reeds.run((edit it) => it.play(latest))
     await until player.motion.sound != latest or @recital_stroke != stroke
-    if player.motion.sound == latest { await reeds.run((edit it) => it.strike_again()) }
+    if @recital_stroke != stroke { await reeds.run((edit it) => it.strike_again()) }
   }
 }
 
