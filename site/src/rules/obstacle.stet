@@ -3,13 +3,23 @@ import ./bellows { Loudness, travel }
 import ./grip { can_finger, has_pitch }
 import ./note { Note }
 import ./tune { Chord }
-import ./tuning { Button }
+import ./tuning { Button, Direction }
 
 pub fn air_for(chord: Chord, loudness: Loudness) -> Int {
   chord.notes.size * loudness.pressure * chord.milliseconds
 }
 
 pub fn can_play(box: [Button], chord: Chord, loudness: Loudness) -> Bool {
+  // Only the instrument limits what can be played.
+  spec has_buttons = any direction: Direction {
+    every note in chord.notes {
+      any button in box { button.pitch(direction) == note.pitch() }
+    }
+  }
+
+  claim result
+    == (has_buttons and chord.notes.size * loudness.pressure * chord.milliseconds <= travel)
+
   can_finger(box, chord.pitches()) and air_for(chord, loudness) <= travel
 }
 
