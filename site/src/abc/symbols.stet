@@ -59,6 +59,6 @@ fn prolong(edit marks: List<Mark>, tied: Mark) -> Bool {
   }
 
   total = Length.of(Int(length) + extra) else return false
-  marks[at] = :notes(held, total)
+  marks[at] = :notes(copy held, total)
   true
 }
