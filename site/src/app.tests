@@ -80,3 +80,9 @@ test "clicking and typing at random breaks nothing" {
   set_time_limit(120s)
   open_tab("/").run_random_steps(40)
 }
+
+test "each button shows its push note, its key and its pull note" {
+  tab = open_tab("/")
+  expect tab.texts(css(".inner .note-button"))[2..5] == ["C4 D D4", "E4 F F4", "G4 G A4"]
+  expect text_of(tab, ".bass .note-button") == "C2 Z G2 / G2 X D2 / F2 C F2 / E2 V A2"
+}
