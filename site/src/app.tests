@@ -86,3 +86,17 @@ test "each button shows its push note, its key and its pull note" {
   expect tab.texts(css(".inner .note-button"))[2..5] == ["C4 D D4", "E4 F F4", "G4 G A4"]
   expect text_of(tab, ".bass .note-button") == "C2 Z G2 / G2 X D2 / F2 C F2 / E2 V A2"
 }
+
+test "every key of every box plays the two notes that its button shows" {
+  set_time_limit(120s)
+  (box, button_count) = each(("G/C", 25), ("D/G", 25), ("B/C", 25), ("One-row C", 11))
+  tab = open_tab("/")
+  tab.click(box)
+  labels = tab.texts(css(".note-button"))
+  expect labels.size == button_count
+  for label in labels {
+    cap = label.words().list()[1]
+    key = cap.lower_ascii()
+    expect "{hold(tab, "{key} left")} {cap} {hold(tab, "{key} right")}" == label
+  }
+}
