@@ -105,6 +105,17 @@ pub fn without_last_word(text: Str) -> Text {
 
 // Returns none if a note would become too high or too low to write.
 pub fn transposed(marks: [Mark], semitones: Int) -> List<Mark>? {
+  claim if result is some(moved) {
+    moved.size == marks.size and every i, mark in marks { is_moved(mark, moved[i], semitones) }
+  }
+
+  // The notes that can be written run from C0 to B9.
+  claim (result is not none) == every mark in marks {
+    if mark is :notes(notes, _) {
+      every note in notes { 12 <= note.pitch() + semitones < 132 }
+    }
+  }
+
   var moved = List<Mark>()
   for mark in marks {
     if mark is :notes(notes, length) {
@@ -117,4 +128,13 @@ pub fn transposed(marks: [Mark], semitones: Int) -> List<Mark>? {
   }
 
   moved
+}
+
+// Whether every note has moved by the same interval, and nothing else has changed.
+spec fn is_moved(before: Mark, after: Mark, semitones: Int) -> Bool {
+  :notes(notes, length) = before else return after == before
+  after is :notes(shifted, kept_length)
+    and kept_length == length
+    and shifted.size == notes.size
+    and every i, note in notes { shifted[i].pitch() == note.pitch() + semitones }
 }

@@ -38,6 +38,17 @@ test "transposing moves the notes, and keeps everything else" {
   expect transposed(parse("C0"), -1) is none
 }
 
+// A transposed tune is printed into the editor and read again, which its proof doesn't cover.
+test "a printed tune reads back" (written: List<(Note, Note, Length, Bool)>) {
+  var marks = List<Mark>()
+  for (low, high, length, ends_line) in written {
+    marks.extend([:rest(length), if ends_line { :line_break } else { :bar }])
+    marks.push(:notes(if low.pitch() == high.pitch() { [low] } else { [low, high] }, length))
+  }
+
+  expect parse(print(marks)) == marks
+}
+
 test "removing the last word leaves the notes before it" {
   expect without_last_word(each("C D E:2 ", "C D|E", "C D |", "C D\nE♭")) == "C D"
   expect without_last_word(each("C", " ")) == ""

@@ -2,6 +2,7 @@
 import ./bellows { Loudness }
 import ./notation { Mark, transposed }
 import ./obstacle { can_play }
+import ./plan { Plan }
 import ./tune { Chord, Tempo, chords_of }
 import ./tuning { Tuning }
 
@@ -30,6 +31,15 @@ pub fn remedies_for(
   tuning: Tuning,
   loudness: Loudness,
 ) -> List<Remedy> {
+  claim every remedy in result { works(remedy, marks, tempo, tuning, loudness) }
+
+  // An unplayable tune is offered something, if another loudness or another box would do.
+  spec written = chords_of(marks, tempo)
+  claim if result.is_empty() and not is_playable(written, tuning, loudness) {
+    (every softer: Loudness { not is_playable(written, tuning, softer) })
+      and every other: Tuning { not is_playable(written, other, loudness) }
+  }
+
   chords = chords_of(marks, tempo)
   if is_playable(chords, tuning, loudness) { return [] }
 
@@ -49,6 +59,22 @@ pub fn remedies_for(
   found
 }
 
+// Whether the tune can be played once this one change has been made.
+spec fn works(
+  remedy: Remedy,
+  marks: [Mark],
+  tempo: Tempo,
+  tuning: Tuning,
+  loudness: Loudness,
+) -> Bool {
+  match remedy {
+    :soften(softer) => is_playable(chords_of(marks, tempo), tuning, softer)
+    :change_box(other) => is_playable(chords_of(marks, tempo), other, loudness)
+    :transpose(semitones) => transposed(marks, semitones) is some(moved)
+      and is_playable(chords_of(moved, tempo), tuning, loudness)
+  }
+}
+
 fn nearest_key(marks: [Mark], tempo: Tempo, tuning: Tuning, loudness: Loudness) -> Int? {
   for distance in 1..=widest_transposition {
     for semitones in [distance, -distance] {
@@ -61,6 +87,10 @@ fn nearest_key(marks: [Mark], tempo: Tempo, tuning: Tuning, loudness: Loudness) 
 }
 
 fn is_playable(chords: [Chord], tuning: Tuning, loudness: Loudness) -> Bool {
+  claim if Plan.of(tuning.buttons(), chords, loudness) returns fingering {
+    result == (fingering is not none)
+  }
+
   box = tuning.buttons()
   chords.all(chord => can_play(box, chord, loudness))
 }
