@@ -24,6 +24,8 @@ pub fn can_play(box: [Button], chord: Chord, loudness: Loudness) -> Bool {
 }
 
 fn has_note(box: [Button], note: Note) -> Bool {
+  claim result == box.any(button => button.push == note.pitch() or button.pull == note.pitch())
+
   has_pitch(box, note.pitch(), :push) or has_pitch(box, note.pitch(), :pull)
 }
 
@@ -51,6 +53,23 @@ fn without_repeats<T: Equal + Copy>(items: [T]) -> List<T> {
 
 // A sentence for each kind of obstacle that the tune has, which names the notes at fault.
 pub fn explain(box: [Button], chords: [Chord], loudness: Loudness) -> List<Text> {
+  // Every tune that's refused gets a reason, and no other does.
+  claim result.is_empty() == chords.all(chord => can_play(box, chord, loudness))
+
+  // The first sentence lists the missing notes, and nothing else.
+  spec names = missing_notes(box, chords).map(note => note.name())
+  claim if not names.is_empty() {
+    result.size > 0 and result[0] == "Not on this box: {without_repeats(names).join(", ")}."
+  }
+
+  // Nobody is left to guess which note or chord is at fault.
+  claim every note in missing_notes(box, chords) { mentions(result, note.name()) }
+  claim every chord in chords {
+    if chord.notes.all(note => has_note(box, note)) and not can_play(box, chord, loudness) {
+      mentions(result, chord.name())
+    }
+  }
+
   missing = missing_notes(box, chords)
   on_box = chords.filter(chord => chord.notes.all(note => has_note(box, note)))
   split = on_box.filter(chord => not can_finger(box, chord.pitches()))
@@ -60,6 +79,12 @@ pub fn explain(box: [Button], chords: [Chord], loudness: Loudness) -> List<Text>
     + listed("Longer than the bellows last at this loudness", breathless.map(chord => chord.name()))
 }
 
+spec fn mentions(sentences: [Text], name: Str) -> Bool {
+  any sentence in sentences { sentence.contains(name) }
+}
+
 fn listed(trouble: Str, names: [Text]) -> List<Text> {
+  claim every name in names { mentions(result, name) }
+
   if names.is_empty() { [] } else { ["{trouble}: {without_repeats(names).join(", ")}."] }
 }
