@@ -74,6 +74,11 @@ pub fn squeeze(from: Position, hands: Hands, milliseconds: Size) -> Motion {
   claim min(from, hands.arm.toward) <= result.to <= max(from, hands.arm.toward)
   claim if hands.buttons.is_empty() and not hands.is_valve_open { result.to == from }
 
+  // With something open, they never stick.
+  claim if result.to == from and (hands.is_valve_open or not hands.buttons.is_empty()) {
+    hands.arm.toward == from or hands.arm.pressure == 0 or milliseconds == 0
+  }
+
   openings = hands.buttons.size + (if hands.is_valve_open { valve_reeds } else { 0 })
   air = openings * hands.arm.pressure * milliseconds
   to: Position = hands.arm.toward.clamp(from - air, from + air)
@@ -99,7 +104,38 @@ const least_pressure = 8
 
 // `hand` is measured as a Position is, but may be beyond either end of the travel.
 pub fn drag(position: Position, hand: Int) -> Arm {
+  // The arm heads for the hand, and friction holds it back only if the hand is very close.
+  claim if result.pressure > 0 { result.toward == hand.clamp(0, travel) }
+  claim if (hand - position).abs() <= travel / 100 { result.pressure == 0 }
+  claim if (hand - position).abs() >= travel / 80 { result.pressure > 0 }
+
   pressure = min((hand - position).abs() * 100 / full_stretch, 100)
   if pressure < least_pressure { return Arm {} }
   Arm { toward: hand.clamp(0, travel), pressure }
+}
+
+// Dragging toward shut plays the push notes, and toward open the pull notes, while there's travel.
+pub proof fn bellows_follow_the_hand(from: Position, hand: Int, hands: Hands, milliseconds: u16) {
+  require hands.arm == drag(from, hand) and not hands.buttons.is_empty() and milliseconds > 0
+
+  spec motion = squeeze(from, hands, milliseconds)
+  claim min(from, hand) <= motion.to <= max(from, hand)
+  claim if hand <= from - travel / 80 and from > 0 {
+    motion.to < from and motion.sound.pitches == hands.buttons.map(button => button.push)
+  }
+
+  claim if hand >= from + travel / 80 and from < travel {
+    motion.to > from and motion.sound.pitches == hands.buttons.map(button => button.pull)
+  }
+}
+
+// A harder drag is never quieter, either way. Once it has overcome friction, each hundredth of the
+// travel makes it louder, up to full pressure, which takes more than a tenth.
+pub proof fn harder_drags_are_louder(position: Position, gentle: Int, hard: Int) {
+  spec extra = (hard - position).abs() - (gentle - position).abs()
+  spec quieter = drag(position, gentle).pressure
+  spec louder = drag(position, hard).pressure
+  claim if extra >= 0 { louder >= quieter }
+  claim if extra >= travel / 100 and 0 < quieter < 100 { louder > quieter }
+  claim if quieter == 100 { (gentle - position).abs() > travel / 10 }
 }

@@ -38,6 +38,17 @@ test "a gentle drag is quieter, and falls silent once the bellows catch up with 
   expect (sounding(tab), percent_open(tab)) == ("–", 55)
 }
 
+test "a drag overrules the arrow keys, and works the air valve as well as the buttons" {
+  set_time_limit(120s)
+  tab = open_tab("/")
+  grab(tab)
+  drag_to(tab, 600.0)
+  expect hold(tab, "d left") == "D4"
+  before = percent_open(tab)
+  expect hold(tab, "space left") == "–"
+  expect percent_open(tab) > before + 10
+}
+
 test "one finger holds a button while another drags, and an interruption lets go of both" {
   set_time_limit(120s)
   tab = open_tab("/")
