@@ -1,5 +1,5 @@
 // The coach as it follows a learner through a plan, at her own pace.
-import ./bellows { Motion, Position, room }
+import ./bellows { Motion, Position, direction_between, room }
 import ./move { Cue, Move }
 import ./note { Pitch }
 import ./obstacle { air_for }
@@ -58,7 +58,7 @@ pub fn Lesson.hear(edit self, motion: Motion, milliseconds: Size) {
   if @credit >= air or (not is_right and 3 * @credit >= air) {
     @lingering = if is_right { heard } else { [] }
     @move_on(motion.to)
-  } else if not is_right and @is_out_of_date(move, air, motion) {
+  } else if @is_out_of_date(move, air, motion) {
     @ahead = @ahead.resumed_at(motion.to)
   }
 }
@@ -73,6 +73,10 @@ fn Lesson.move_on(edit self, position: Position) {
 // lit has become wrong.
 fn Lesson.is_out_of_date(self, move: Move, air: Int, motion: Motion) -> Bool {
   if motion.direction() is none and @credit == 0 { return motion.to != move.before }
-  if move.breath() is not none { return not still_breathes(move, air, motion.to) }
+  if move.breath() is not none {
+    is_past_mark = direction_between(motion.to, move.start) != move.breath()
+    return is_past_mark or not still_breathes(move, air, motion.to)
+  }
+
   air - @credit > room(motion.to, move.grip.direction)
 }

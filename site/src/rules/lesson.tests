@@ -2,7 +2,7 @@ import ./bellows { Arm, Hands, Pressure, end_of_travel, squeeze }
 import ./helpers { slow_tune }
 import ./notation
 import ./songs { Song }
-import ./tuning { Direction, Tuning }
+import ./tuning { Button, Direction, Tuning }
 
 data Pupil { lesson: Lesson, position: Position }
 
@@ -11,12 +11,14 @@ fn Pupil.new(tuning: Tuning, chords: [Chord]) -> Pupil {
   Pupil { lesson: Lesson(plan, 0), position: plan.moves[0].before }
 }
 
+fn Pupil.frame(edit self, hands: Hands, milliseconds: Size) {
+  motion = squeeze(@position, hands, milliseconds)
+  @position = motion.to
+  @lesson.hear(motion, milliseconds)
+}
+
 fn Pupil.hold(edit self, hands: Hands, milliseconds: Int) {
-  for _ in 0..milliseconds / 20 {
-    motion = squeeze(@position, hands, 20)
-    @position = motion.to
-    @lesson.hear(motion, 20)
-  }
+  for _ in 0..milliseconds / 20 { @frame(hands, 20) }
 }
 
 // A space among the keys is the air valve.
@@ -83,6 +85,29 @@ test "a pause in a long note doesn't bring a breath that the rest of it can do w
   expect pupil.lit() == "done"
 }
 
+test "the right note brings a breath too, if an open valve has wasted its room" {
+  var pupil = Pupil(:one_row, slow_tune("C:6"))
+  pupil.play("D ", :push, 100)
+  expect pupil.lit() == "air"
+}
+
+test "a breath's light goes out at its mark, even if the right note takes the bellows there" {
+  var pupil = Pupil(:g_c, slow_tune("C:6"))
+  pupil.play("F", :push, 500)
+  expect pupil.lit() == "air"
+  pupil.play("R", :pull, 500)
+  expect pupil.lit() == "0: C4" and pupil.position == 300_000
+}
+
+test "a breath that overshoots its mark, and leaves no room for its note, turns round" {
+  var pupil = Pupil(:one_row, slow_tune("C:3 - D:3/4 C:5.5"))
+  pupil.play("D", :push, 3000)
+  while pupil.position < 235_000 { pupil.play(" ", :pull, 20) }
+  expect pupil.lesson.cue()?.move.start == 255_000 and pupil.lesson.cue()?.direction() == :pull
+  pupil.frame(Hands { is_valve_open: true, arm: Arm { toward: 300_000, pressure: 100 } }, 60)
+  expect pupil.lit() == "air" and pupil.lesson.cue()?.direction() == :push
+}
+
 type Reaction = Int where 20 <= it <= 600
 type Touch = Int where 10 <= it <= 100
 
@@ -111,4 +136,38 @@ test "someone who follows the lights gets to the end, however late or hard she p
   }
 
   expect pupil.lit() == "done"
+}
+
+type Fingers = lit_chord | valve | chord_and_valve | any_button | wrong_note | nothing
+type Frame = Int where 1 <= it <= 100
+data Whim { fingers: Fingers, direction: Direction, touch: Touch, frame: Frame, frames: u8 }
+
+fn Whim.hands(self, cue: Cue) -> Hands {
+  box = Tuning.g_c.buttons()
+  buttons: List<Button> = match @fingers {
+    :lit_chord | :chord_and_valve => cue.move.grip.buttons
+    :any_button => box.filter(button => cue.move.chord.pitches().has(button.pitch(@direction)))
+    :wrong_note => [box[0]]
+    :valve | :nothing => []
+  }
+
+  arm = Arm { toward: end_of_travel(@direction), pressure: @touch }
+  Hands { buttons, is_valve_open: @fingers is :valve | :chord_and_valve, arm }
+}
+
+test "whatever she does, what's lit can be done from where the bellows are" (whims: List<Whim>) {
+  var pupil = Pupil(:g_c, slow_tune("C:5 F:3 F:3 - G:2 C:4 | G:5 E:6 G"))
+  for whim in whims {
+    hands = whim.hands(pupil.lesson.cue() else return)
+    for _ in 0..whim.frames {
+      pupil.frame(hands, whim.frame)
+      cue = pupil.lesson.cue() else return
+      if cue.is_breath {
+        expect direction_between(pupil.position, cue.move.start) == cue.direction()
+      } else {
+        air_left = air_for(cue.move.chord, :medium) - pupil.lesson.credit
+        expect air_left <= room(pupil.position, cue.direction())
+      }
+    }
+  }
 }
