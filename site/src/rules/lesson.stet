@@ -1,5 +1,5 @@
 // The coach as it follows a learner through a plan, at her own pace.
-import ./bellows { Motion, Position, direction_between, room }
+import ./bellows { Motion, Position, Sound, direction_between, room, travel }
 import ./move { Cue, Move }
 import ./note { Pitch }
 import ./obstacle { air_for }
@@ -15,9 +15,14 @@ pub type Lesson {
   // The last chord, for as long as it goes on sounding. A repeated note has to be played afresh.
   lingering: List<Pitch> = [],
 }
+  claim @credit >= 0
 
 // A lesson that begins at the move at `first`.
 pub fn Lesson.new(plan: Plan, first: Size) -> Lesson {
+  claim result.moves() == plan.moves and result.ahead.loudness == plan.loudness
+  claim result.played.size == first and result.credit == 0
+  claim if plan.moves.get(first) is some(move) { result.can_be_followed_from(move.before) }
+
   Lesson { played: plan.moves[..first], ahead: plan.after(first) }
 }
 
@@ -29,8 +34,32 @@ spec fn Lesson.tune(self) -> [Chord] {
 
 // The cue is none once the tune is over.
 pub fn Lesson.cue(self) -> Cue? {
+  claim match result {
+    some(cue) => cue.index == @played.size and @tune().get(cue.index) == cue.move.chord
+    none => @played.size == @tune().size
+  }
+
   move = try @ahead.moves.first()
   Cue { index: @played.size, move, is_breath: move.breath() is not none }
+}
+
+// Whether a lit breath points toward its mark, or a lit chord has room for what's left of it.
+spec fn Lesson.can_be_followed_from(self, position: Position) -> Bool {
+  cue = @cue() else return true
+  if cue.is_breath {
+    return (cue.move.start - position) * cue.direction().sign > 0
+  }
+
+  air_left = air_for(cue.move.chord, @ahead.loudness) - @credit
+  match cue.direction() {
+    :push => position - air_left >= 0
+    :pull => position + air_left <= travel
+  }
+}
+
+// Whether the sound has the lit chord's notes and no others, in any order.
+spec fn Lesson.asks_for(self, sound: Sound) -> Bool {
+  @cue() is some(cue) and is_permutation(sound.pitches, cue.move.chord.pitches())
 }
 
 // How much of the lit chord has been played.
@@ -41,7 +70,37 @@ pub fn Lesson.percent_played(self) -> Int {
 
 pub fn Lesson.hear(edit self, motion: Motion, milliseconds: Size) {
   // However often the coach plans again, it never drops, adds or changes a note.
-  claim @tune() == old @tune()
+  claim @tune() == old @tune() and @ahead.loudness == old @ahead.loudness
+
+  // What's lit can always be done from where the bellows really are.
+  claim @can_be_followed_from(motion.to)
+
+  // The light never skips a chord or goes back, and each chord starts with nothing to its credit.
+  spec index = old @played.size
+  claim @played.size == index or (@played.size == index + 1 and @credit == 0)
+
+  // Silence and wrong notes earn nothing, and can't move the light on from an unplayed chord.
+  claim if not old @asks_for(motion.sound) {
+    @credit <= old @credit and (old @credit > 0 or @played.size == index)
+  }
+
+  // The lit chord earns its air, unless it's only the last chord lingering. The light moves on just
+  // when the chord has had all of its air, or has been let go after a third.
+  spec sounding = motion.sound.pitches.sorted()
+  spec counts = old @asks_for(motion.sound) and sounding != old @lingering
+  spec pressure = max(motion.sound.pressure, old @ahead.loudness.pressure)
+  spec earned = old @credit + (if counts { sounding.size * pressure * milliseconds } else { 0 })
+  claim if old @cue() is some(cue) {
+    needed = air_for(cue.move.chord, @ahead.loudness)
+    is_over = if counts { earned >= needed } else { 3 * earned >= needed }
+    if is_over { @played.size == index + 1 } else { @played.size == index and @credit == earned }
+  }
+
+  // A finished chord lingers for just as long as it goes on sounding.
+  claim if old @cue() is not none {
+    lingers = if @played.size == index { sounding == old @lingering } else { counts }
+    @lingering == if lingers { sounding } else { [] }
+  }
 
   move = @ahead.moves.first() else return
   air = air_for(move.chord, @ahead.loudness)

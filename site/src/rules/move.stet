@@ -64,6 +64,15 @@ pub fn Cue.direction(self) -> Direction {
 }
 
 pub fn Cue.controls(self) -> List<Control> {
+  // A chord lights just its own buttons and direction. A breath lights the valve, and no button.
+  claim every control: Control {
+    result.has(control) == match control {
+      :button(cap) => not @is_breath and @move.grip.buttons.any(button => button.cap() == cap)
+      :valve => @is_breath
+      :arm(way) => way == if @is_breath { @direction() } else { @move.grip.direction }
+    }
+  }
+
   var controls: List<Control> = [:arm(@direction())]
   if @is_breath {
     controls.push(:valve)
