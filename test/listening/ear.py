@@ -64,3 +64,15 @@ class Recording:
     def loudness(self):
         """The level of the parts that aren't silent, or 0 if there are none."""
         return root_mean_square([sample for sample in self.samples if sample] or [0])
+
+    def strikes(self):
+        """How many times the sound rises from next to nothing. The reeds' beating isn't that deep."""
+        size = round(0.004 * self.rate)
+        peaks = [max(map(abs, piece)) for piece in pieces(self.samples, size, size // 2)]
+        highest, count, is_sounding = max(peaks), 0, False
+        for peak in peaks:
+            if peak < 0.1 * highest:
+                is_sounding = False
+            elif peak > 0.4 * highest and not is_sounding:
+                count, is_sounding = count + 1, True
+        return count

@@ -32,6 +32,7 @@ class Page:
 
     def __init__(self, browser, profile, address):
         self.browser = browser
+        self.profile = profile
         tab = browser.call("Target.createTarget", url="about:blank", **profile)
         self.session = browser.call("Target.attachToTarget", flatten=True, **tab)["sessionId"]
         screen = {"width": 1280, "height": 1000, "deviceScaleFactor": 0.25, "mobile": False}
@@ -78,6 +79,10 @@ class Page:
     def release(self, *codes):
         for code in codes:
             self.call("Input.dispatchKeyEvent", type="keyUp", code=code, key=key_of(code))
+
+    def hide(self):
+        self.browser.call("Target.createTarget", url="about:blank", **self.profile)
+        self.wait_until("document.hidden")
 
     def listen_for(self, seconds):
         blocks = self.evaluate("tap.blocks.length")
