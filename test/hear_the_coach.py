@@ -30,6 +30,12 @@ def a_repeated_note_is_struck_again_and_a_long_one_is_not(page):
     expect((heard.notes(), heard.strikes()), ("A4 -", 3))
 
 
+def a_finished_note_does_not_come_back_on_a_slow_page(page):
+    page.slow_down(milliseconds=80)
+    heard = performance(page, "A:2 -:2 A:2")
+    expect((heard.notes(), heard.strikes()), ("A4 - A4 -", 2))
+
+
 def leaving_the_tab_ends_the_sound(page):
     start(page, "G:10")
     page.listen_for(1.5)
@@ -40,5 +46,6 @@ def leaving_the_tab_ends_the_sound(page):
 run(
     a_tune_is_heard_in_order_with_its_rests_and_chords,
     a_repeated_note_is_struck_again_and_a_long_one_is_not,
+    a_finished_note_does_not_come_back_on_a_slow_page,
     leaving_the_tab_ends_the_sound,
 )

@@ -84,6 +84,21 @@ class Page:
         self.browser.call("Target.createTarget", url="about:blank", **self.profile)
         self.wait_until("document.hidden")
 
+    def slow_down(self, milliseconds):
+        """From now on every frame takes this long to draw, as on an old phone."""
+        self.evaluate(
+            f"""
+            requestAnimationFrame(function frame() {{
+              const observer = new ResizeObserver(() => {{
+                observer.disconnect();
+                for (const end = performance.now() + {milliseconds}; performance.now() < end; );
+              }});
+              observer.observe(document.body);
+              requestAnimationFrame(frame);
+            }})
+            """
+        )
+
     def listen_for(self, seconds):
         blocks = self.evaluate("tap.blocks.length")
         self.wait_until(f"(tap.blocks.length - {blocks}) * {SAMPLES_IN_BLOCK} > {seconds} * tap.rate")

@@ -51,11 +51,18 @@ task follow_player {
   }
 
   node.connect(context.destination)
+  var stroke = @recital_stroke
   loop {
-    (latest, stroke) = (copy player.motion.sound, @recital_stroke)
-    await reeds.run((edit it) => it.play(latest))
+    (latest, is_new_stroke) = (copy player.motion.sound, @recital_stroke != stroke)
+    stroke = @recital_stroke
+
+    // These go together. If a slow frame came between them, a finished note would sound again.
+    await reeds.run((edit it) => {
+      if is_new_stroke { it.strike_again() }
+      it.play(latest)
+    })
+
     await until player.motion.sound != latest or @recital_stroke != stroke
-    if @recital_stroke != stroke { await reeds.run((edit it) => it.strike_again()) }
   }
 }
 
