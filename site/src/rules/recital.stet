@@ -170,7 +170,11 @@ pub fn Recital.advance(edit self, milliseconds: Size) {
 
   // What sounds at the end of a frame is the chord that's due then, or else nothing.
   claim if milliseconds > 0 { @sounds_as_planned() }
-  claim if milliseconds > 0 and @cue()?.is_breath == true { @motion.sound.pitches.is_empty() }
+
+  // The listener never hears anything but the lit chord.
+  claim if milliseconds > 0 and not @motion.sound.pitches.is_empty() {
+    @cue() is some(cue) and not cue.is_breath and @motion.sound.pitches == cue.move.chord.pitches()
+  }
 
   var left: Int = milliseconds
   while left > 0 {
