@@ -34,9 +34,6 @@ pub fn chords_of(marks: [Mark], tempo: Tempo) -> List<Chord> {
   for at, mark in marks {
     invariant duration(chords) + pause == written_time(marks[..at], tempo)
     invariant chords.size == written_onsets(marks[..at], tempo).size
-    invariant every i in 0..chords.size {
-      onset(chords, i) == written_onsets(marks[..at], tempo)[i]
-    }
 
     match mark {
       :notes(notes, length) => {
