@@ -35,7 +35,7 @@ spec fn Lesson.tune(self) -> [Chord] {
 // The cue is none once the tune is over.
 pub fn Lesson.cue(self) -> Cue? {
   claim match result {
-    some(cue) => cue.index == @played.size and @tune().get(cue.index) == cue.move.chord
+    some(cue) => cue.index == @played.size and @ahead.moves.first() == cue.move
     none => @played.size == @tune().size
   }
 
