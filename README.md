@@ -6,7 +6,7 @@ It's written in Stet, whose pages are experimental. It has been tried only in Ch
 
     stet run                          # serves the page
     stet prove --thorough             # proves the claims
-    stet test --thorough --scripts    # runs the tests, some of them in Chromium
+    stet test --thorough --scripts    # runs the tests, which need Chromium and Python 3.10
 
 ## Playing
 
@@ -23,28 +23,49 @@ The bellows are a simple model, in which air used is pressure × reeds × time. 
 
 These are proved, for every call that returns.
 
-| Rule | Where |
+| The instrument | Where |
 |-|-|
 | A button sounds only its note for the way that the bellows are moving. Still bellows sound nothing, and nor does the air valve. | `squeeze` |
 | More buttons use more travel in the same time, until the bellows get to where they're being moved. | `chords_use_more_travel` |
+| The buttons and the valve are down just while a key, a finger or a latch holds them. The newer arrow key presses its own way, at the chosen loudness. | `Controls` |
+| With a button down, a drag moves the bellows toward the hand and never past it, unless it's very slight or the travel has run out. | `bellows_follow_the_hand` |
+| A harder drag never gives less pressure, and gives more between where friction ends and full pressure. | `harder_drags_are_louder` |
+
+| The tune and its fingering | Where |
+|-|-|
+| A tune that has been read keeps its notes, in order, with their lengths and the rests before them. Each length is rounded up to a millisecond. | `chords_of` |
+| Transposing moves every note by the same interval, and changes nothing else. It's refused only if a note would be outside C0 to B9. | `transposed` |
 | A fingering has exactly the tune's notes, in order. Each move, made on those same bellows at the stated loudness, sounds its notes for their whole length within the travel. It begins where the last one ended, or with a breath from there. | `Plan`, `Plan.of` |
 | A tune that has been read gets no fingering only if one of its chords has no buttons in a single direction, or needs more than the whole travel. | `Plan.of`, `can_play` |
+| Just those tunes get a reason. It lists exactly the notes that no button has, and names each chord that can't be played though the box has its notes. | `explain`, `missing_notes` |
+| Each box, key or loudness that's offered would make the tune playable. Something is offered whenever another box or loudness would do. | `remedies_for` |
+
+| Listen and Practice | Where |
+|-|-|
+| Listen makes every move in order, for its whole length and at the plan's loudness, at any frame rate. Only the lit chord ever sounds. | `Recital.of`, `Recital.advance` |
+| Its rests and breaths are silent. A breath gets the bellows to where the next chord starts, and holds up the tune for at most half a second. | `Recital`, `silence_before` |
 | Planning again during a practice never drops, adds or changes a note, and the new plan keeps within the travel too. | `Lesson.hear`, `Plan.resumed_at` |
-| The list of missing notes has just the tune's notes that no button has. | `missing_notes` |
+| The light moves on by one chord, just when that chord has had its time or its air, or is let go after a third. Silence and wrong notes count for nothing, and nor does holding on to the chord before. | `Lesson.hear` |
+| From where the bellows really are, a lit chord has room for what's left of it at the stated loudness, and a lit breath points toward its mark. | `Lesson.new`, `Lesson.hear` |
+| A chord lights just its own buttons and direction, and a breath lights the valve and no button. | `Cue.controls` |
 
-These are only tested:
+The proofs begin once a tune has been read or a key has been named. They end at a list of pitches and a pressure, a list of lit controls, or a sentence. So these are only tested:
 
-- Reading typed tunes and ABC, timing their notes, and transposing them.
-- The boxes' layouts, the sentences that name unavailable notes, and the remedies.
+- Reading typed tunes and ABC, and writing a transposed tune back into the editor.
+- What a note is called, and which notes each box has. The tests spell out all four boxes, and play every key of each.
+- That the page passes the right box, loudness, tempo and position to those rules, and shows their answers. That includes the keys, the mouse and touch.
+- That a reason says why each chord is at fault, that another key is found where one would do, and that each remedy is the smallest change.
 - That the search ends without a panic, and picks sensible places to breathe. It doesn't always find the best fingering.
-- That Listen follows the plan, breaths included, and that someone who follows the lights reaches the end.
+- That someone who follows the lights reaches the end.
 - The synthesizer's pitch and loudness. A note fades out within a tenth of a second of the bellows stopping, so that it doesn't click.
-- The keys, the mouse, touch, and what the page shows.
+- That the speaker gets those notes and silences. The scripts in test/ play the built page in Chromium, record its output, and check its notes, silences, loudness and repeated notes.
 
-No test hears the page's audio output. That was measured by hand in Chromium.
+Those scripts can name only notes that last about half a second, around middle C. They don't start the sound by touch, and can't judge its tone. The speaker is told what sounds once a frame, so Listen may pass over a note that's shorter than that.
+
+Indexes, overflow and ranges such as a `Position`'s are checked at run time, wherever the compiler can't prove them.
 
 ## The code
 
-In site/src, rules/ has the instrument, the planner and the synthesizer as plain functions, and abc/ reads ABC. state/ has the page's vars, and views/ draws them.
+In site/src, rules/ has the instrument, the planner and the synthesizer as plain functions, and abc/ reads ABC. state/ has the page's vars, and views/ draws them. test/listening has what the scripts use to work the page and to hear it.
 
 Of Stet's parts, it uses the look, icons and toasts. It leaves out shortcuts, which hears presses but not held keys; tabs, whose arrow keys are needed for the bellows; and tooltips, whose hints would open over the chart and the piano as the pointer crosses them.
