@@ -54,7 +54,7 @@ The proofs begin once a tune has been read or a key has been named. They end at 
 - Reading typed tunes and ABC, and writing a transposed tune back into the editor.
 - What a note is called, and which notes each box has. The tests spell out all four boxes, and play every key of each.
 - That the page passes the right box, loudness, tempo and position to those rules, and shows their answers. That includes the keys, the mouse and touch.
-- That a reason says why each chord is at fault, that another key is found where one would do, and that each remedy is the smallest change.
+- That a reason says why each chord is at fault, that another key is found where one would do, and that the key or loudness on offer is the nearest one.
 - That the search ends without a panic, and picks sensible places to breathe. It doesn't always find the best fingering.
 - That someone who follows the lights reaches the end.
 - The synthesizer's pitch and loudness. A note fades out within a tenth of a second of the bellows stopping, so that it doesn't click.
