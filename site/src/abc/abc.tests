@@ -32,6 +32,14 @@ test "ornaments, guitar chords, slurs and comments are left out" {
   expect converted(`"Am"~A {g}(B c) !trill!d % e`) == "A4 B4 C5 D5"
 }
 
+test "an exclamation mark that names no ornament is a line break" {
+  expect converted("C D|!E F|G A|!B c|") == "C4 D4 | E4 F4 | G4 A4 | B4 C5"
+}
+
+test "a line that begins with a note and a repeat sign is music" {
+  expect converted("C\nD::E:|") == "C4\nD4 | C4\nD4 | E4 | E4"
+}
+
 test "what isn't understood is refused" {
   expect converted(
     each("C ^^D", "(5CDEFG", "[CE", "C\nV:2\nE", "C\nX:2", "C0", "C \"D")
