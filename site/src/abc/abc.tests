@@ -40,6 +40,38 @@ test "a line that begins with a note and a repeat sign is music" {
   expect converted("C\nD::E:|") == "C4\nD4 | C4\nD4 | E4 | E4"
 }
 
+fn sounds(music: Str, in_key: Str = "C") -> List<Mark> {
+  read("L:1/4\nK:{in_key}\n{music}").filter(mark => mark is :notes(_, _) | :rest(_))
+}
+
+table Sign   | text: Str {
+  no_sign    | ""
+  single     | "|"
+  double     | "||"
+  repeat     | ":|"
+  two_repeat | "::"
+}
+
+table Extra    | text: Str {
+  nothing      | ""
+  new_line     | "\n"
+  continued    | "\\\n"
+  old_new_line | "! "
+  comment      | "% A B\n"
+  lyrics       | "\nw:a fade\n"
+  trill        | "!trill!"
+  swell        | "!<(!"
+  roll         | "~"
+  grace_notes  | "\{ga}"
+  guitar_chord | `"G/B"`
+}
+
+test "no layout or ornament changes what's played" (steps: List<(Extra, Letter, Sign)>) {
+  plain = steps.map(((_, letter, sign)) => "{letter.title} {sign.text}").join(" ")
+  dressed = steps.map(((extra, letter, sign)) => "{extra.text}{letter.title}{sign.text}").join("")
+  expect sounds(dressed) == sounds(plain)
+}
+
 test "what isn't understood is refused" {
   expect converted(
     each("C ^^D", "(5CDEFG", "[CE", "C\nV:2\nE", "C\nX:2", "C0", "C \"D")
