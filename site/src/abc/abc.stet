@@ -9,6 +9,7 @@ import ./symbols { Symbol, as_played }
 const whole_note = F64(4 * ticks_per_beat)
 const digits = ascii_set("0123456789")
 const ignored = ascii_set(" \t\r\\`~.)HLMPTuv")
+const after_ornament_name = ascii_set("! \t|[:]")
 
 pub data Unreadable { near: Text }
 
@@ -40,9 +41,9 @@ pub fn read(text: Str) -> List<Mark> fails Unreadable {
   as_played(reader.symbols)
 }
 
-// A line such as "G:|" is a note and a repeat.
+// A line such as "G:|" or "G::" is a note and a repeat.
 fn is_field(text: Str) -> Bool {
-  text.bytes is ['A'..='Z' | 'w', ':', ..] and not text[2..].starts_with("|")
+  text.bytes is ['A'..='Z' | 'w', ':', ..] and text.bytes.get(2) is not some('|' | ':')
 }
 
 fn Reader.read_field(edit self, field: Str) {
@@ -112,7 +113,17 @@ fn read_bar(edit scanner: Scanner) -> List<Symbol>? {
 }
 
 fn skip_ornament(edit scanner: Scanner) -> Bool {
-  for (open, close) in [("\"", "\""), ("!", "!"), ("\{", "}")] {
+  // An ornament's name comes between two of these. One by itself is an old way to break a line.
+  if scanner.eat("!") {
+    if scanner.rest.bytes.first_where(byte => after_ornament_name.has(byte)) == '!' {
+      _ = scanner.eat_until('!')
+      _ = scanner.eat("!")
+    }
+
+    return true
+  }
+
+  for (open, close) in [("\"", "\""), ("\{", "}")] {
     if scanner.rest.strip_prefix(open) is some(inside) and inside.contains(close) {
       _ = scanner.eat(open)
       _ = scanner.eat_until_text(close)
