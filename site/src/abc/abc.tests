@@ -22,6 +22,16 @@ test "an accidental lasts to the bar line, or over it by a tie" {
   expect converted("^G- | G G") == "G#4:2 | G4"
 }
 
+test "a tie doesn't swallow a note that has an accidental of its own" {
+  expect converted("F-^F G") == "F4 F#4 G4"
+  expect converted("F- | =F G", in_key: "G") == "F#4 | F4 G4"
+}
+
+test "a tie carries an accidental into a chord" {
+  expect converted("[^FA]- | [Fd]") == "F#4+A4 | F#4+D5"
+  expect converted("[^FA]- | [AF]") == "F#4+A4:2"
+}
+
 test "repeats and their endings are written out" {
   expect converted("C |: D | E :| F") == "C4 | D4 | E4 | D4 | E4 | F4"
   expect converted("C |1 D :|2 E || F :|") == "C4 | D4 | C4 | E4 | F4 | F4"
