@@ -82,6 +82,39 @@ test "no layout or ornament changes what's played" (steps: List<(Extra, Letter, 
   expect sounds(dressed) == sounds(plain)
 }
 
+table Prefix | text: Str | semitones: Int? {
+  bare       | ""        | none
+  sharpened  | "^"       | 1
+  flattened  | "_"       | -1
+  restored   | "="       | 0
+}
+
+// Each list has the pitches that sound in one beat.
+fn beats(marks: [Mark]) -> List<List<Int>> {
+  marks.flat_map(mark => {
+    :notes(notes, length) = mark else return []
+    List.filled(length / ticks_per_beat, notes.map(note => note.pitch()).sorted())
+  })
+}
+
+test "a tied note has its own accidental or else the one before, and holds only the same pitches" (
+  first: Prefix,
+  second: Prefix,
+) {
+  (key, key_semitones) = each(("C", 0), ("G", 1))
+  bar = each("", "|", "|\n")
+  (partner, partner_pitch) = each(("A", 69), ("d", 74))
+  held = 65 + (first.semitones else key_semitones)
+  tied = second.semitones.map(semitones => 65 + semitones) else held
+
+  alone = sounds("{first.text}F-{bar}{second.text}F", in_key: key)
+  expect beats(alone) == [[held], [tied]] and (alone.size == 1) == (tied == held)
+
+  chords = sounds("[{first.text}FA]-{bar}[{partner}{second.text}F]", in_key: key)
+  expect beats(chords) == [[held, 69], [tied, partner_pitch]]
+  expect (chords.size == 1) == (tied == held and partner == "A")
+}
+
 test "what isn't understood is refused" {
   expect converted(
     each("C ^^D", "(5CDEFG", "[CE", "C\nV:2\nE", "C\nX:2", "C0", "C \"D")
