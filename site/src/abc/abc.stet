@@ -4,7 +4,7 @@ import scan { Scanner }
 import ../rules/notation { Length, Mark, ticks_per_beat }
 import ../rules/note { Accidental, Letter, Note, Octave }
 import ./key { Key }
-import ./symbols { Symbol, as_played }
+import ./symbols { Head, Symbol, as_played }
 
 const whole_note = F64(4 * ticks_per_beat)
 const digits = ascii_set("0123456789")
@@ -14,7 +14,7 @@ const after_ornament_name = ascii_set("! \t|[:]")
 pub data Unreadable { near: Text }
 
 // A note, a chord, or a rest if it has no notes. `units` is its length as it's written.
-data Written { notes: List<Note>, units: F64 }
+data Written { heads: List<Head>, units: F64 }
 
 data Reader {
   key: Key = Key {},
@@ -82,7 +82,7 @@ fn Reader.read_music(edit self, line: Str) {
     }
   }
 
-  @symbols.push(:mark(:line_break))
+  @symbols.push(:line_break)
 }
 
 // Each sign comes before any that it begins with.
@@ -99,9 +99,9 @@ const bar_signs: List<(Text, List<Symbol>)> = [
   ("[1", [:first_ending]),
   ("||", [:double_bar]),
   ("|]", [:double_bar]),
-  ("|2", [:mark(:bar)]),
-  ("[2", [:mark(:bar)]),
-  ("|", [:mark(:bar)]),
+  ("|2", [:bar]),
+  ("[2", [:bar]),
+  ("|", [:bar]),
 ]
 
 fn read_bar(edit scanner: Scanner) -> List<Symbol>? {
@@ -140,7 +140,7 @@ fn Reader.read_sound(edit self, edit scanner: Scanner) {
   ticks = written.units * (@unit else @meter_unit) * @read_stretch(edit scanner)
   length = Length.of(ticks.round().to_int() else fail refusal) else fail refusal
   @symbols.push(
-    :mark(if written.notes.is_empty() { :rest(length) } else { :notes(written.notes, length) })
+    if written.heads.is_empty() { :rest(length) } else { :notes(written.heads, length) }
   )
 }
 
@@ -155,12 +155,12 @@ fn Reader.read_stretch(edit self, edit scanner: Scanner) -> F64 {
 
 fn Reader.read_chord(edit self, edit scanner: Scanner) -> Written? {
   if scanner.eat("z") {
-    return Written { notes: [], units: read_units(edit scanner) }
+    return Written { heads: [], units: read_units(edit scanner) }
   }
 
   if not scanner.eat("[") { return @read_note(edit scanner) }
   var chord = try @read_note(edit scanner)
-  while not scanner.eat("]") { chord.notes.append((try @read_note(edit scanner)).notes) }
+  while not scanner.eat("]") { chord.heads.append((try @read_note(edit scanner)).heads) }
   chord.units *= read_units(edit scanner)
   chord
 }
@@ -176,7 +176,8 @@ fn Reader.read_note(edit self, edit scanner: Scanner) -> Written? {
   if sign is some(written) { @accidentals[letter] = written }
   accidental = @accidentals.get(letter) else @key.accidental(letter)
   note = Note { letter, accidental, octave: try Octave.of(octave) }
-  Written { notes: [note], units: read_units(edit scanner) }
+  head = Head { note, has_accidental: sign is not none }
+  Written { heads: [head], units: read_units(edit scanner) }
 }
 
 fn read_accidental(edit scanner: Scanner) -> Accidental? {

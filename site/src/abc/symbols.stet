@@ -1,22 +1,36 @@
 // Turns a tune as it's printed, with repeats and ties, into the notes that are played.
 import ../rules/notation { Length, Mark }
+import ../rules/note { Note }
 
-pub type Symbol = mark(mark: Mark) | tie | repeat_start | repeat_end | first_ending | double_bar
+// A note as it's printed. If it has no accidental of its own, a tie can give it one.
+pub data Head { note: Note, has_accidental: Bool }
+
+pub type Symbol =
+  | notes(heads: List<Head>, length: Length)
+  | rest(length: Length)
+  | tie
+  | line_break
+  | bar
+  | double_bar
+  | repeat_start
+  | repeat_end
+  | first_ending
 
 pub fn as_played(symbols: [Symbol]) -> List<Mark> {
   var marks = List<Mark>(), is_tied = false
   for symbol in with_repeats(symbols) {
     match symbol {
       :tie => is_tied = true
-      :mark(:line_break) => end_line(edit marks)
-      :mark(:bar) | :repeat_start | :repeat_end | :first_ending | :double_bar => {
+      :line_break => end_line(edit marks)
+      :bar | :repeat_start | :repeat_end | :first_ending | :double_bar => {
         if marks.last() is some(:notes(_, _) | :rest(_)) { marks.push(:bar) }
       }
-      :mark(mark) => {
-        if not (is_tied and prolong(edit marks, mark)) { marks.push(mark) }
-        is_tied = false
-      }
+      :rest(length) => marks.push(:rest(length))
+      :notes(heads, length) if is_tied => tie_on(edit marks, heads, length)
+      :notes(heads, length) => marks.push(:notes(heads.map(head => head.note), length))
     }
+
+    if symbol is :notes(_, _) | :rest(_) { is_tied = false }
   }
 
   while marks.last() is some(:bar | :line_break) { _ = marks.pop() }
@@ -48,17 +62,26 @@ fn end_line(edit marks: List<Mark>) {
   if marks.last() is some(last) and last != :line_break { marks.push(:line_break) }
 }
 
-// Adds a tied note's length to the note before, and returns false if they aren't the same note. A
-// tie carries an accidental over a bar line, so those aren't compared.
-fn prolong(edit marks: List<Mark>, tied: Mark) -> Bool {
-  :notes(notes, extra) = tied else return false
-  at = marks.find_last_where(mark => mark is :notes(_, _) | :rest(_)) else return false
-  :notes(held, length) = marks[at] else return false
-  if held.map(it => (it.letter, it.octave)) != notes.map(it => (it.letter, it.octave)) {
-    return false
+// Lengthens the chord before, if these are the same notes. People write ties for slurs too, so any
+// others are played afresh.
+fn tie_on(edit marks: List<Mark>, heads: [Head], extra: Length) {
+  var notes = heads.map(head => head.note)
+  if marks.find_last_where(mark => mark is :notes(_, _) | :rest(_)) is some(at)
+    and marks[at] is :notes(held, length) {
+    notes = heads.map(head => head.tied_from(held))
+    if pitches(notes) == pitches(held) and Length.of(Int(length) + extra) is some(total) {
+      marks[at] = :notes(copy held, total)
+      return
+    }
   }
 
-  total = Length.of(Int(length) + extra) else return false
-  marks[at] = :notes(copy held, total)
-  true
+  marks.push(:notes(notes, extra))
 }
+
+// A tie carries an accidental over a bar line.
+fn Head.tied_from(self, held: [Note]) -> Note {
+  if @has_accidental { return @note }
+  held.first_where(it => it.letter == @note.letter and it.octave == @note.octave) else @note
+}
+
+fn pitches(notes: [Note]) -> List<Int> { notes.map(note => note.pitch()).sorted() }
