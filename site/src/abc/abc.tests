@@ -38,6 +38,18 @@ test "repeats and their endings are written out" {
   expect converted("|: C :: D :|") == "C4 | C4 | D4 | D4"
 }
 
+test "a double bar before a first ending doesn't lose the repeat" {
+  expect converted("C ||[1 D :|[2 E |]") == "C4 | D4 | C4 | E4"
+}
+
+test "a triplet's colons aren't a repeat" {
+  expect converted("C (3::DEF") == "C4 D4:2/3 E4:2/3 F4:2/3"
+}
+
+test "endings that could be played in several ways are refused" {
+  expect converted(each("|: C |1 D :|2 E :|", "|: C |1 D :|2 E :: F :|", "C |1 D |2 E")) fails _
+}
+
 test "ornaments, guitar chords, slurs and comments are left out" {
   expect converted(`"Am"~A {g}(B c) !trill!d % e`) == "A4 B4 C5 D5"
 }
