@@ -127,6 +127,53 @@ test "a tied note has its own accidental or else the one before, and holds only 
   expect (chords.size == 1) == (tied == held and partner == "A")
 }
 
+type Form = once | twice | with_endings
+
+table FirstEnding | text: Str {
+  short           | "|1"
+  bracketed       | "|[1"
+  after_double    | "||[1"
+  on_next_line    | "||\n[1"
+}
+
+table SecondEnding | text: Str {
+  joined           | ":|2"
+  spaced           | ":| [2"
+  below            | ":|\n|2"
+}
+
+// `is_slipped` is a usual mistake: a second ending that's closed with a repeat sign.
+data Part { form: Form, has_sign: Bool, first: FirstEnding, second: SecondEnding, is_slipped: Bool }
+
+test "parts are played in the order that a musician would, or refused if they have a slip" (
+  parts: List<Part>,
+) {
+  var music = "", expected = ""
+  for part in parts {
+    if part.form != :once and part.has_sign { music.add("|:") }
+    music.add("C | (3::DDD ")
+    expected.add("C (3DDD ")
+    match part.form {
+      :once => music.add("||\n")
+      :twice => {
+        music.add(":|\n")
+        expected.add("C (3DDD ")
+      }
+      :with_endings => {
+        close = if part.is_slipped { ":|" } else { "|]" }
+        music.add("{part.first.text} E | F {part.second.text} G {close}\n")
+        expected.add("E F C (3DDD G ")
+      }
+    }
+  }
+
+  if parts.any(part => part.form == :with_endings and part.is_slipped) {
+    expect sounds(music) fails _
+  } else {
+    expect sounds(music) == sounds(expected)
+  }
+}
+
 test "what isn't understood is refused" {
   expect converted(
     each("C ^^D", "(5CDEFG", "[CE", "C\nV:2\nE", "C\nX:2", "C0", "C \"D")
