@@ -4,7 +4,7 @@ import scan { Scanner }
 import ../rules/notation { Length, Mark, ticks_per_beat }
 import ../rules/note { Accidental, Letter, Note, Octave }
 import ./key { Key }
-import ./symbols { Head, Symbol, as_played }
+import ./symbols { Head, Symbol, UnclearEndings, as_played }
 
 const whole_note = F64(4 * ticks_per_beat)
 const digits = ascii_set("0123456789")
@@ -31,7 +31,7 @@ data Reader {
 // Every tune in ABC has a line that gives its key.
 pub fn is_abc(text: Str) -> Bool { text.lines().any(line => line.trim().starts_with("K:")) }
 
-pub fn read(text: Str) -> List<Mark> fails Unreadable {
+pub fn read(text: Str) -> List<Mark> fails Unreadable | UnclearEndings {
   var reader = Reader {}
   for whole_line in text.lines() {
     line = whole_line.cut('%').0.trim()
@@ -70,7 +70,7 @@ fn Reader.read_music(edit self, line: Str) {
   if line.is_empty() { return }
   var scanner = scan.new(line)
   while not scanner.is_at_end() {
-    if scanner.eat("(3") {
+    if scanner.eat("(3::") or scanner.eat("(3") {
       @triplet_notes_left = 3
     } else if scanner.eat("-") {
       @symbols.push(:tie)
@@ -90,7 +90,7 @@ const bar_signs: List<(Text, List<Symbol>)> = [
   (":||:", [:repeat_end, :repeat_start]),
   (":|:", [:repeat_end, :repeat_start]),
   ("::", [:repeat_end, :repeat_start]),
-  (":|2", [:repeat_end]),
+  (":|2", [:repeat_end, :second_ending]),
   (":|]", [:repeat_end]),
   (":|", [:repeat_end]),
   ("||:", [:repeat_start]),
@@ -99,8 +99,8 @@ const bar_signs: List<(Text, List<Symbol>)> = [
   ("[1", [:first_ending]),
   ("||", [:double_bar]),
   ("|]", [:double_bar]),
-  ("|2", [:bar]),
-  ("[2", [:bar]),
+  ("|2", [:second_ending]),
+  ("[2", [:second_ending]),
   ("|", [:bar]),
 ]
 

@@ -47,7 +47,9 @@ test "a triplet's colons aren't a repeat" {
 }
 
 test "endings that could be played in several ways are refused" {
-  expect converted(each("|: C |1 D :|2 E :|", "|: C |1 D :|2 E :: F :|", "C |1 D |2 E")) fails _
+  expect converted(
+    each("|: C |1 D :|2 E :|", "|: C |1 D :|2 E :: F :|", "C |1 D |2 E")
+  ) fails UnclearEndings {}
 }
 
 test "ornaments, guitar chords, slurs and comments are left out" {
@@ -168,7 +170,7 @@ test "parts are played in the order that a musician would, or refused if they ha
   }
 
   if parts.any(part => part.form == :with_endings and part.is_slipped) {
-    expect sounds(music) fails _
+    expect sounds(music) fails UnclearEndings {}
   } else {
     expect sounds(music) == sounds(expected)
   }

@@ -15,6 +15,10 @@ pub type Symbol =
   | repeat_start
   | repeat_end
   | first_ending
+  | second_ending
+
+// A first ending that isn't repeated, or a second that is, leaves the order of the bars to a guess.
+pub data UnclearEndings {}
 
 pub fn as_played(symbols: [Symbol]) -> List<Mark> {
   var marks = List<Mark>(), is_tied = false
@@ -22,7 +26,7 @@ pub fn as_played(symbols: [Symbol]) -> List<Mark> {
     match symbol {
       :tie => is_tied = true
       :line_break => end_line(edit marks)
-      :bar | :repeat_start | :repeat_end | :first_ending | :double_bar => {
+      :bar | :repeat_start | :repeat_end | :first_ending | :second_ending | :double_bar => {
         if marks.last() is some(:notes(_, _) | :rest(_)) { marks.push(:bar) }
       }
       :rest(length) => marks.push(:rest(length))
@@ -37,10 +41,14 @@ pub fn as_played(symbols: [Symbol]) -> List<Mark> {
   marks
 }
 
+type Ending = first | second
+
 // A repeat that has no opening sign goes back to the last double bar or repeat.
 fn with_repeats(symbols: [Symbol]) -> List<Symbol> {
   var played = List<Symbol>(), start = 0, has_opening_sign = false
+  var ending: Ending? = none
   for i, symbol in symbols {
+    ending = ending_after(symbol, ending)
     played.push(symbol)
     if symbol == :repeat_end {
       section = symbols[start..i]
@@ -48,13 +56,31 @@ fn with_repeats(symbols: [Symbol]) -> List<Symbol> {
       played.push(:double_bar)
     }
 
-    if symbol is :repeat_start | :repeat_end or (symbol == :double_bar and not has_opening_sign) {
+    // A double bar at either end of a first ending is still inside its part.
+    ends_part = symbol == :double_bar
+      and not has_opening_sign
+      and ending != :first
+      and symbols[i + 1..].first_where(next => next != :line_break) != :first_ending
+    if ends_part or symbol is :repeat_start | :repeat_end {
       start = i + 1
       has_opening_sign = symbol == :repeat_start
     }
   }
 
+  if ending == :first { fail UnclearEndings {} }
   played
+}
+
+// The ending that's being read once this symbol has been.
+fn ending_after(symbol: Symbol, ending: Ending?) -> Ending? {
+  match (ending, symbol) {
+    (none, :first_ending) => :first
+    (none, :second_ending) => :second
+    (some(:first), :repeat_end) | (some(:second), :double_bar | :repeat_start) => none
+    (some(_), :first_ending | :second_ending | :repeat_start | :repeat_end) =>
+      fail UnclearEndings {}
+    else => ending
+  }
 }
 
 fn end_line(edit marks: List<Mark>) {

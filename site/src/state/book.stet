@@ -2,7 +2,8 @@
 import json { Json }
 import storage
 import widgets/toasts
-import ../abc/abc
+import ../abc/abc { Unreadable }
+import ../abc/symbols { UnclearEndings }
 import ../rules/notation { Mark }
 import ../rules/obstacle
 import ../rules/plan { Plan }
@@ -37,7 +38,13 @@ fn reading_of(typed: Str) -> Reading {
 
 fn reading_of_abc(typed: Str) -> Reading {
   marks = abc.read(typed) catch e {
-    return Reading { complaint: "This ABC can't be read at “{e.near}”." }
+    complaint = match e {
+      Unreadable(place) => "This ABC can't be read at “{place.near}”."
+      UnclearEndings(_) =>
+        "This ABC's endings are unclear. End each first ending with “:|”, and each second with “||”."
+    }
+
+    return Reading { complaint }
   }
 
   Reading {

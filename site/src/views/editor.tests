@@ -96,3 +96,13 @@ test "a jig in ABC is converted, and then planned" {
   expect tab.value("Notes") == "G4:3/2 G4:1/2 A4:1/2 B4:1/2 | G4:3/2 G4:1/2 A4:1/2 B4:1/2"
   expect text_of(tab, "#summary").starts_with("8 notes")
 }
+
+test "ABC whose endings are unclear says how to mend them" {
+  tab = open_tab("/")
+  tab.type("Notes", "K:C\n|:C|1D:|2E:|")
+  expect text_of(tab, ".troubles p")
+    == "This ABC's endings are unclear. End each first ending with “:|”, and each second with “||”."
+  expect not tab.is_visible("Convert it")
+  tab.type("Notes", "K:C\n|:C|1D:|2E||")
+  expect tab.is_visible("Convert it")
+}
