@@ -17,6 +17,10 @@ test "the key and the mode set the sharps and flats" {
   expect converted("BEAF", in_key: each("Bb", "Gmin")) == "Bb4 Eb4 A4 F4"
 }
 
+test "a key that needs double sharps or flats is refused" {
+  expect converted("F", in_key: each("G#", "Dbm")) fails Unreadable { .. }
+}
+
 test "an accidental lasts to the bar line, or over it by a tie" {
   expect converted("=F F | F", in_key: "G") == "F4 F4 | F#4"
   expect converted("^G- | G G") == "G#4:2 | G4"
