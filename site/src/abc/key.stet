@@ -1,8 +1,10 @@
 // Key signatures, as ABC's K: field names them.
 import ../rules/note { Accidental, Letter, Note }
 
-// A negative number of sharps is a number of flats.
-pub data Key { sharps: Int = 0 }
+// A negative number of sharps is a number of flats. More than seven would have to be doubled.
+type Sharps = Int where -7 <= it <= 7
+
+pub data Key { sharps: Sharps = 0 }
 
 // Reads a key such as "G", "Bb", "F#m" or "A dorian".
 pub fn Key.parse(text: Str) -> Key? {
@@ -10,7 +12,8 @@ pub fn Key.parse(text: Str) -> Key? {
   size = if name.bytes.get(1) is some('#' | 'b') { 2 } else { 1 }
   tonic = try Note.parse(name.first_bytes(size))
   shift = try mode_shift(name[size..])
-  Key { sharps: fifths_from_f(tonic.letter) - 1 + 7 * tonic.accidental.semitones + shift }
+  sharps = fifths_from_f(tonic.letter) - 1 + 7 * tonic.accidental.semitones + shift
+  Key { sharps: try Sharps.of(sharps) }
 }
 
 pub fn Key.accidental(self, letter: Letter) -> Accidental {
