@@ -73,3 +73,13 @@ test "the rail shows where the bellows are, and the air that's left" {
   wait(50ms)
   expect tab.attribute(css(".air-left"), "x2") == "366"
 }
+
+test "a finger lets go of a button that was taken away from under it" {
+  set_time_limit(120s)
+  tab = open_tab("/")
+  tab.finger_down("Key Q: push B2, pull D3", 20.0, 20.0)
+  tab.press_in("One-row C", "enter")
+  tab.finger_up()
+  tab.click("G/C")
+  expect hold(tab, "left") == "–"
+}
