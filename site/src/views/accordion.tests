@@ -83,3 +83,26 @@ test "a finger lets go of a button that was taken away from under it" {
   tab.click("G/C")
   expect hold(tab, "left") == "–"
 }
+
+test "nothing stays down once every finger is lifted, whatever changed under them" {
+  set_time_limit(120s)
+  tab = open_tab("/")
+  pads = [
+    ".outer .pad:first-child",
+    ".inner .pad:first-child",
+    ".bass .pad:nth-child(4)",
+    ".lever.valve",
+  ]
+  for i, pad in pads { tab.finger_down(css(pad), 20.0, 20.0, finger: i + 1) }
+  expect tab.count(css(".pad[aria-pressed=true]")) == pads.size
+  tab.press_in(each("One-row C", "D/G", "Greensleeves", "Practice", "Listen"), "enter")
+  for i in 0..pads.size {
+    tab.finger_move(css("h1"), 5.0, 5.0, finger: i + 1)
+    tab.finger_up(finger: i + 1)
+  }
+
+  tab.press("escape")
+  tab.click("G/C")
+  wait(50ms)
+  expect tab.count(css(".pad[aria-pressed=true]")) == 0
+}
