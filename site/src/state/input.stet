@@ -75,3 +75,10 @@ task let_go_on_leaving {
     let_go()
   }
 }
+
+// Nor is a finger that's lifted from a button which the new box doesn't have.
+task let_go_when_the_box_changes {
+  restart on settings.tuning
+
+  let_go()
+}
