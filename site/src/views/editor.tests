@@ -1,4 +1,4 @@
-import test_tabs { open_tab }
+import test_tabs { open_tab, wait }
 import ../helpers { NoAudio, hold, percent_open, text_of }
 import ../state/speaker { Audio }
 
@@ -105,4 +105,14 @@ test "ABC whose endings are unclear says how to mend them" {
   expect not tab.is_visible("Convert it")
   tab.type("Notes", "K:C\n|:C|1D:|2E||")
   expect tab.is_visible("Convert it")
+}
+
+test "setting the tempo on a phone leaves the slider in sight" {
+  set_time_limit(120s)
+  tab = open_tab("/")
+  tab.set_reduced_motion(true)
+  tab.resize(390, 800)
+  tab.tap("Beats a minute")
+  wait(1s)
+  expect 0.0 < tab.bounding_box("Beats a minute").y < 800.0
 }
