@@ -116,3 +116,27 @@ test "setting the tempo on a phone leaves the slider in sight" {
   wait(1s)
   expect 0.0 < tab.bounding_box("Beats a minute").y < 800.0
 }
+
+test "on a phone, each of the editor's controls stays where it's tapped, and leaves the keys working" {
+  set_time_limit(120s)
+  tab = open_tab("/")
+  tab.set_reduced_motion(true)
+  tab.set_frame_rate(10)
+  tab.resize(390, 800)
+  for control in [
+    "First scale",
+    "Add F4: pull",
+    "2",
+    "Rest",
+    "Remove the last note",
+    "Soft",
+    "Beats a minute",
+  ] {
+    tab.hover(control)
+    before = tab.bounding_box(control)
+    tab.tap(control)
+    wait(200ms)
+    expect tab.bounding_box(control).overlaps(before)
+    expect hold(tab, "d left", time: 200ms) == "C4"
+  }
+}
