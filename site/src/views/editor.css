@@ -40,3 +40,4 @@ textarea::placeholder { color: #6d6150; }
 .manner { display: grid; grid-template-columns: 5rem 1fr; align-items: center; gap: 0.6rem; }
 .manner .segmented { display: flex; width: 100%; }
 .manner .segmented button { flex: 1; }
+#tempo { outline: none; }

@@ -76,9 +76,11 @@ view Manner() {
         </button>
       }
     </div>
-    <span id="tempo">"Tempo {book.tempo}"</span>
+    <span id="tempo" tabindex="-1">"Tempo {book.tempo}"</span>
 
-    // The slider keeps the arrow keys, which would otherwise work the bellows.
+    // The slider keeps the arrow keys, which would otherwise work the bellows. After a drag it
+    // gives them back, by moving the focus to its label, which is near enough not to scroll the
+    // page.
     <input
       type="range"
       aria-label="Beats a minute"
@@ -87,7 +89,7 @@ view Manner() {
       value={book.tempo}
       on.input={book.set_tempo(value)}
       on.keydown={if event.key.starts_with("Arrow") { event.stop_propagation() }}
-      on.pointerup={Window.focus("instrument")}
+      on.pointerup={Window.focus("tempo")}
     />
   </div>
 }
