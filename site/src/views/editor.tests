@@ -1,4 +1,4 @@
-import test_tabs { open_tab, wait }
+import test_tabs { BrowserTab, open_tab, wait }
 import ../helpers { NoAudio, hold, percent_open, text_of }
 import ../state/speaker { Audio }
 
@@ -139,4 +139,22 @@ test "on a phone, each of the editor's controls stays where it's tapped, and lea
     expect tab.bounding_box(control).overlaps(before)
     expect hold(tab, "d left", time: 200ms) == "C4"
   }
+}
+
+// Only a real browser's fields have undo, and the simulated one hands over any test with this step.
+fn open_in_chromium() -> BrowserTab {
+  tab = open_tab("/")
+  tab.set_reduced_motion(true)
+  tab
+}
+
+test "undo and redo in one tune don't bring in what was typed in another" {
+  set_time_limit(120s)
+  tab = open_in_chromium()
+  tab.click("My own tune")
+  tab.press_in("Notes", "g")
+  tab.click("First scale")
+  tab.press_in("Notes", "ctrl+z")
+  tab.press("ctrl+shift+z")
+  expect tab.value("Notes") == "C D E F | G A B C5\nB A G F | E D C:2"
 }
