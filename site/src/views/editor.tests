@@ -158,3 +158,36 @@ test "undo and redo in one tune don't bring in what was typed in another" {
   tab.press("ctrl+shift+z")
   expect tab.value("Notes") == "C D E F | G A B C5\nB A G F | E D C:2"
 }
+
+test "undo and then redo leave the notes alone, however the page last changed them" {
+  set_time_limit(120s)
+  tab = open_in_chromium()
+  tab.set_frame_rate(10)
+  for (song, start, change) in [
+    ("My own tune", "K:C\nG", "Convert it"),
+    ("First scale", "C# ", "Move it up 1 semitone"),
+    ("Silent Night", "C ", "Restore the original"),
+    ("Drunken Sailor", "C ", "Add F4: pull"),
+    ("Greensleeves", "C D ", "Remove the last note"),
+  ] {
+    tab.click(song)
+    tab.type("Notes", start)
+    tab.press_in("Notes", "f")
+    tab.click(change)
+    changed = tab.value("Notes")
+    tab.press_in("Notes", "ctrl+z")
+    tab.press("ctrl+shift+z")
+    expect tab.value("Notes") == changed
+  }
+}
+
+test "the browser's undo takes back what was just typed" {
+  set_time_limit(120s)
+  tab = open_in_chromium()
+  tab.click("My own tune")
+  tab.click("Add F4: pull")
+  tab.press_in("Notes", "g")
+  expect tab.value("Notes") != "F4"
+  tab.press("ctrl+z")
+  expect tab.value("Notes") == "F4"
+}
