@@ -21,21 +21,43 @@ pub view Editor() {
         </button>
       }
     </div>
-    <textarea
-      aria-label="Notes"
-      aria-describedby="notation"
-      placeholder="Type some notes, such as C D E C | E F G:2, or pick them on the piano below, or paste a tune in ABC."
-      spellcheck="false"
-      autocapitalize="off"
-      value={book.text}
-      on.input={book.write(value)}
-      on.keydown.escape={Window.focus("instrument")}
-    ></textarea>
+    <Notes/>
     <Troubles/>
     <Legend/>
     <Piano/>
     <Manner/>
   </section>
+}
+
+view Notes() {
+  var last_typed: Text? = none
+  var edition = 0
+
+  // The browser would undo and redo old typing on top of a text that the page has put in its place.
+  // A new key gives a field with no history.
+  task forget_typing {
+    restart on book.text
+
+    if @last_typed is some(typed) and typed != book.text {
+      @last_typed = none
+      @edition += 1
+    }
+  }
+
+  <textarea
+    key={@edition}
+    aria-label="Notes"
+    aria-describedby="notation"
+    placeholder="Type some notes, such as C D E C | E F G:2, or pick them on the piano below, or paste a tune in ABC."
+    spellcheck="false"
+    autocapitalize="off"
+    value={book.text}
+    on.input={
+      @last_typed = value
+      book.write(value)
+    }
+    on.keydown.escape={Window.focus("instrument")}
+  ></textarea>
 }
 
 view Troubles() {
