@@ -36,6 +36,14 @@ def a_finished_note_does_not_come_back_on_a_slow_page(page):
     expect((heard.notes(), heard.strikes()), ("A4 - A4 -", 2))
 
 
+def the_first_notes_wait_for_a_synthesizer_that_is_slow_to_load(page):
+    with page.stalled_network():
+        start(page, "C:2 G:2")
+        page.listen_for(1.5)
+    page.wait_for_text("button:disabled", "Stop")
+    expect(page.recording().notes(), "C4 G4 -")
+
+
 def leaving_the_tab_ends_the_sound(page):
     start(page, "G:10")
     page.listen_for(1.5)
@@ -47,5 +55,6 @@ run(
     a_tune_is_heard_in_order_with_its_rests_and_chords,
     a_repeated_note_is_struck_again_and_a_long_one_is_not,
     a_finished_note_does_not_come_back_on_a_slow_page,
+    the_first_notes_wait_for_a_synthesizer_that_is_slow_to_load,
     leaving_the_tab_ends_the_sound,
 )

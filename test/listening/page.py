@@ -1,6 +1,7 @@
 """Opens the built site, works it with real input events, and records what reaches its speaker."""
 import array
 import base64
+import contextlib
 import http.server
 import json
 import os
@@ -17,8 +18,15 @@ PATIENCE_SECONDS = 60
 
 
 class Site(http.server.SimpleHTTPRequestHandler):
+    # The page's own requests wait for this, and the recorder's doesn't.
+    network = threading.Lock()
+
     def __init__(self, *arguments):
         super().__init__(*arguments, directory=os.environ["SITE"])
+
+    def do_GET(self):
+        with contextlib.nullcontext() if self.path == "/recorder.js" else self.network:
+            super().do_GET()
 
     def translate_path(self, path):
         return str(HERE / "recorder.js") if path == "/recorder.js" else super().translate_path(path)
@@ -98,6 +106,10 @@ class Page:
             }})
             """
         )
+
+    def stalled_network(self):
+        """Within a `with`, the page can load nothing more."""
+        return Site.network
 
     def listen_for(self, seconds):
         blocks = self.evaluate("tap.blocks.length")
