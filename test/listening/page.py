@@ -68,6 +68,9 @@ class Page:
     def wait_for_text(self, selector, text):
         self.wait_until(f"Boolean({element(selector, text)})")
 
+    def text_of(self, selector):
+        return self.evaluate(f"{element(selector, None)}.textContent")
+
     def middle_of(self, selector, text=None):
         box = self.evaluate(f"{element(selector, text)}.getBoundingClientRect().toJSON()")
         return box["x"] + box["width"] / 2, box["y"] + box["height"] / 2
@@ -79,6 +82,16 @@ class Page:
         place = self.middle_of(selector, text)
         self.mouse("mousePressed", *place)
         self.mouse("mouseReleased", *place)
+
+    def touch(self, *places):
+        """Puts a finger on each place, or with none, lifts them all."""
+        points = [{"id": id, "x": x, "y": y} for id, (x, y) in enumerate(places)]
+        kind = "touchStart" if points else "touchEnd"
+        self.call("Input.dispatchTouchEvent", type=kind, touchPoints=points)
+
+    def tap(self, selector, text=None):
+        self.touch(self.middle_of(selector, text))
+        self.touch()
 
     def press(self, *codes):
         for code in codes:
@@ -110,6 +123,17 @@ class Page:
     def stalled_network(self):
         """Within a `with`, the page can load nothing more."""
         return Site.network
+
+    def break_synthesizer(self):
+        """From now on the audio thread loads nothing but the recorder."""
+        self.evaluate(
+            """{
+              const load = AudioWorklet.prototype.addModule;
+              AudioWorklet.prototype.addModule = function (path) {
+                return load.call(this, path == "/recorder.js" ? path : "/missing.js");
+              };
+            }"""
+        )
 
     def listen_for(self, seconds):
         blocks = self.evaluate("tap.blocks.length")

@@ -1,0 +1,31 @@
+#!/usr/bin/env python3
+"""Starts the built page's sound in each way, and checks that nothing is played unheard."""
+from listening.page import Page, expect, run
+
+
+def listen_waits_for_the_speaker_after(press):
+    def test(page):
+        with page.stalled_network():
+            press(page, "button", "Listen")
+            page.wait_for_text("button:enabled", "Stop")
+            opening = page.text_of("#opening")
+            page.listen_for(1)
+            expect((page.text_of("#sounding"), page.text_of("#opening")), ("–", opening))
+        page.wait_until("tap.blocks.some(block => block.some(Boolean))")
+
+    test.__name__ = f"listen_waits_for_the_speaker_after_a_{press.__name__}"
+    return test
+
+
+def listen_goes_on_with_a_warning_if_there_will_be_no_sound(page):
+    page.break_synthesizer()
+    page.click("button", "Listen")
+    page.wait_until("""document.body.textContent.includes("There's no sound")""")
+    page.wait_for_text("#sounding", "G4")
+
+
+run(
+    listen_waits_for_the_speaker_after(Page.click),
+    listen_waits_for_the_speaker_after(Page.tap),
+    listen_goes_on_with_a_warning_if_there_will_be_no_sound,
+)
