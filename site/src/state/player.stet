@@ -6,6 +6,7 @@ import ../rules/move { Cue, Move }
 import ../rules/recital { Recital }
 import ./book
 import ./input
+import ./speaker
 
 // A frame that's later than this counts as this long, so that a stalled page doesn't lurch.
 const longest_frame = 100
@@ -86,6 +87,7 @@ task play {
 
 fn advance(milliseconds: Size) {
   if edit @mode is :listening(recital) {
+    if speaker.is_starting { return }
     recital.advance(milliseconds)
     @motion = recital.motion
     if recital.cue() is none { stop() }

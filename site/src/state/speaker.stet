@@ -17,7 +17,11 @@ pub BrowserAudio is Audio {
 }
 
 var audio: AudioContext? = none
+var is_connected = false
 var is_unavailable = false
+
+// The synthesizer is fetched when sound is first wanted, which can take a while.
+pub live is_starting = @audio is not none and not @is_connected and not @is_unavailable
 
 // The coach plays a repeated note with no change of air, so only this tells the two apart.
 live recital_stroke: Int? = if player.mode is :listening(_) { player.cue?.index } else { none }
@@ -51,6 +55,7 @@ task follow_player {
   }
 
   node.connect(context.destination)
+  @is_connected = true
   var stroke = @recital_stroke
   loop {
     (latest, is_new_stroke) = (copy player.motion.sound, @recital_stroke != stroke)
