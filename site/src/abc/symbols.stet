@@ -77,8 +77,10 @@ fn ending_after(symbol: Symbol, ending: Ending?) -> Ending? {
     (none, :first_ending) => :first
     (none, :second_ending) => :second
     (some(:first), :repeat_end) | (some(:second), :double_bar | :repeat_start) => none
-    (some(_), :first_ending | :second_ending | :repeat_start | :repeat_end) =>
-      fail UnclearEndings {}
+    (
+      some(_),
+      :first_ending | :second_ending | :repeat_start | :repeat_end,
+    ) => fail UnclearEndings {}
     else => ending
   }
 }
@@ -93,7 +95,7 @@ fn end_line(edit marks: List<Mark>) {
 fn tie_on(edit marks: List<Mark>, heads: [Head], extra: Length) {
   var notes = heads.map(head => head.note)
   if marks.find_last_where(mark => mark is :notes(_, _) | :rest(_)) is some(at)
-    and marks[at] is :notes(held, length) {
+      and marks[at] is :notes(held, length) {
     notes = heads.map(head => head.tied_from(held))
     if pitches(notes) == pitches(held) and Length.of(Int(length) + extra) is some(total) {
       marks[at] = :notes(copy held, total)

@@ -40,8 +40,7 @@ fn reading_of_abc(typed: Str) -> Reading {
   marks = abc.read(typed) catch e {
     complaint = match e {
       Unreadable(place) => "This ABC can't be read at “{place.near}”."
-      UnclearEndings(_) =>
-        "This ABC's endings are unclear. End each first ending with “:|”, and each second with “||”."
+      UnclearEndings(_) => "This ABC's endings are unclear. End each first ending with “:|”, and each second with “||”."
     }
 
     return Reading { complaint }
