@@ -24,8 +24,17 @@ def listen_goes_on_with_a_warning_if_there_will_be_no_sound(page):
     page.wait_for_text("#sounding", "G4")
 
 
+def fingers_are_heard_after_a_tap_on_a_box(page):
+    page.tap("button", "B/C")
+    page.touch(page.middle_of('[aria-label^="Key D:"]'), page.middle_of('[aria-label="Push"]'))
+    page.wait_for_text("#opening", "0%")
+    assert page.evaluate("tap.rate"), "the sound was never started"
+    expect(page.recording().notes(), "C4 -")
+
+
 run(
     listen_waits_for_the_speaker_after(Page.click),
     listen_waits_for_the_speaker_after(Page.tap),
     listen_goes_on_with_a_warning_if_there_will_be_no_sound,
+    fingers_are_heard_after_a_tap_on_a_box,
 )
