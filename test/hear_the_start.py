@@ -32,9 +32,19 @@ def fingers_are_heard_after_a_tap_on_a_box(page):
     expect(page.recording().notes(), "C4 -")
 
 
+def the_sound_starts_at_a_tap_on(part):
+    def test(page):
+        page.tap(part)
+        page.wait_until("tap.blocks.length > 0")
+
+    test.__name__ = f"the_sound_starts_at_a_tap_on_{part}"
+    return test
+
+
 run(
     listen_waits_for_the_speaker_after(Page.click),
     listen_waits_for_the_speaker_after(Page.tap),
     listen_goes_on_with_a_warning_if_there_will_be_no_sound,
     fingers_are_heard_after_a_tap_on_a_box,
+    *map(the_sound_starts_at_a_tap_on, ["h1", "#accordion", "#summary", ".songs button", ".key"]),
 )
