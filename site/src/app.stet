@@ -23,6 +23,7 @@ view Page() {
       if event.key == "Escape" { player.stop() } else { input.key_down(event) }
     }
     on.keyup={input.key_up(event)}
+    on.pointerup={speaker.wake()}
   >
     <Masthead/>
     <section
@@ -30,7 +31,6 @@ view Page() {
       tabindex="-1"
       aria-label="The squeezebox"
       on.pointerdown={if not event.touch { speaker.wake() }}
-      on.pointerup={speaker.wake()}
     >
       <div class="stage"><Accordion/><Readout/></div>
       <Advice/>
