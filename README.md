@@ -8,13 +8,24 @@ It's written in Stet, whose pages are experimental. It has been tried only in Ch
     stet prove --thorough             # proves the claims
     stet test --thorough --scripts    # runs the tests, which need Chromium and Python 3.10
 
+## Questions for the owner
+
+The spec doesn't settle these. Each says what the page does today.
+
+- **Should replaced notes be kept?** Restore, Convert and a change of key overwrite the text. Undo is offered for ten seconds, and goes sooner at an edit, another tune or a reload.
+- **Should ABC be refused if it has more than the page plays?** D.C., D.S., codas, the order of parts and octave shifts are left out without a warning. Whatever follows a blank line is read as more of the tune, unless it begins with `X:`. So a second tune is run on, and so are words that happen to spell notes.
+- **Should Practice say when to lift a finger?** A repeated note has to be played afresh, but the advice still says to hold it.
+- **Should a touch screen ask for a tap first?** A browser allows no sound until a finger has been lifted. So if someone's very first touch is to play, it's silent.
+- **Does Listen have to keep up on a slow device?** It can pass over a note that's shorter than a frame, and it slows down below ten frames a second.
+- **Does the fingering have to be the best?** It can have a breath that another opening would save, as in `C:2 D:5.5` on the one-row at tempo 60. A chord may have five notes on one side, which takes more fingers than a player has there.
+
 ## Playing
 
-- **Buttons** are the keyboard's rows from Q and from A, with the basses from Z. A finger holds a button, and a mouse click latches it.
+- **Buttons** are the keyboard's rows from Q and from A, with the basses from Z. A finger holds a button, and a mouse click latches it. Changing the box lets go of everything.
 - **Bellows:** drag the picture left to push and right to pull. Dragging harder is louder. ← and → press steadily, at the chosen loudness. Space is the air valve.
-- **A tune** can be chosen, picked out on the piano, or typed, as in `C D:1/2 F#5:2 | - C+E+G:3`. It can have 600 notes, and is kept in the browser. If the box can't play it, the page says why, and offers another box, key or loudness where one would do.
-- **ABC** can be pasted and converted, for one tune with one voice. Repeats are written out. Ornaments, guitar chords, the tempo and any order of parts are left out.
-- **Listen** has the coach play its plan. A breath that has no rest to hide in holds up the tune for at most half a second.
+- **A tune** can be chosen, picked out on the piano, or typed, as in `C D:1/2 F#5:2 | - C+E+G:3`. A `b` or `B` after a letter is a flat, and lengths are rounded to 48ths of a beat. It can have 600 notes, and is kept in the browser. If the box can't play it, the page says why, and offers another box, loudness or key, up to two octaves away, where one such change would do.
+- **ABC** can be pasted and converted, for one tune with one voice. Repeat signs and their endings are written out, and the tune is refused if a first ending has no repeat sign or a second has one. An accidental applies in every octave, to the end of its bar. Ornaments, guitar chords, the tempo, D.C. and any order of parts are left out.
+- **Listen** has the coach play its plan, as soon as the sound has loaded. A breath that has no rest to hide in holds up the tune for at most half a second.
 - **Practice** lights each move and waits for you. The right note counts on any button, once it has had its time or its air, or if you let go after a third of that. If you stray, the coach plans again from where the bellows are.
 
 The bellows are a simple model, in which air used is pressure × reeds × time. They hold six seconds of one note at medium loudness.
@@ -42,7 +53,7 @@ These are proved, for every call that returns.
 
 | Listen and Practice | Where |
 |-|-|
-| Listen makes every move in order, for its whole length and at the plan's loudness, at any frame rate. Only the lit chord ever sounds. | `Recital.of`, `Recital.advance` |
+| Listen makes every move in order, for its whole length and at the plan's loudness, however time is cut into frames. Only the lit chord ever sounds. | `Recital.of`, `Recital.advance` |
 | Its rests and breaths are silent. A breath gets the bellows to where the next chord starts, and holds up the tune for at most half a second. | `Recital`, `silence_before` |
 | Planning again during a practice never drops, adds or changes a note, and the new plan keeps within the travel too. | `Lesson.hear`, `Plan.resumed_at` |
 | The light moves on by one chord, just when that chord has had its time or its air, or is let go after a third. Silence and wrong notes count for nothing, and nor does holding on to the chord before. | `Lesson.hear` |
@@ -58,9 +69,9 @@ The proofs begin once a tune has been read or a key has been named. They end at 
 - That the search ends without a panic, and picks sensible places to breathe. It doesn't always find the best fingering.
 - That someone who follows the lights reaches the end.
 - The synthesizer's pitch and loudness. A note fades out within a tenth of a second of the bellows stopping, so that it doesn't click.
-- That the speaker gets those notes and silences. The scripts in test/ play the built page in Chromium, record its output, and check its notes, silences, loudness and repeated notes.
+- That the speaker gets those notes and silences. The scripts in test/ play the built page in Chromium, record its output, and check its notes, silences, loudness and repeated notes. They also start it by touch, and on a stalled network.
 
-Those scripts can name only notes that last about half a second, around middle C. They don't start the sound by touch, and can't judge its tone. The speaker is told what sounds once a frame, so Listen may pass over a note that's shorter than that.
+Those scripts can name only notes that last about half a second, around middle C. They can't judge its tone. The speaker is told what sounds once a frame, so it may miss a short note that Listen did make.
 
 Indexes, overflow and ranges such as a `Position`'s are checked at run time, wherever the compiler can't prove them.
 
