@@ -1,4 +1,4 @@
-import test_tabs { css, open_tab, wait }
+import test_tabs { BrowserTab, css, open_tab, wait }
 import ../helpers { NoAudio, hold, open_tune, percent_open, text_of }
 import ./speaker { Audio }
 
@@ -63,4 +63,36 @@ test "someone who gets no sound is told why" {
   for key in keys.words() { tab.key_down(key) }
   wait(1s)
   expect text_of(tab, "#advice").starts_with(advice)
+}
+
+fn practice_on_two_rows(notes: Str) -> BrowserTab {
+  tab = open_tab("/")
+  tab.click("My own tune")
+  tab.type("Beats a minute", "120")
+  tab.paste("Notes", notes)
+  tab.click("Practice")
+  tab
+}
+
+fn keep_down(tab: BrowserTab, keys: Str, time: Duration) {
+  for key in keys.words() { tab.key_down(key) }
+  wait(time)
+}
+
+test "a repeated note that's still sounding has to be let go, and the advice says so" {
+  tab = practice_on_two_rows("C C D")
+  keep_down(tab, "d left", 800ms)
+  expect text_of(tab, "#move-1 [aria-current=true]") == "Push D C4"
+  expect text_of(tab, "#advice") == "Let go of D and play it again, with D and push ←"
+  tab.key_up("d")
+  expect text_of(tab, "#advice") == "Hold D and push ← for C4"
+  wait(50ms)
+  keep_down(tab, "d", 600ms)
+  expect text_of(tab, "#advice") == "Hold D and pull → for D4"
+}
+
+test "holding on before a different note brings the usual advice" {
+  tab = practice_on_two_rows("C E")
+  keep_down(tab, "d left", 800ms)
+  expect text_of(tab, "#advice") == "Hold F and push ← for E4"
 }
