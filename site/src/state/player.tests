@@ -96,3 +96,47 @@ test "holding on before a different note brings the usual advice" {
   keep_down(tab, "d left", 800ms)
   expect text_of(tab, "#advice") == "Hold F and push ← for E4"
 }
+
+// There are few of these, so that they often repeat. The last two are one chord.
+table Entry | text: Str {
+  short_c   | "C:1/2"
+  long_c    | "C:7"
+  after_gap | "- C:1/2"
+  d         | "D:1/2"
+  bass      | "F2:1/2"
+  chord     | "C+E:1/2"
+  inverted  | "E+C:1/2"
+}
+
+// How many notes are over, and how much of the lit one.
+fn progress(tab: BrowserTab) -> (Int, Text?) {
+  bar = css(".progress")
+  (tab.count(css(".played")), if tab.count(bar) > 0 { tab.attribute(bar, "style") } else { none })
+}
+
+// She keeps a key down for as long as the advice names it, and lifts it only when she's told to.
+test "whenever the advice is to hold a note, holding it counts" (entries: [Entry; 5]) {
+  set_time_limit(120s)
+  tab = practice_on_two_rows(entries.map(entry => entry.text).join(" "))
+  tab.set_frame_rate(10)
+  var down = List<Text>()
+  for _ in 0..300 {
+    advice = text_of(tab, "#advice")
+    if advice == "That's the whole tune. Well played!" { return }
+    named = tab.texts(css("#advice b"))
+    keys: List<Text> = named[0].lower_ascii().words().list().map(key => "{key}")
+    arrow = if advice.contains("←") { "left" } else { "right" }
+    must_let_go = advice.starts_with("Let go")
+    if must_let_go { expect keys.sorted() == down[1..].sorted() }
+
+    wanted: List<Text> = if must_let_go { [down[0]] } else { ["{arrow}"] + keys }
+    for key in down.filter(key => not wanted.has(key)) { tab.key_up(key) }
+    for key in wanted.filter(key => not down.has(key)) { tab.key_down(key) }
+    down = wanted
+    before = progress(tab)
+    wait(100ms)
+    if advice.starts_with("Hold") { expect progress(tab) != before }
+  }
+
+  panic("she never got to the end")
+}
