@@ -14,7 +14,6 @@ The spec doesn't settle these. Each says what the page does today.
 
 - **Should replaced notes be kept?** Restore, Convert and a change of key overwrite the text. Undo is offered for ten seconds, and goes sooner at an edit, another tune or a reload.
 - **Should ABC be refused if it has more than the page plays?** D.C., D.S., codas, the order of parts and octave shifts are left out without a warning. Whatever follows a blank line is read as more of the tune, unless it begins with `X:`. So a second tune is run on, and so are words that happen to spell notes.
-- **Should Practice say when to lift a finger?** A repeated note has to be played afresh, but the advice still says to hold it.
 - **Should a touch screen ask for a tap first?** A browser allows no sound until a finger has been lifted. So if someone's very first touch is to play, it's silent.
 - **Does Listen have to keep up on a slow device?** It can pass over a note that's shorter than a frame, and it slows down below ten frames a second.
 - **Does the fingering have to be the best?** It can have a breath that another opening would save, as in `C:2 D:5.5` on the one-row at tempo 60. A chord may have five notes on one side, which takes more fingers than a player has there.
@@ -26,7 +25,7 @@ The spec doesn't settle these. Each says what the page does today.
 - **A tune** can be chosen, picked out on the piano, or typed, as in `C D:1/2 F#5:2 | - C+E+G:3`. A `b` or `B` after a letter is a flat, and lengths are rounded to 48ths of a beat. It can have 600 notes, and is kept in the browser. If the box can't play it, the page says why, and offers another box, loudness or key, up to two octaves away, where one such change would do.
 - **ABC** can be pasted and converted, for one tune with one voice. Repeat signs and their endings are written out, and the tune is refused if a first ending has no repeat sign or a second has one. An accidental applies in every octave, to the end of its bar. Ornaments, guitar chords, the tempo, D.C. and any order of parts are left out.
 - **Listen** has the coach play its plan, as soon as the sound has loaded. A breath that has no rest to hide in holds up the tune for at most half a second.
-- **Practice** lights each move and waits for you. The right note counts on any button, once it has had its time or its air, or if you let go after a third of that. If you stray, the coach plans again from where the bellows are.
+- **Practice** lights each move and waits for you. The right note counts on any button, once it has had its time or its air, or if you let go after a third of that. A repeated note has to be played afresh, so while the last one is still sounding, the advice names the keys to let go of. If you stray, the coach plans again from where the bellows are.
 
 The bellows are a simple model, in which air used is pressure × reeds × time. They hold six seconds of one note at medium loudness.
 
@@ -57,6 +56,7 @@ These are proved, for every call that returns.
 | Its rests and breaths are silent. A breath gets the bellows to where the next chord starts, and holds up the tune for at most half a second. | `Recital`, `silence_before` |
 | Planning again during a practice never drops, adds or changes a note, and the new plan keeps within the travel too. | `Lesson.hear`, `Plan.resumed_at` |
 | The light moves on by one chord, just when that chord has had its time or its air, or is let go after a third. Silence and wrong notes count for nothing, and nor does holding on to the chord before. | `Lesson.hear` |
+| The lesson calls the lit chord held over just when holding it would get you no further. That the advice then says to let go is only tested. | `Lesson.hear`, `Lesson.is_held_over` |
 | From where the bellows really are, a lit chord has room for what's left of it at the stated loudness, and a lit breath points toward its mark. | `Lesson.new`, `Lesson.hear` |
 | A chord lights just its own buttons and direction, and a breath lights the valve and no button. | `Cue.controls` |
 

@@ -16,6 +16,7 @@ pub type Lesson {
   lingering: List<Pitch> = [],
 }
   claim @credit >= 0
+  claim @lingering.is_empty() or @credit == 0
 
 // A lesson that begins at the move at `first`.
 pub fn Lesson.new(plan: Plan, first: Size) -> Lesson {
@@ -62,6 +63,11 @@ spec fn Lesson.asks_for(self, sound: Sound) -> Bool {
   @cue() is some(cue) and is_permutation(sound.pitches, cue.move.chord.pitches())
 }
 
+// Whether the chord that's next is the one before it, still sounding.
+pub fn Lesson.is_held_over(self) -> Bool {
+  @ahead.moves.first() is some(move) and move.chord.pitches().sorted() == @lingering
+}
+
 // How much of the lit chord has been played.
 pub fn Lesson.percent_played(self) -> Int {
   move = @ahead.moves.first() else return 0
@@ -96,6 +102,11 @@ pub fn Lesson.hear(edit self, motion: Motion, milliseconds: Size) {
     if is_over { @played.size == index + 1 } else { @played.size == index and @credit == earned }
   }
 
+  // Holding the lit chord gets her nowhere just when it's said to be held over.
+  claim if old @asks_for(motion.sound) and milliseconds > 0 {
+    old @is_held_over() == (@played.size == index and @credit == old @credit)
+  }
+
   // A finished chord lingers for just as long as it goes on sounding.
   claim if old @cue() is not none {
     lingers = if @played.size == index { sounding == old @lingering } else { counts }
@@ -115,8 +126,8 @@ pub fn Lesson.hear(edit self, motion: Motion, milliseconds: Size) {
 
   // People clip their notes, so one that's let go after a third of its length counts too.
   if @credit >= air or (not is_right and 3 * @credit >= air) {
-    @lingering = if is_right { heard } else { [] }
     @move_on(motion.to)
+    @lingering = if is_right { heard } else { [] }
   } else if @is_out_of_date(move, air, motion) {
     @ahead = @ahead.resumed_at(motion.to)
   }

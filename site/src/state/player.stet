@@ -4,6 +4,7 @@ import ../rules/controls { Control }
 import ../rules/lesson { Lesson }
 import ../rules/move { Cue, Move }
 import ../rules/recital { Recital }
+import ../rules/tuning { Button }
 import ./book
 import ./input
 import ./speaker
@@ -37,6 +38,12 @@ pub live hands = if @mode is :listening(recital) {
   recital.hands()
 } else {
   input.hands(@motion.to)
+}
+
+// The buttons that are keeping a repeated chord from counting, which needn't be the lit ones.
+pub live held_over: List<Button> = match @mode {
+  :practicing(lesson) if lesson.is_held_over() => @hands.buttons
+  else => []
 }
 
 pub fn is_lit(control: Control) -> Bool { @lit.has(control) }

@@ -97,7 +97,21 @@ test "holding on before a different note brings the usual advice" {
   expect text_of(tab, "#advice") == "Hold F and push ← for E4"
 }
 
-// There are few of these, so that they often repeat. The last two are one chord.
+test "the keys to let go of are those that are down, even if others are lit" {
+  tab = practice_on_two_rows("C C D")
+  keep_down(tab, "r right", 600ms)
+  expect text_of(tab, "#advice") == "Let go of R and play it again, with D and push ←"
+}
+
+test "a breath before a repeated note keeps its own advice" {
+  tab = open_tune("C:4 C:4")
+  tab.click("Practice")
+  keep_down(tab, "d left", 4200ms)
+  expect text_of(tab, "#sounding") == "C4"
+  expect text_of(tab, "#advice").starts_with("Breathe: hold Space and pull →")
+}
+
+// The last two are one chord.
 table Entry | text: Str {
   short_c   | "C:1/2"
   long_c    | "C:7"
@@ -115,12 +129,13 @@ fn progress(tab: BrowserTab) -> (Int, Text?) {
 }
 
 // She keeps a key down for as long as the advice names it, and lifts it only when she's told to.
-test "whenever the advice is to hold a note, holding it counts" (entries: [Entry; 5]) {
+test "whenever the advice is to hold a note, holding it counts" {
   set_time_limit(120s)
-  tab = practice_on_two_rows(entries.map(entry => entry.text).join(" "))
+  first = each(Entry.all)
+  tab = practice_on_two_rows(Entry.all.map(next => "{first.text} {next.text}").join(" "))
   tab.set_frame_rate(10)
   var down = List<Text>()
-  for _ in 0..300 {
+  for _ in 0..500 {
     advice = text_of(tab, "#advice")
     if advice == "That's the whole tune. Well played!" { return }
     named = tab.texts(css("#advice b"))

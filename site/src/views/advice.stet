@@ -62,6 +62,10 @@ view Instruction(cue: Cue) {
     "Breathe: hold "<b class="valve">"Space"</b>" and "
     <b class="valve">"{direction.name} {direction.arrow}"</b>
     " to the mark at {percent_open(cue.move.start)}%"
+  } else if not player.held_over.is_empty() {
+    "Let go of "<b>{player.held_over.map(button => button.cap()).join(" ")}</b>
+    " and play it again, with "<b>{cue.move.grip.caps()}</b>" and "
+    <b class={direction.name}>"{direction.name} {direction.arrow}"</b>
   } else {
     "Hold "<b>{cue.move.grip.caps()}</b>" and "
     <b class={direction.name}>"{direction.name} {direction.arrow}"</b>
