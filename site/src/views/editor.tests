@@ -107,6 +107,27 @@ test "ABC whose endings are unclear says how to mend them" {
   expect tab.is_visible("Convert it")
 }
 
+fn paste_abc(music: Str, header: Str = "") -> BrowserTab {
+  tab = open_tab("/")
+  tab.click("My own tune")
+  tab.paste("Notes", "X:1\nL:1/4\n{header}K:G\n{music}")
+  tab
+}
+
+test "words or a second tune after a blank line are refused, and quoted" {
+  (rest, quoted) = each(("Added a bad edge", "Added a bad edge"), ("T:Second\nK:D\nFc|", "Fc|"))
+  tab = paste_abc("GA|\n\n{rest}")
+  expect text_of(tab, ".troubles p")
+    == "A blank line ends a tune, but this ABC goes on with “{quoted}”. Remove the blank line, or what follows it."
+  expect not tab.is_visible("Convert it")
+}
+
+test "a blank line is fine before the notes, and so are comments and fields after one" {
+  tab = paste_abc("\nGA|\n\n% from Sligo\nW:some words")
+  tab.click("Convert it")
+  expect tab.value("Notes") == "G4 A4"
+}
+
 test "setting the tempo on a phone leaves the slider in sight" {
   set_time_limit(120s)
   tab = open_tab("/")
