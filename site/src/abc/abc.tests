@@ -100,6 +100,35 @@ test "no layout or ornament changes what's played" (steps: List<(Extra, Letter, 
   expect sounds(dressed) == sounds(plain)
 }
 
+table Line | text: Str          | notes: Str? {
+  empty    | ""                 | none
+  spaces   | " \t\r"            | none
+  remark   | "% a bad edge"     | none
+  words    | "W:a faded cab"    | none
+  part     | "P:B"              | none
+  opening  | "|"                | ""
+  bar      | "GA|"              | "GA"
+  indented | "  Bc % the turn"  | "Bc"
+  prose    | "Added a bad edge" | "Addedabadedge"
+}
+
+test "a tune is the notes up to its first blank line, and is refused if music comes after that" (
+  lines: List<Line>,
+) {
+  music = lines.map(line => line.text).join("\n")
+  first_note = lines.find_where(line => (line.notes else "") != "") else lines.size
+  blank = lines[first_note..].find_where(line => line is :empty | :spaces)
+  end = blank.map(at => first_note + at) else lines.size
+  is_refused = lines[end..].any(line => line.notes is not none)
+
+  played = sounds(music) catch _ {
+    expect is_refused
+    return
+  }
+
+  expect not is_refused and played == sounds(lines[..end].map(line => line.notes else "").join(""))
+}
+
 table Prefix | text: Str | semitones: Int? {
   bare       | ""        | none
   sharpened  | "^"       | 1
