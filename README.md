@@ -13,7 +13,7 @@ It's written in Stet, whose pages are experimental. It has been tried only in Ch
 The spec doesn't settle these. Each says what the page does today.
 
 - **Should replaced notes be kept?** Restore, Convert and a change of key overwrite the text. Undo is offered for ten seconds, and goes sooner at an edit, another tune or a reload.
-- **Should ABC be refused if it has more than the page plays?** D.C., D.S., codas, the order of parts and octave shifts are left out without a warning. Whatever follows a blank line is read as more of the tune, unless it begins with `X:`. So a second tune is run on, and so are words that happen to spell notes.
+- **Should ABC be refused if it has more than the page plays?** D.C., D.S., codas, the order of parts and octave shifts are left out without a warning.
 - **Should a touch screen ask for a tap first?** A browser allows no sound until a finger has been lifted. So if someone's very first touch is to play, it's silent.
 - **Does Listen have to keep up on a slow device?** It can pass over a note that's shorter than a frame, and it slows down below ten frames a second.
 - **Does the fingering have to be the best?** It can have a breath that another opening would save, as in `C:2 D:5.5` on the one-row at tempo 60. A chord may have five notes on one side, which takes more fingers than a player has there.
@@ -23,7 +23,7 @@ The spec doesn't settle these. Each says what the page does today.
 - **Buttons** are the keyboard's rows from Q and from A, with the basses from Z. A finger holds a button, and a mouse click latches it. Changing the box lets go of everything.
 - **Bellows:** drag the picture left to push and right to pull. Dragging harder is louder. ← and → press steadily, at the chosen loudness. Space is the air valve.
 - **A tune** can be chosen, picked out on the piano, or typed, as in `C D:1/2 F#5:2 | - C+E+G:3`. A `b` or `B` after a letter is a flat, and lengths are rounded to 48ths of a beat. It can have 600 notes, and is kept in the browser. If the box can't play it, the page says why, and offers another box, loudness or key, up to two octaves away, where one such change would do.
-- **ABC** can be pasted and converted, for one tune with one voice. Repeat signs and their endings are written out, and the tune is refused if a first ending has no repeat sign or a second has one. An accidental applies in every octave, to the end of its bar. Ornaments, guitar chords, the tempo, D.C. and any order of parts are left out.
+- **ABC** can be pasted and converted, for one tune with one voice. A blank line after the first note ends the tune, and the ABC is refused if anything but comments and fields such as `W:` comes after that. Repeat signs and their endings are written out, and the tune is refused if a first ending has no repeat sign or a second has one. An accidental applies in every octave, to the end of its bar. Ornaments, guitar chords, the tempo, D.C. and any order of parts are left out.
 - **Listen** has the coach play its plan, as soon as the sound has loaded. A breath that has no rest to hide in holds up the tune for at most half a second.
 - **Practice** lights each move and waits for you. The right note counts on any button, once it has had its time or its air, or if you let go after a third of that. A repeated note has to be played afresh, so while the last one is still sounding, the advice names the keys to let go of. If you stray, the coach plans again from where the bellows are.
 
@@ -43,6 +43,7 @@ These are proved, for every call that returns.
 
 | The tune and its fingering | Where |
 |-|-|
+| In ABC, a blank line after a note ends the tune, and no line that's read after that changes it. | `Reader.read_line` |
 | A tune that has been read keeps its notes, in order, with their lengths and the rests before them. Each length is rounded up to a millisecond. | `chords_of` |
 | Transposing moves every note by the same interval, and changes nothing else. It's refused only if a note would be outside C0 to B9. | `transposed` |
 | A fingering has exactly the tune's notes, in order. Each move, made on those same bellows at the stated loudness, sounds its notes for their whole length within the travel. It begins where the last one ended, or with a breath from there. | `Plan`, `Plan.of` |
@@ -60,7 +61,7 @@ These are proved, for every call that returns.
 | From where the bellows really are, a lit chord has room for what's left of it at the stated loudness, and a lit breath points toward its mark. | `Lesson.new`, `Lesson.hear` |
 | A chord lights just its own buttons and direction, and a breath lights the valve and no button. | `Cue.controls` |
 
-The proofs begin once a tune has been read or a key has been named. They end at a list of pitches and a pressure, a list of lit controls, or a sentence. So these are only tested:
+Apart from ABC's blank line, the proofs begin once a tune has been read or a key has been named. They end at a list of pitches and a pressure, a list of lit controls, or a sentence. So these are only tested:
 
 - Reading typed tunes and ABC, and writing a transposed tune back into the editor.
 - What a note is called, and which notes each box has. The tests spell out all four boxes, and play every key of each.

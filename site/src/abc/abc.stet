@@ -13,6 +13,9 @@ const after_ornament_name = ascii_set("! \t|[:]")
 
 pub data Unreadable { near: Text }
 
+// A line that would be read as music, after the blank line that ends the tune.
+pub data PastTheEnd { near: Text }
+
 // A note, a chord, or a rest if it has no notes. `units` is its length as it's written.
 data Written { heads: List<Head>, units: F64 }
 
@@ -26,20 +29,36 @@ data Reader {
   triplet_notes_left: Int = 0,
   next_stretch: F64 = 1.0,
   symbols: List<Symbol> = [],
+  has_ended: Bool = false,
 }
 
 // Every tune in ABC has a line that gives its key.
 pub fn is_abc(text: Str) -> Bool { text.lines().any(line => line.trim().starts_with("K:")) }
 
-pub fn read(text: Str) -> List<Mark> fails Unreadable | UnclearEndings {
+pub fn read(text: Str) -> List<Mark> fails Unreadable | PastTheEnd | UnclearEndings {
   var reader = Reader {}
-  for whole_line in text.lines() {
-    line = whole_line.cut('%').0.trim()
-    if is_field(line) { reader.read_field(line) } else { reader.read_music(line) }
-  }
-
+  for line in text.lines() { reader.read_line(line) }
   as_played(reader.symbols)
 }
+
+fn Reader.read_line(edit self, whole_line: Str) {
+  // A blank line ends a tune whose notes have begun, and nothing after that adds to it.
+  claim if whole_line.is_blank() and old @has_notes() { @has_ended }
+  claim if old @has_ended { identical(self, old self) }
+
+  line = whole_line.cut('%').0.trim()
+  if @has_ended {
+    if not line.is_empty() and not is_field(line) { fail PastTheEnd { near: line.first_bytes(20) } }
+  } else if whole_line.is_blank() {
+    @has_ended = @has_notes()
+  } else if is_field(line) {
+    @read_field(line)
+  } else {
+    @read_music(line)
+  }
+}
+
+fn Reader.has_notes(self) -> Bool { @symbols.any(symbol => symbol is :notes(_, _)) }
 
 // A line such as "G:|" or "G::" is a note and a repeat.
 fn is_field(text: Str) -> Bool {

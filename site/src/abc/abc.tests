@@ -100,6 +100,12 @@ test "no layout or ornament changes what's played" (steps: List<(Extra, Letter, 
   expect sounds(dressed) == sounds(plain)
 }
 
+test "a blank line is blamed for a second tune, even one that has its own X:" {
+  expect converted("GA|\n\nX:2\nK:D\nFc|dc|BA|GF|ED|CB,|A,G,|") fails PastTheEnd {
+    near: "Fc|dc|BA|GF|ED|CB,|A",
+  }
+}
+
 table Line | text: Str          | notes: Str? {
   empty    | ""                 | none
   spaces   | " \t\r"            | none

@@ -2,7 +2,7 @@
 import json { Json }
 import storage
 import widgets/toasts
-import ../abc/abc { Unreadable }
+import ../abc/abc { PastTheEnd, Unreadable }
 import ../abc/symbols { UnclearEndings }
 import ../rules/notation { Mark }
 import ../rules/obstacle
@@ -40,6 +40,7 @@ fn reading_of_abc(typed: Str) -> Reading {
   marks = abc.read(typed) catch e {
     complaint = match e {
       Unreadable(place) => "This ABC can't be read at “{place.near}”."
+      PastTheEnd(line) => "A blank line ends a tune, but this ABC goes on with “{line.near}”. Remove the blank line, or what follows it."
       UnclearEndings(_) => "This ABC's endings are unclear. End each first ending with “:|”, and each second with “||”."
     }
 
