@@ -1,4 +1,4 @@
-import test_tabs { BrowserTab, open_tab, wait }
+import test_tabs { BrowserTab, css, open_tab, wait }
 import ../helpers { NoAudio, hold, percent_open, text_of }
 import ../state/speaker { Audio }
 
@@ -126,6 +126,38 @@ test "a blank line is fine before the notes, and so are comments and fields afte
   tab = paste_abc("\nGA|\n\n% from Sligo\nW:some words")
   tab.click("Convert it")
   expect tab.value("Notes") == "G4 A4"
+}
+
+// What the page names beside "Convert it".
+fn left_out(tab: BrowserTab) -> Text? {
+  expect tab.is_visible("Convert it")
+  warning = try tab.texts(css(".troubles p")).get(1)
+  names = warning.strip_prefix("Converting leaves out ")
+    ?.strip_suffix(", so the notes will need editing.")
+  names else warning
+}
+
+test "a D.C. is named before it's left out, but guitar chords and ornaments aren't" {
+  (music, expected) = each(
+    ("GA!fine!|Bc!D.C.!|]", some("D.C.")),
+    (`GA"Fine"|Bc"D.C."|]`, some("D.C.")),
+    (`"D"GA|"C"!trill!Bc|`, none),
+  )
+
+  tab = paste_abc(music)
+  expect left_out(tab) == expected
+  tab.click("Convert it")
+  expect tab.value("Notes") == "G4 A4 | B4 C5" and text_of(tab, ".troubles p") == ""
+}
+
+test "an order of parts is named, but their labels aren't" {
+  (header, expected) = each(("", none), ("P:ABA\n", some("an order of parts")))
+  expect left_out(paste_abc("P:A\nG|\nP:B\nB|", header: header)) == expected
+}
+
+test "an octave shift is named, in the music or in the voice" {
+  (header, music) = each(("", "GA|!8va(!Bc!8va)!|"), ("V:1 octave=-1\n", "GA|"))
+  expect left_out(paste_abc(music, header: header)) == "an octave shift"
 }
 
 test "setting the tempo on a phone leaves the slider in sight" {
