@@ -13,7 +13,6 @@ It's written in Stet, whose pages are experimental. It has been tried only in Ch
 The spec doesn't settle these. Each says what the page does today.
 
 - **Should replaced notes be kept?** Restore, Convert and a change of key overwrite the text. Undo is offered for ten seconds, and goes sooner at an edit, another tune or a reload.
-- **Should ABC be refused if it has more than the page plays?** D.C., D.S., codas, the order of parts and octave shifts are left out without a warning.
 - **Should a touch screen ask for a tap first?** A browser allows no sound until a finger has been lifted. So if someone's very first touch is to play, it's silent.
 - **Does Listen have to keep up on a slow device?** It can pass over a note that's shorter than a frame, and it slows down below ten frames a second.
 - **Does the fingering have to be the best?** It can have a breath that another opening would save, as in `C:2 D:5.5` on the one-row at tempo 60. A chord may have five notes on one side, which takes more fingers than a player has there.
@@ -23,11 +22,15 @@ The spec doesn't settle these. Each says what the page does today.
 - **Buttons** are the keyboard's rows from Q and from A, with the basses from Z. A finger holds a button, and a mouse click latches it. Changing the box lets go of everything.
 - **Bellows:** drag the picture left to push and right to pull. Dragging harder is louder. ← and → press steadily, at the chosen loudness. Space is the air valve.
 - **A tune** can be chosen, picked out on the piano, or typed, as in `C D:1/2 F#5:2 | - C+E+G:3`. A `b` or `B` after a letter is a flat, and lengths are rounded to 48ths of a beat. It can have 600 notes, and is kept in the browser. If the box can't play it, the page says why, and offers another box, loudness or key, up to two octaves away, where one such change would do.
-- **ABC** can be pasted and converted, for one tune with one voice. A blank line after the first note ends the tune, and the ABC is refused if anything but comments and fields such as `W:` comes after that. Repeat signs and their endings are written out, and the tune is refused if a first ending has no repeat sign or a second has one. An accidental applies in every octave, to the end of its bar. Ornaments, guitar chords, the tempo, D.C. and any order of parts are left out.
+- **ABC** can be pasted and converted, for one tune with one voice. A blank line after the first note ends the tune, and the ABC is refused if anything but comments and fields such as `W:` comes after that. Repeat signs and their endings are written out, and the tune is refused if a first ending has no repeat sign or a second has one. An accidental applies in every octave, to the end of its bar. Ornaments, guitar chords and the tempo are left out. So are D.C., D.S., a coda, an order of parts and an octave shift, which the page names beside "Convert it". [Limits](#limits) says how it spots them.
 - **Listen** has the coach play its plan, as soon as the sound has loaded. A breath that has no rest to hide in holds up the tune for at most half a second.
 - **Practice** lights each move and waits for you. The right note counts on any button, once it has had its time or its air, or if you let go after a third of that. A repeated note has to be played afresh, so while the last one is still sounding, the advice names the keys to let go of. If you stray, the coach plans again from where the bellows are.
 
 The bellows are a simple model, in which air used is pressure × reeds × time. They hold six seconds of one note at medium loudness.
+
+## Limits
+
+- **ABC's signs are spotted by their spelling.** A sign in quotes, or between `!` marks with no space in it, counts if it has one of these as whole words, in either case: D.C, DC, da capo, dacapo; D.S, DS, segno; coda, alcoda, dacoda; 8va, 8vb, 15ma, 15mb, octave. An order of parts is a `P:` of more than one character, before the first `K:`. A `V:` shifts the octave if it has an `octave=` other than 0, or a word that ends in `+8` or `-8`. Anything else gets no warning, such as "back to the top", `transpose=-12` or a `%%` line, and a remark that merely has one of those words does get one.
 
 ## The rules, and how they're kept
 
@@ -63,7 +66,7 @@ These are proved, for every call that returns.
 
 Apart from ABC's blank line, the proofs begin once a tune has been read or a key has been named. They end at a list of pitches and a pressure, a list of lit controls, or a sentence. So these are only tested:
 
-- Reading typed tunes and ABC, and writing a transposed tune back into the editor.
+- Reading typed tunes and ABC, naming what a conversion leaves out, and writing a transposed tune back into the editor.
 - What a note is called, and which notes each box has. The tests spell out all four boxes, and play every key of each.
 - That the page passes the right box, loudness, tempo and position to those rules, and shows their answers. That includes the keys, the mouse and touch.
 - That a reason says why each chord is at fault, that another key is found where one would do, and that the key or loudness on offer is the nearest one.

@@ -1,15 +1,18 @@
-// Reads one tune in ABC, the notation that most folk tunes are shared in. Ornaments and guitar
-// chords are left out, and anything else that isn't understood is refused.
+// Reads one tune in ABC, the notation that most folk tunes are shared in. Ornaments, guitar chords
+// and each `Omission` are left out, and anything else that isn't understood is refused.
 import scan { Scanner }
 import ../rules/notation { Length, Mark, ticks_per_beat }
 import ../rules/note { Accidental, Letter, Note, Octave }
 import ./key { Key }
+import ./omission { Omission }
 import ./symbols { Head, Symbol, UnclearEndings, as_played }
 
 const whole_note = F64(4 * ticks_per_beat)
 const digits = ascii_set("0123456789")
 const ignored = ascii_set(" \t\r\\`~.)HLMPTuv")
 const after_ornament_name = ascii_set("! \t|[:]")
+
+pub data Conversion { marks: List<Mark>, omissions: List<Omission> }
 
 pub data Unreadable { near: Text }
 
@@ -29,16 +32,22 @@ data Reader {
   triplet_notes_left: Int = 0,
   next_stretch: F64 = 1.0,
   symbols: List<Symbol> = [],
+  omissions: Set<Omission> = Set(),
+  // The first K: line ends the header.
+  is_in_header: Bool = true,
   has_ended: Bool = false,
 }
 
 // Every tune in ABC has a line that gives its key.
 pub fn is_abc(text: Str) -> Bool { text.lines().any(line => line.trim().starts_with("K:")) }
 
-pub fn read(text: Str) -> List<Mark> fails Unreadable | PastTheEnd | UnclearEndings {
+pub fn read(text: Str) -> Conversion fails Unreadable | PastTheEnd | UnclearEndings {
   var reader = Reader {}
   for line in text.lines() { reader.read_line(line) }
-  as_played(reader.symbols)
+  Conversion {
+    marks: as_played(reader.symbols),
+    omissions: Omission.all.filter(kind => reader.omissions.has(kind)),
+  }
 }
 
 fn Reader.read_line(edit self, whole_line: Str) {
@@ -68,14 +77,21 @@ fn is_field(text: Str) -> Bool {
 fn Reader.read_field(edit self, field: Str) {
   value = field[2..].trim()
   match field[0] {
-    'K' => @key = Key.parse(value) else fail Unreadable { near: field }
+    'K' => {
+      @key = Key.parse(value) else fail Unreadable { near: field }
+      @is_in_header = false
+    }
     'L' => @unit = whole_note * (ratio(value) else fail Unreadable { near: field })
     'M' => if ratio(value) is some(meter) and meter < 0.75 and @symbols.is_empty() {
       @meter_unit = whole_note / 16.0
     }
 
     // A second voice or a second tune mustn't be run on to the end of the first.
-    'V' | 'X' => if not @symbols.is_empty() { fail Unreadable { near: field } }
+    'V' | 'X' if not @symbols.is_empty() => fail Unreadable { near: field }
+    'V' => if omission.shifts_octave(value) { @omissions.add(:octave_shift) }
+
+    // One letter only labels a part, and so does anything below the header.
+    'P' => if @is_in_header and value.size > 1 { @omissions.add(:part_order) }
     else => return
   }
 }
@@ -96,6 +112,8 @@ fn Reader.read_music(edit self, line: Str) {
     } else if read_bar(edit scanner) is some(signs) {
       @symbols.append(signs)
       @accidentals = Map()
+    } else if read_sign(edit scanner) is some(sign) {
+      for kind in omission.in_sign(sign) { @omissions.add(kind) }
     } else if not skip_ornament(edit scanner) {
       @read_sound(edit scanner)
     }
@@ -131,26 +149,30 @@ fn read_bar(edit scanner: Scanner) -> List<Symbol>? {
   none
 }
 
+// Reads an ornament's name, a guitar chord or some words for the player.
+fn read_sign(edit scanner: Scanner) -> Text? {
+  // A name comes between two of these. One by itself is an old way to break a line.
+  if scanner.rest.strip_prefix("!") is some(inside)
+      and inside.bytes.first_where(byte => after_ornament_name.has(byte)) == '!' {
+    return read_between(edit scanner, "!", "!")
+  }
+
+  read_between(edit scanner, "\"", "\"")
+}
+
 fn skip_ornament(edit scanner: Scanner) -> Bool {
-  // An ornament's name comes between two of these. One by itself is an old way to break a line.
-  if scanner.eat("!") {
-    if scanner.rest.bytes.first_where(byte => after_ornament_name.has(byte)) == '!' {
-      _ = scanner.eat_until('!')
-      _ = scanner.eat("!")
-    }
+  read_between(edit scanner, "\{", "}") is not none
+    or scanner.eat("!")
+    or scanner.eat("(")
+    or not scanner.eat_while(ignored).is_empty()
+}
 
-    return true
-  }
-
-  for (open, close) in [("\"", "\""), ("\{", "}")] {
-    if scanner.rest.strip_prefix(open) is some(inside) and inside.contains(close) {
-      _ = scanner.eat(open)
-      _ = scanner.eat_until_text(close)
-      return scanner.eat(close)
-    }
-  }
-
-  scanner.eat("(") or not scanner.eat_while(ignored).is_empty()
+fn read_between(edit scanner: Scanner, open: Str, close: Str) -> Text? {
+  if not (try scanner.rest.strip_prefix(open)).contains(close) { return none }
+  _ = scanner.eat(open)
+  inside: Text = scanner.eat_until_text(close)
+  _ = scanner.eat(close)
+  inside
 }
 
 fn Reader.read_sound(edit self, edit scanner: Scanner) {

@@ -1,5 +1,5 @@
 fn converted(music: Str, in_key: Str = "C") -> Text {
-  notation.print(read("X:1\nT:A test\nL:1/4\nK:{in_key}\n{music}"))
+  notation.print(read("X:1\nT:A test\nL:1/4\nK:{in_key}\n{music}").marks)
 }
 
 test "octaves, lengths, rests and chords" {
@@ -8,8 +8,8 @@ test "octaves, lengths, rests and chords" {
 }
 
 test "the unit is an eighth, or a sixteenth in a short meter" {
-  expect notation.print(read("M:6/8\nK:C\nC")) == "C4:1/2"
-  expect notation.print(read("M:2/4\nK:C\nC")) == "C4:1/4"
+  expect notation.print(read("M:6/8\nK:C\nC").marks) == "C4:1/2"
+  expect notation.print(read("M:2/4\nK:C\nC").marks) == "C4:1/4"
 }
 
 test "the key and the mode set the sharps and flats" {
@@ -69,7 +69,7 @@ test "a line that begins with a note and a repeat sign is music" {
 }
 
 fn sounds(music: Str, in_key: Str = "C") -> List<Mark> {
-  read("L:1/4\nK:{in_key}\n{music}").filter(mark => mark is :notes(_, _) | :rest(_))
+  read("L:1/4\nK:{in_key}\n{music}").marks.filter(mark => mark is :notes(_, _) | :rest(_))
 }
 
 table Sign   | text: Str {

@@ -3,6 +3,7 @@ import json { Json }
 import storage
 import widgets/toasts
 import ../abc/abc { PastTheEnd, Unreadable }
+import ../abc/omission
 import ../abc/symbols { UnclearEndings }
 import ../rules/notation { Mark }
 import ../rules/obstacle
@@ -28,7 +29,12 @@ fn Book.keep(edit self, draft: Draft) {
 }
 
 // A tune in ABC isn't planned until it's been converted, so that its notes can be seen and edited.
-data Reading { marks: List<Mark> = [], complaint: Text? = none, converted: Text? = none }
+data Reading {
+  marks: List<Mark> = [],
+  complaint: Text? = none,
+  converted: Text? = none,
+  warning: Text? = none,
+}
 
 fn reading_of(typed: Str) -> Reading {
   if abc.is_abc(typed) { return reading_of_abc(typed) }
@@ -37,7 +43,7 @@ fn reading_of(typed: Str) -> Reading {
 }
 
 fn reading_of_abc(typed: Str) -> Reading {
-  marks = abc.read(typed) catch e {
+  conversion = abc.read(typed) catch e {
     complaint = match e {
       Unreadable(place) => "This ABC can't be read at “{place.near}”."
       PastTheEnd(line) => "A blank line ends a tune, but this ABC goes on with “{line.near}”. Remove the blank line, or what follows it."
@@ -49,7 +55,8 @@ fn reading_of_abc(typed: Str) -> Reading {
 
   Reading {
     complaint: "This is in ABC, and has to be converted.",
-    converted: notation.print(marks),
+    converted: notation.print(conversion.marks),
+    warning: omission.warning(conversion.omissions),
   }
 }
 
@@ -63,6 +70,7 @@ pub live chords = chords_of(@reading.marks, @tempo)
 pub live fingering = Plan.of(settings.box, @chords, settings.loudness)
 pub live remedies = remedies_for(@reading.marks, @tempo, settings.tuning, settings.loudness)
 pub live can_convert = @reading.converted is not none
+pub live conversion_warning = @reading.warning
 pub live can_restore = @song != :own and @text != @song.text
 
 pub live troubles: List<Text> = if @reading.complaint is some(complaint) {

@@ -65,7 +65,7 @@ test "ABC converts as if it had no signs, and just the kinds that it has are nam
     == plain.converted?.replace(" |", "")
 
   present = headers.flat_map(header => header.kinds) + steps.flat_map(step => step.0.kinds)
-  said = signed.complaint else ""
+  said = signed.warning else ""
   for kind in kinds {
     expect said.split_text(kind).list().size - 1 == if present.has(kind) { 1 } else { 0 }
   }

@@ -64,6 +64,7 @@ view Troubles() {
   if not book.troubles.is_empty() {
     <div class="troubles" role="alert">
       for trouble in book.troubles { <p>{trouble}</p> }
+      if book.conversion_warning is some(warning) { <p>{warning}</p> }
       if book.can_convert {
         <button class="small" on.click={book.convert()}>"Convert it"</button>
       }

@@ -150,6 +150,11 @@ test "a D.C. is named before it's left out, but guitar chords and ornaments aren
   expect tab.value("Notes") == "G4 A4 | B4 C5" and text_of(tab, ".troubles p") == ""
 }
 
+test "several kinds are named in one sentence" {
+  tab = paste_abc("!segno!GA!coda!|Bc!D.S.!|", header: "P:AAB\n")
+  expect left_out(tab) == "D.S., a coda and an order of parts"
+}
+
 test "an order of parts is named, but their labels aren't" {
   (header, expected) = each(("", none), ("P:ABA\n", some("an order of parts")))
   expect left_out(paste_abc("P:A\nG|\nP:B\nB|", header: header)) == expected
