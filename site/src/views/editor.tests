@@ -75,6 +75,25 @@ test "a song's own notes can be restored" {
   expect tab.value("Notes") == "C D E F | G A B C5\nB A G F | E D C:2"
 }
 
+test "Undo outlasts a new tempo and a minute's listening, but not another note" {
+  set_time_limit(120s)
+  tab = open_tab("/")
+  tab.set_frame_rate(4)
+  original = tab.value("Notes")
+  tab.paste("Notes", " C D E")
+  tab.click("Restore the original")
+  expect tab.value("Notes") == original
+  tab.type("Beats a minute", "140")
+  tab.click("Listen")
+  wait(1m)
+  expect tab.is_visible("Undo")
+  tab.click("Undo")
+  expect tab.value("Notes") == "{original} C D E" and not tab.is_visible("Undo")
+  tab.click("Restore the original")
+  tab.press_in("Notes", "g")
+  expect not tab.is_visible("Undo")
+}
+
 test "the piano enters a tune, and says which way each note is played" {
   tab = open_tab("/")
   tab.click("My own tune")
