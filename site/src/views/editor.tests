@@ -268,3 +268,95 @@ test "the browser's undo takes back what was just typed" {
   tab.press("ctrl+z")
   expect tab.value("Notes") == "F4"
 }
+
+// The spacing is odd, so that nothing but the very same text will do.
+table Rewrite | button: Str             | typed: Str {
+  restoring   | "Restore the original"  | " C  D\n\nE "
+  converting  | "Convert it"            | "K:G\nG^G % mine\n"
+  transposing | "Move it up 1 semitone" | "C#  F G#:2\n"
+}
+
+fn open_rewritten(rewrite: Rewrite) -> BrowserTab {
+  tab = open_tab("/")
+  tab.set_frame_rate(1)
+  tab.click("First scale")
+  tab.type("Notes", "")
+  tab.paste("Notes", rewrite.typed)
+  tab.click(rewrite.button)
+  expect tab.value("Notes") != rewrite.typed and tab.is_visible("Undo")
+  tab
+}
+
+test "Undo gives back just what was replaced, after anything that leaves the notes alone" {
+  set_time_limit(120s)
+  rewrite = each(Rewrite.all)
+  tab = open_rewritten(rewrite)
+  for button in ["B/C", "Soft", "Listen", "Stop", "Practice", "First scale"] { tab.click(button) }
+  _ = hold(tab, "d left")
+  tab.type("Beats a minute", "70")
+  open_tab("/").type("Beats a minute", "90")
+  wait(2m)
+  tab.click("Undo")
+  expect (tab.value("Notes"), text_of(tab, "#tempo")) == (rewrite.typed, "Tempo 90")
+  expect not tab.is_visible("Undo")
+}
+
+type Sequel = typing | piano | deleting | taking_back | other_tune | reloading | typing_elsewhere
+
+test "Undo is gone after any edit, another tune or a reload" {
+  set_time_limit(120s)
+  tab = open_rewritten(each(Rewrite.all))
+  match each(Sequel.all) {
+    :typing => tab.press_in("Notes", "g")
+    :piano => tab.click("Add F4: pull")
+    :deleting => tab.click("Remove the last note")
+    :taking_back => for button in ["Rest", "Remove the last note"] { tab.click(button) }
+    :other_tune => for button in ["My own tune", "First scale"] { tab.click(button) }
+    :reloading => tab.reload()
+    :typing_elsewhere => open_tab("/").press_in("Notes", "g")
+  }
+
+  wait(100ms)
+  expect not tab.is_visible("Undo")
+}
+
+test "Undo takes back the latest replacement only" {
+  tab = open_rewritten(:transposing)
+  tab.click("Restore the original")
+  tab.click("Undo")
+  expect tab.value("Notes") == "D4 F#4 A4:2" and not tab.is_visible("Undo")
+}
+
+// A tab that the browser has frozen misses what another one saves.
+fn edit_unheard(tab: BrowserTab, from: Str, to: Str) {
+  book = tab.stored(:local, "tunes") else panic("the tunes have been saved")
+  expect book.contains(from)
+  tab.store(:local, "tunes", book.replace(from, to), is_heard: false)
+}
+
+test "Undo doesn't overwrite an edit that this tab never heard of" {
+  tab = open_rewritten(:transposing)
+  edit_unheard(tab, "D4 F#4", "D4 G4")
+  tab.click("Undo")
+  expect tab.value("Notes") == "D4 G4 A4:2"
+}
+
+test "Undo gives back a replaced edit that this tab never heard of" {
+  tab = open_tab("/")
+  tab.type("Notes", "G A")
+  edit_unheard(tab, "G A", "G A B")
+  tab.click("Restore the original")
+  tab.click("Undo")
+  expect tab.value("Notes") == "G A B"
+}
+
+test "Undo and its notice cover no control, on a phone or a laptop" {
+  set_time_limit(120s)
+  tab = open_rewritten(:converting)
+  for (width, height) in [(390, 844), (1280, 800)] {
+    tab.resize(width, height)
+    tab.hover("Beats a minute")
+    offer = tab.bounding_box(css(":has(> button)", showing: "Converted, with"))
+    expect tab.bounding_boxes(css("button, input, textarea")).count(it => it.overlaps(offer)) == 1
+  }
+}
