@@ -12,7 +12,6 @@ It's written in Stet, whose pages are experimental. It has been tried only in Ch
 
 The spec doesn't settle these. Each says what the page does today.
 
-- **Should replaced notes be kept?** Restore, Convert and a change of key overwrite the text. Undo is offered for ten seconds, and goes sooner at an edit, another tune or a reload.
 - **Should a touch screen ask for a tap first?** A browser allows no sound until a finger has been lifted. So if someone's very first touch is to play, it's silent.
 - **Does Listen have to keep up on a slow device?** It can pass over a note that's shorter than a frame, and it slows down below ten frames a second.
 - **Does the fingering have to be the best?** It can have a breath that another opening would save, as in `C:2 D:5.5` on the one-row at tempo 60. A chord may have five notes on one side, which takes more fingers than a player has there.
@@ -23,6 +22,7 @@ The spec doesn't settle these. Each says what the page does today.
 - **Bellows:** drag the picture left to push and right to pull. Dragging harder is louder. ← and → press steadily, at the chosen loudness. Space is the air valve.
 - **A tune** can be chosen, picked out on the piano, or typed, as in `C D:1/2 F#5:2 | - C+E+G:3`. A `b` or `B` after a letter is a flat, and lengths are rounded to 48ths of a beat. It can have 600 notes, and is kept in the browser. If the box can't play it, the page says why, and offers another box, loudness or key, up to two octaves away, where one such change would do.
 - **ABC** can be pasted and converted, for one tune with one voice. A blank line after the first note ends the tune, and the ABC is refused if anything but comments and fields such as `W:` comes after that. Repeat signs and their endings are written out, and the tune is refused if a first ending has no repeat sign or a second has one. An accidental applies in every octave, to the end of its bar. Ornaments, guitar chords and the tempo are left out. So are D.C., D.S., a coda, an order of parts and an octave shift, which the page names beside "Convert it". [Limits](#limits) says how it spots them.
+- **Undo** is offered under the notes after Restore, Convert or a change of key, and takes back the latest of those. It stays until the notes are edited or another tune is opened, in any tab, or the page is reloaded.
 - **Listen** has the coach play its plan, as soon as the sound has loaded. A breath that has no rest to hide in holds up the tune for at most half a second.
 - **Practice** lights each move and waits for you. The right note counts on any button, once it has had its time or its air, or if you let go after a third of that. A repeated note has to be played afresh, so while the last one is still sounding, the advice names the keys to let go of. If you stray, the coach plans again from where the bellows are.
 
@@ -48,6 +48,7 @@ These are proved, for every call that returns.
 |-|-|
 | In ABC, a blank line after a note ends the tune, and no line that's read after that changes it. | `Reader.read_line` |
 | A tune that has been read keeps its notes, in order, with their lengths and the rests before them. Each length is rounded up to a millisecond. | `chords_of` |
+| Undo gives back exactly the text that was replaced, and touches no other tune. If the tune's text is no longer what replaced it, Undo changes nothing. When it's offered is only tested. | `Book.replace`, `Book.undo` |
 | Transposing moves every note by the same interval, and changes nothing else. It's refused only if a note would be outside C0 to B9. | `transposed` |
 | A fingering has exactly the tune's notes, in order. Each move, made on those same bellows at the stated loudness, sounds its notes for their whole length within the travel. It begins where the last one ended, or with a breath from there. | `Plan`, `Plan.of` |
 | A tune that has been read gets no fingering only if one of its chords has no buttons in a single direction, or needs more than the whole travel. | `Plan.of`, `can_play` |
@@ -64,7 +65,7 @@ These are proved, for every call that returns.
 | From where the bellows really are, a lit chord has room for what's left of it at the stated loudness, and a lit breath points toward its mark. | `Lesson.new`, `Lesson.hear` |
 | A chord lights just its own buttons and direction, and a breath lights the valve and no button. | `Cue.controls` |
 
-Apart from ABC's blank line, the proofs begin once a tune has been read or a key has been named. They end at a list of pitches and a pressure, a list of lit controls, or a sentence. So these are only tested:
+Apart from ABC's blank line and Undo, the proofs begin once a tune has been read or a key has been named. They end at a list of pitches and a pressure, a list of lit controls, or a sentence. So these are only tested:
 
 - Reading typed tunes and ABC, naming what a conversion leaves out, and writing a transposed tune back into the editor.
 - What a note is called, and which notes each box has. The tests spell out all four boxes, and play every key of each.
@@ -83,4 +84,4 @@ Indexes, overflow and ranges such as a `Position`'s are checked at run time, whe
 
 In site/src, rules/ has the instrument, the planner and the synthesizer as plain functions, and abc/ reads ABC. state/ has the page's vars, and views/ draws them. test/listening has what the scripts use to work the page and to hear it.
 
-Of Stet's parts, it uses the look, icons and toasts. It leaves out shortcuts, which hears presses but not held keys; tabs, whose arrow keys are needed for the bellows; and tooltips, whose hints would open over the chart and the piano as the pointer crosses them.
+Of Stet's parts, it uses the look, icons and toasts. Undo isn't a toast, which would cover the controls for as long as it stayed. The page leaves out shortcuts, which hears presses but not held keys; tabs, whose arrow keys are needed for the bellows; and tooltips, whose hints would open over the chart and the piano as the pointer crosses them.

@@ -1,7 +1,6 @@
 // The tune that's open, and the coach's plan for it.
 import json { Json }
 import storage
-import widgets/toasts
 import ../abc/abc { PastTheEnd, Unreadable }
 import ../abc/omission
 import ../abc/symbols { UnclearEndings }
@@ -26,6 +25,34 @@ fn Book.draft(self, song: Song) -> Draft {
 fn Book.keep(edit self, draft: Draft) {
   @drafts.retain(other => other.song != draft.song)
   @drafts.push(draft)
+}
+
+fn Book.write(edit self, song: Song, text: Str) { @keep(Draft { ..@draft(song), text }) }
+
+// A change that the page has made to the whole of a song's text.
+data Replacement { song: Song, before: Text, after: Text, notice: Text }
+
+fn Book.replace(edit self, song: Song, text: Str, notice: Str) -> Replacement {
+  claim result.song == song and result.before == old @draft(song).text
+  claim result.after == text and @draft(song).text == text
+
+  before = copy @draft(song).text
+  @write(song, text)
+  Replacement { song, before, after: text, notice }
+}
+
+fn Book.undo(edit self, replacement: Replacement) {
+  // It gives back just the text that was replaced, and never overwrites a different one.
+  spec draft = old @draft(replacement.song)
+  claim if draft.text == replacement.after {
+    @draft(replacement.song) == Draft { ..draft, text: replacement.before }
+  } else {
+    identical(self, old self)
+  }
+
+  claim every other: Song { other == replacement.song or @draft(other) == old @draft(other) }
+
+  if @draft(replacement.song).text == replacement.after { @write(replacement.song, replacement.before) }
 }
 
 // A tune in ABC isn't planned until it's been converted, so that its notes can be seen and edited.
@@ -60,7 +87,9 @@ fn reading_of_abc(typed: Str) -> Reading {
   }
 }
 
-live saved = storage.slot("tunes", Book {}, on.outside_change: rewrite.stop())
+var undoable: Replacement? = none
+
+live saved = storage.slot("tunes", Book {})
 live reading = reading_of(@text)
 
 pub live song = @saved.value.open
@@ -71,6 +100,7 @@ pub live fingering = Plan.of(settings.box, @chords, settings.loudness)
 pub live remedies = remedies_for(@reading.marks, @tempo, settings.tuning, settings.loudness)
 pub live can_convert = @reading.converted is not none
 pub live conversion_warning = @reading.warning
+pub live undo_notice: Text? = @undoable?.notice
 pub live can_restore = @song != :own and @text != @song.text
 
 pub live troubles: List<Text> = if @reading.complaint is some(complaint) {
@@ -79,28 +109,25 @@ pub live troubles: List<Text> = if @reading.complaint is some(complaint) {
   obstacle.explain(settings.box, @chords, settings.loudness)
 }
 
-pub fn open(chosen: Song) {
-  rewrite.stop()
-  @saved.change(it => it.open = chosen)
+pub fn open(chosen: Song) { @saved.change(it => it.open = chosen) }
+
+pub fn write(typed: Str) { @saved.change(it => it.write(it.open, typed)) }
+
+fn rewrite(replacement: Str, notice: Str) {
+  shown = @song
+  @undoable = @saved.change(it => it.replace(shown, replacement, notice))
 }
 
-pub fn write(typed: Str) {
-  rewrite.stop()
-  save(typed)
+pub fn undo() {
+  replacement = @undoable.take() else return
+  @saved.change(it => it.undo(replacement))
 }
 
-// Replaces the whole text, and offers to undo that. Any later change stops this action, which takes
-// the offer away, since undoing would then lose something else.
-action rewrite(replacement: Text, notice: Text) {
-  restart if running
+// An edit or another tune ends the offer, whether it comes from this tab or another.
+task withdraw_undo {
+  restart on @song, @text
 
-  before = copy @text
-  save(replacement)
-  if await toasts.show_with_button(notice, "Undo") { save(before) }
-}
-
-fn save(typed: Str) {
-  @saved.change(it => it.keep(Draft { ..it.draft(it.open), text: typed }))
+  if @undoable?.song != @song or @undoable?.after != @text { @undoable = none }
 }
 
 pub fn set_tempo(chosen: Tempo) {

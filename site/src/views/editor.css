@@ -20,6 +20,9 @@ textarea {
 
 textarea::placeholder { color: #6d6150; }
 
+.undo { display: flex; align-items: center; justify-content: space-between; gap: 0.5rem; }
+.undo p { margin: 0; color: var(--muted-foreground); }
+
 .troubles {
   display: flex;
   flex-wrap: wrap;

@@ -22,6 +22,7 @@ pub view Editor() {
       }
     </div>
     <Notes/>
+    <Undo/>
     <Troubles/>
     <Legend/>
     <Piano/>
@@ -58,6 +59,15 @@ view Notes() {
     }
     on.keydown.escape={Window.focus("instrument")}
   ></textarea>
+}
+
+view Undo() {
+  if book.undo_notice is some(notice) {
+    <div class="undo">
+      <p role="alert">{notice}</p>
+      <button class="small" on.click={book.undo()}>"Undo"</button>
+    </div>
+  }
 }
 
 view Troubles() {

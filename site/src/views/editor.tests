@@ -350,6 +350,15 @@ test "Undo gives back a replaced edit that this tab never heard of" {
   expect tab.value("Notes") == "G A B"
 }
 
+test "Undo works when nothing more can be saved" {
+  tab = open_tab("/")
+  tab.set_storage_full(true)
+  tab.type("Notes", "G A")
+  tab.click("Restore the original")
+  tab.click("Undo")
+  expect tab.value("Notes") == "G A"
+}
+
 test "Undo and its notice cover no control, on a phone or a laptop" {
   set_time_limit(120s)
   tab = open_rewritten(:converting)
