@@ -1,4 +1,4 @@
-import test_tabs { BrowserTab, css, open_tab, wait }
+import test_tabs { BoundingBox, BrowserTab, css, open_tab, wait }
 import ../helpers { NoAudio, hold, percent_open, text_of }
 import ../state/speaker { Audio }
 
@@ -367,5 +367,28 @@ test "Undo and its notice cover no control, on a phone or a laptop" {
     tab.hover("Beats a minute")
     offer = tab.bounding_box(css(":has(> button)", showing: "Converted, with"))
     expect tab.bounding_boxes(css("button, input, textarea")).count(it => it.overlaps(offer)) == 1
+  }
+}
+
+fn piano_places(tab: BrowserTab) -> List<BoundingBox> {
+  tab.bounding_boxes(css(".piano .keys, .tools button"))
+}
+
+test "the piano stays put on a phone as a missing note's message comes and goes" {
+  set_time_limit(120s)
+  tab = open_in_chromium()
+  tab.resize(390, 844)
+  tab.click("My own tune")
+  tab.hover("Rest")
+  before = piano_places(tab)
+  for (control, message) in [
+    ("Add C4: push or pull", ""),
+    ("Add C♯4: not on this box", "Not on this box: C♯4."),
+    ("Remove the last note", ""),
+  ] {
+    tab.tap(control)
+    wait(100ms)
+    expect text_of(tab, ".troubles p") == message
+    expect piano_places(tab) == before
   }
 }
