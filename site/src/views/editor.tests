@@ -392,3 +392,44 @@ test "the piano stays put on a phone as a missing note's message comes and goes"
     expect piano_places(tab) == before
   }
 }
+
+const every_trouble =
+  "C# Eb G# Bb C#5 Eb5 G#5 Bb5 C#3 Eb3 G#3 Bb3 C#6 Eb6 G#6 Bb6 F+G G+A A+E3 F5+G5 C:40 D:40 C+E:40"
+
+// A browser may hide a jump by scrolling, but only from some places. So this measures from the top
+// of the page, and the page mustn't change its length either.
+test "nothing that the page says about a tune moves the piano, at any width" {
+  set_time_limit(120s)
+  tab = open_in_chromium()
+  tab.set_frame_rate(4)
+  tab.resize(each(360, 390, 599, 600, 800, 1100, 1280), 700)
+  before = layout(tab)
+  for (notes, button) in [
+    ("", ""),
+    ("C", ""),
+    ("C C#", "Restore the original"),
+    ("C D E F G ".repeat(60), ""),
+    ("H", ""),
+    (every_trouble, ""),
+    ("P:AB\nK:C\n!segno!^G!coda!G!D.C.!!8va(!", "Convert it"),
+  ] {
+    tab.type("Notes", "")
+    tab.paste("Notes", notes)
+    expect layout(tab) == before
+    if not tab.is_visible(css(".troubles")) { continue }
+
+    // The message is in the space between the notes and the piano, and so is what it offers.
+    for box in tab.bounding_boxes(css(".troubles, .troubles button")) {
+      expect tab.bounding_box("Notes").y < box.y
+        and box.y + box.height < tab.bounding_box(css("#notation")).y
+    }
+
+    if button != "" { tab.click(button) }
+    expect layout(tab) == before
+  }
+}
+
+fn layout(tab: BrowserTab) -> (F64, List<BoundingBox>) {
+  page = tab.bounding_box(css("main"))
+  (page.height, piano_places(tab).map(box => BoundingBox { ..box, y: box.y - page.y }))
+}
