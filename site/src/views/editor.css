@@ -5,9 +5,12 @@ header { display: flex; align-items: baseline; justify-content: space-between; }
 .songs { display: grid; grid-template-columns: repeat(auto-fit, minmax(7.3rem, 1fr)); gap: 0.35rem; }
 .songs [aria-pressed="true"] { border-color: var(--brass); background: #e3b55322; color: var(--brass); }
 
+/* A message takes its room from the notes, so that it never moves the piano or scrolls the page. */
+.sheet { display: flex; flex: 1; flex-direction: column; gap: 0.6rem; min-height: 15rem; contain: size; overflow-anchor: none; }
+
 textarea {
   flex: 1;
-  min-height: 8rem;
+  min-height: 4rem;
   max-height: none;
   padding: 0.6rem 0.7rem;
   background: #f5edd9;
@@ -25,8 +28,9 @@ textarea::placeholder { color: #6d6150; }
 
 .troubles {
   display: flex;
-  flex-wrap: wrap;
+  flex-direction: column;
   gap: 0.5rem;
+  min-height: 0;
   padding: 0.6rem 0.75rem;
   border: 1px solid #ff8d7a66;
   border-radius: 8px;
@@ -34,7 +38,10 @@ textarea::placeholder { color: #6d6150; }
   overflow-wrap: anywhere;
 }
 
-.troubles p { width: 100%; margin: 0; color: #ffc2b5; }
+.troubles p { margin: 0; color: #ffc2b5; }
+.reasons { display: grid; gap: 0.5rem; overflow-y: auto; }
+.offers { display: flex; flex-wrap: wrap; gap: 0.5rem; }
+.offers:empty { display: none; }
 
 #notation { display: grid; grid-template-columns: auto 1fr auto 1fr; align-items: baseline; gap: 0.15rem 0.6rem; margin: 0; font-size: 0.78rem; }
 #notation dt { color: var(--brass); font-family: ui-monospace, monospace; }

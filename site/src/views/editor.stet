@@ -21,9 +21,11 @@ pub view Editor() {
         </button>
       }
     </div>
-    <Notes/>
-    <Undo/>
-    <Troubles/>
+    <div class="sheet">
+      <Notes/>
+      <Undo/>
+      <Troubles/>
+    </div>
     <Legend/>
     <Piano/>
     <Manner/>
@@ -73,14 +75,18 @@ view Undo() {
 view Troubles() {
   if not book.troubles.is_empty() {
     <div class="troubles" role="alert">
-      for trouble in book.troubles { <p>{trouble}</p> }
-      if book.conversion_warning is some(warning) { <p>{warning}</p> }
-      if book.can_convert {
-        <button class="small" on.click={book.convert()}>"Convert it"</button>
-      }
-      for remedy in book.remedies key remedy.label() {
-        <button class="small" on.click={book.apply(remedy)}>{remedy.label()}</button>
-      }
+      <div class="reasons">
+        for trouble in book.troubles { <p>{trouble}</p> }
+        if book.conversion_warning is some(warning) { <p>{warning}</p> }
+      </div>
+      <div class="offers">
+        if book.can_convert {
+          <button class="small" on.click={book.convert()}>"Convert it"</button>
+        }
+        for remedy in book.remedies key remedy.label() {
+          <button class="small" on.click={book.apply(remedy)}>{remedy.label()}</button>
+        }
+      </div>
     </div>
   }
 }

@@ -402,7 +402,7 @@ test "nothing that the page says about a tune moves the piano, at any width" {
   set_time_limit(120s)
   tab = open_in_chromium()
   tab.set_frame_rate(4)
-  tab.resize(each(360, 390, 599, 600, 800, 1100, 1280), 700)
+  tab.resize(each(360, 390, 599, 600, 800, 1100, 1260), 700)
   before = layout(tab)
   for (notes, button) in [
     ("", ""),
