@@ -2,6 +2,12 @@
 """Starts the built page's sound in each way, and checks that nothing is played unheard."""
 from listening.page import Page, expect, run
 
+ASK_FOR_A_TAP = "No sound yet. Lift your fingers and tap once to start it."
+
+
+def hold_d_and_push(page):
+    page.touch(page.middle_of('[aria-label^="Key D:"]'), page.middle_of('[aria-label="Push"]'))
+
 
 def listen_waits_for_the_speaker_after(press):
     def test(page):
@@ -26,9 +32,28 @@ def listen_goes_on_with_a_warning_if_there_will_be_no_sound(page):
 
 def fingers_are_heard_after_a_tap_on_a_box(page):
     page.tap("button", "B/C")
-    page.touch(page.middle_of('[aria-label^="Key D:"]'), page.middle_of('[aria-label="Push"]'))
+    hold_d_and_push(page)
     page.wait_for_text("#opening", "0%")
     assert page.evaluate("tap.rate"), "the sound was never started"
+    expect(page.recording().notes(), "C4 -")
+
+
+def a_very_first_touch_is_told_to_tap_and_is_then_heard(page):
+    hold_d_and_push(page)
+    page.wait_for_text("#sounding", "C4")
+    expect(page.text_of("#advice"), ASK_FOR_A_TAP)
+    page.touch()
+    page.tap("h1")
+    page.wait_until("tap.blocks.length > 0")
+    assert page.text_of("#advice") != ASK_FOR_A_TAP, "the words outlasted the tap"
+
+    # A slow machine may have used up the air, so this opens the bellows again.
+    page.touch(page.middle_of('[aria-label="Air valve"]'), page.middle_of('[aria-label="Pull"]'))
+    page.wait_for_text("#opening", "100%")
+    page.touch()
+    page.recording()
+    hold_d_and_push(page)
+    page.wait_for_text("#opening", "0%")
     expect(page.recording().notes(), "C4 -")
 
 
@@ -46,5 +71,6 @@ run(
     listen_waits_for_the_speaker_after(Page.tap),
     listen_goes_on_with_a_warning_if_there_will_be_no_sound,
     fingers_are_heard_after_a_tap_on_a_box,
+    a_very_first_touch_is_told_to_tap_and_is_then_heard,
     *map(the_sound_starts_at_a_tap_on, ["h1", "#accordion", "#summary", ".songs button", ".key"]),
 )
