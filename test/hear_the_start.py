@@ -57,6 +57,45 @@ def a_very_first_touch_is_told_to_tap_and_is_then_heard(page):
     expect(page.recording().notes(), "C4 -")
 
 
+def a_first_drag(page):
+    button, (x, y) = page.middle_of('[aria-label^="Key D:"]'), page.middle_of("#accordion")
+    page.touch(button, (x, y))
+    page.call(
+        "Input.dispatchTouchEvent",
+        type="touchMove",
+        touchPoints=[{"id": 0, "x": button[0], "y": button[1]}, {"id": 1, "x": x - 150, "y": y}],
+    )
+
+
+def a_phone_stops_the_sound_in_practice(page):
+    page.tap("button", "Practice")
+    page.wait_until("tap.blocks.length > 0")
+    page.evaluate("tap.context.suspend()")
+    page.wait_until("tap.context.state == 'suspended'")
+    hold_d_and_push(page)
+
+
+def silent_notes_ask_for_a_tap_until_the_sound_starts_after(play):
+    def test(page):
+        play(page)
+        page.wait_for_text("#advice", ASK_FOR_A_TAP)
+        page.cancel_touch()
+        page.wait_for_text("#sounding", "–")
+        expect(page.text_of("#advice"), ASK_FOR_A_TAP)
+        page.tap("h1")
+        page.wait_until("tap.context?.state == 'running'")
+        page.listen_for(0.2)
+        assert page.text_of("#advice") != ASK_FOR_A_TAP, "the words outlasted the silence"
+
+    test.__name__ = f"silent_notes_ask_for_a_tap_until_the_sound_starts_after_{play.__name__}"
+    return test
+
+
+def the_air_valve_misses_no_sound_and_asks_for_no_tap(page):
+    page.touch(page.middle_of('[aria-label="Air valve"]'), page.middle_of('[aria-label="Pull"]'))
+    page.wait_for_text("#advice", "Out of travel! Push, with a note or with the air valve.")
+
+
 def the_sound_starts_at_a_tap_on(part):
     def test(page):
         page.tap(part)
@@ -72,5 +111,10 @@ run(
     listen_goes_on_with_a_warning_if_there_will_be_no_sound,
     fingers_are_heard_after_a_tap_on_a_box,
     a_very_first_touch_is_told_to_tap_and_is_then_heard,
+    *map(
+        silent_notes_ask_for_a_tap_until_the_sound_starts_after,
+        [a_first_drag, a_phone_stops_the_sound_in_practice],
+    ),
+    the_air_valve_misses_no_sound_and_asks_for_no_tap,
     *map(the_sound_starts_at_a_tap_on, ["h1", "#accordion", "#summary", ".songs button", ".key"]),
 )

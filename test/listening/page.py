@@ -89,6 +89,10 @@ class Page:
         kind = "touchStart" if points else "touchEnd"
         self.call("Input.dispatchTouchEvent", type=kind, touchPoints=points)
 
+    def cancel_touch(self):
+        """Ends the touch in a way that doesn't make the browser allow sound."""
+        self.call("Input.dispatchTouchEvent", type="touchCancel", touchPoints=[])
+
     def tap(self, selector, text=None):
         self.touch(self.middle_of(selector, text))
         self.touch()

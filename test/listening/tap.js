@@ -6,6 +6,7 @@ window.AudioContext = class extends AudioContext {
 
   constructor(...options) {
     super(...options);
+    tap.context = this;
     tap.rate = this.sampleRate;
     this.#wire.connect(super.destination);
     this.audioWorklet.addModule("/recorder.js").then(() => {
