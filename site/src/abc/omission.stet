@@ -1,11 +1,11 @@
 // What changes the way that a tune is played, but is left out when it's converted.
 
-pub table Omission | title: Str | spellings: List<Text> {
-  da_capo | "D.C." | ["D.C", "DC", "da capo", "dacapo"]
-  dal_segno | "D.S." | ["D.S", "DS", "segno"]
-  coda | "a coda" | ["coda", "alcoda", "dacoda"]
-  part_order | "an order of parts" | []
-  octave_shift | "an octave shift" | ["8va", "8vb", "15ma", "15mb", "octave"]
+pub table Omission | title: Str          | spellings: List<Text> {
+  da_capo          | "D.C."              | ["D.C", "DC", "da capo", "dacapo"]
+  dal_segno        | "D.S."              | ["D.S", "DS", "segno"]
+  coda             | "a coda"            | ["coda", "alcoda", "dacoda"]
+  part_order       | "an order of parts" | []
+  octave_shift     | "an octave shift"   | ["8va", "8vb", "15ma", "15mb", "octave"]
 }
 
 // A sign is what's between two "!" or in quotes. Only whole words count, so "Dsus4" isn't a D.S.
@@ -36,7 +36,10 @@ pub fn warning(omissions: [Omission]) -> Text? {
   if omissions.is_empty() { return none }
   var names = ""
   for i, kind in omissions {
-    if i > 0 { names.add(if i == omissions.size - 1 { " and " } else { ", " }) }
+    if i > 0 {
+      names.add(if i == omissions.size - 1 { " and " } else { ", " })
+    }
+
     names.add(kind.title)
   }
 

@@ -50,9 +50,13 @@ fn Book.undo(edit self, replacement: Replacement) {
     identical(self, old self)
   }
 
-  claim every other: Song { other == replacement.song or @draft(other) == old @draft(other) }
+  claim every other: Song {
+    other == replacement.song or @draft(other) == old @draft(other)
+  }
 
-  if @draft(replacement.song).text == replacement.after { @write(replacement.song, replacement.before) }
+  if @draft(replacement.song).text == replacement.after {
+    @write(replacement.song, replacement.before)
+  }
 }
 
 // A tune in ABC isn't planned until it's been converted, so that its notes can be seen and edited.
