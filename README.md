@@ -12,7 +12,6 @@ It's written in Stet, whose pages are experimental. It has been tried only in Ch
 
 The spec doesn't settle these. Each says what the page does today.
 
-- **Should a touch screen ask for a tap first?** A browser allows no sound until a finger has been lifted. So if someone's very first touch is to play, it's silent.
 - **Does Listen have to keep up on a slow device?** It can pass over a note that's shorter than a frame, and it slows down below ten frames a second.
 - **Does the fingering have to be the best?** It can have a breath that another opening would save, as in `C:2 D:5.5` on the one-row at tempo 60. A chord may have five notes on one side, which takes more fingers than a player has there.
 
@@ -20,6 +19,7 @@ The spec doesn't settle these. Each says what the page does today.
 
 - **Buttons** are the keyboard's rows from Q and from A, with the basses from Z. A finger holds a button, and a mouse click latches it. Changing the box lets go of everything.
 - **Bellows:** drag the picture left to push and right to pull. Dragging harder is louder. ← and → press steadily, at the chosen loudness. Space is the air valve.
+- **Sound** starts at the first click, key or tap, by the browser's rule. If a note is played before that, or after a phone has stopped the sound, the advice asks for a tap until it starts.
 - **A tune** can be chosen, picked out on the piano, or typed, as in `C D:1/2 F#5:2 | - C+E+G:3`. A `b` or `B` after a letter is a flat, and lengths are rounded to 48ths of a beat. It can have 600 notes, and is kept in the browser. If the box can't play it, the page says why, and offers another box, loudness or key, up to two octaves away, where one such change would do. Such a message takes its room from the notes, and scrolls if it's long, so the piano stays put.
 - **ABC** can be pasted and converted, for one tune with one voice. A blank line after the first note ends the tune, and the ABC is refused if anything but comments and fields such as `W:` comes after that. Repeat signs and their endings are written out, and the tune is refused if a first ending has no repeat sign or a second has one. An accidental applies in every octave, to the end of its bar. Ornaments, guitar chords and the tempo are left out. So are D.C., D.S., a coda, an order of parts and an octave shift, which the page names beside "Convert it". [Limits](#limits) says how it spots them.
 - **Undo** is offered under the notes after Restore, Convert or a change of key, and takes back the latest of those. It stays until the notes are edited or another tune is opened, in any tab, or the page is reloaded.
@@ -74,7 +74,7 @@ Apart from ABC's blank line and Undo, the proofs begin once a tune has been read
 - That the search ends without a panic, and picks sensible places to breathe. It doesn't always find the best fingering.
 - That someone who follows the lights reaches the end.
 - The synthesizer's pitch and loudness. A note fades out within a tenth of a second of the bellows stopping, so that it doesn't click.
-- That the speaker gets those notes and silences. The scripts in test/ play the built page in Chromium, record its output, and check its notes, silences, loudness and repeated notes. They also start it by touch, and on a stalled network.
+- That the speaker gets those notes and silences. The scripts in test/ play the built page in Chromium, record its output, and check its notes, silences, loudness and repeated notes. They also start it by touch and on a stalled network, and check that an unheard note asks for a tap.
 
 Those scripts can name only notes that last about half a second, around middle C. They can't judge its tone. The speaker is told what sounds once a frame, so it may miss a short note that Listen did make.
 

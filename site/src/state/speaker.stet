@@ -16,12 +16,19 @@ pub BrowserAudio is Audio {
   fn is_supported(self) -> Bool { window.supports("AudioContext") }
 }
 
+// Sound that has been allowed still takes a moment to start.
+const time_to_start = 500ms
+
 var audio: AudioContext? = none
 var is_connected = false
 var is_unavailable = false
+var is_running = false
+var has_missed_a_note = false
 
 // The synthesizer is fetched when sound is first wanted, which can take a while.
 pub live is_starting = @audio is not none and not @is_connected and not @is_unavailable
+
+pub live needs_a_tap = @has_missed_a_note and not @is_unavailable
 
 // The coach plays a repeated note with no change of air, so only this tells the two apart.
 live recital_stroke: Int? = if player.mode is :listening(_) { player.cue?.index } else { none }
@@ -42,6 +49,26 @@ pub action wake() {
       await context.resume() catch _ {}
     }
   }
+}
+
+task follow_browser {
+  run while @audio is not none
+
+  context = @audio else return
+  loop {
+    @is_running = context.state == :running
+    if @is_running { @has_missed_a_note = false }
+    _ = await context.next_statechange()
+  }
+}
+
+// This outlasts the note, since lifting the fingers may not be enough to start the sound.
+task notice_a_missed_note {
+  run while not @is_running
+
+  await until not player.motion.sound.pitches.is_empty()
+  if @audio is not none { await sleep(time_to_start) }
+  @has_missed_a_note = true
 }
 
 task follow_player {

@@ -2,6 +2,7 @@
 import ../rules/bellows { Hands, Motion, percent_open, travel }
 import ../rules/move { Cue }
 import ../state/player
+import ../state/speaker
 
 // Why nothing is sounding, though someone is trying.
 table Snag  | advice: Str {
@@ -40,7 +41,9 @@ pub view Advice() {
     role="status"
     aria-live={if player.mode is :listening(_) { "off" } else { "polite" }}
   >
-    if player.cue is some(cue) {
+    if speaker.needs_a_tap {
+      <strong>"No sound yet. Lift your fingers and tap once to start it."</strong>
+    } else if player.cue is some(cue) {
       <Instruction cue={cue}/>
     } else if @lasting_snag is some(lasting) {
       {lasting.advice}
