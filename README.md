@@ -8,13 +8,6 @@ It's written in Stet, whose pages are experimental. It has been tried only in Ch
     stet prove --thorough             # proves the claims
     stet test --thorough --scripts    # runs the tests, which need Chromium and Python 3.10
 
-## Questions for the owner
-
-The spec doesn't settle these. Each says what the page does today.
-
-- **Does Listen have to keep up on a slow device?** It can pass over a note that's shorter than a frame, and it slows down below ten frames a second.
-- **Does the fingering have to be the best?** It can have a breath that another opening would save, as in `C:2 D:5.5` on the one-row at tempo 60. A chord may have five notes on one side, which takes more fingers than a player has there.
-
 ## Playing
 
 - **Buttons** are the keyboard's rows from Q and from A, with the basses from Z. A finger holds a button, and a mouse click latches it. Changing the box lets go of everything.
@@ -30,6 +23,9 @@ The bellows are a simple model, in which air used is pressure × reeds × time. 
 
 ## Limits
 
+- **Listen may miss short notes on a slow device.** It can pass over a note that's shorter than a frame, and it slows down below ten frames a second.
+- **A fingering needn't be the best one.** It can have a breath that another opening would save, as in `C:2 D:5.5` on the one-row at tempo 60.
+- **A chord may have five notes on one side,** which takes more fingers than a player has there.
 - **ABC's signs are spotted by their spelling.** A sign in quotes, or between `!` marks with no space in it, counts if it has one of these as whole words, in either case: D.C, DC, da capo, dacapo; D.S, DS, segno; coda, alcoda, dacoda; 8va, 8vb, 15ma, 15mb, octave. An order of parts is a `P:` of more than one character, before the first `K:`. A `V:` shifts the octave if it has an `octave=` other than 0, or a word that ends in `+8` or `-8`. Anything else gets no warning, such as "back to the top", `transpose=-12` or a `%%` line, and a remark that merely has one of those words does get one.
 
 ## The rules, and how they're kept
