@@ -77,7 +77,7 @@ fn reading_of_abc(typed: Str) -> Reading {
   conversion = abc.read(typed) catch e {
     complaint = match e {
       Unreadable(place) => "This ABC can't be read at “{place.near}”."
-      PastTheEnd(line) => "A blank line ends a tune, but this ABC goes on with “{line.near}”. Remove the blank line, or what follows it."
+      PastTheEnd(line) => "A blank line ends a tune, but this ABC goes on with “{line.near}”. Remove that, or the blank line if the tune isn't over."
       UnclearEndings(_) => "This ABC's endings are unclear. End each first ending with “:|”, and each second with “||”."
     }
 

@@ -137,7 +137,7 @@ test "words or a second tune after a blank line are refused, and quoted" {
   (rest, quoted) = each(("Added a bad edge", "Added a bad edge"), ("T:Second\nK:D\nFc|", "Fc|"))
   tab = paste_abc("GA|\n\n{rest}")
   expect text_of(tab, ".troubles p")
-    == "A blank line ends a tune, but this ABC goes on with “{quoted}”. Remove the blank line, or what follows it."
+    == "A blank line ends a tune, but this ABC goes on with “{quoted}”. Remove that, or the blank line if the tune isn't over."
   expect not tab.is_visible("Convert it")
 }
 
