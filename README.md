@@ -69,6 +69,7 @@ Apart from ABC's blank line and Undo, the proofs begin once a tune has been read
 - That a reason says why each chord is at fault, that another key is found where one would do, and that the key or loudness on offer is the nearest one.
 - That the search ends without a panic, and picks sensible places to breathe. It doesn't always find the best fingering.
 - That someone who follows the lights reaches the end.
+- That no message moves the piano, in windows from 360 pixels wide, and that Undo covers no control.
 - The synthesizer's pitch and loudness. A note fades out within a tenth of a second of the bellows stopping, so that it doesn't click.
 - That the speaker gets those notes and silences. The scripts in test/ play the built page in Chromium, record its output, and check its notes, silences, loudness and repeated notes. They also start it by touch and on a stalled network, and check that an unheard note asks for a tap.
 
