@@ -15,11 +15,22 @@ It's written in Stet, whose pages are experimental. It has been tried only in Ch
 - **Sound** starts at the first click, key or tap, by the browser's rule. If a note is played before that, or after a phone has stopped the sound, the advice asks for a tap until it starts.
 - **A tune** can be chosen, picked out on the piano, or typed, as in `C D:1/2 F#5:2 | - C+E+G:3`. A `b` or `B` after a letter is a flat, and lengths are rounded to 48ths of a beat. It can have 600 notes, and is kept in the browser. If the box can't play it, the page says why, and offers another box, loudness or key, up to two octaves away, where one such change would do. Such a message takes its room from the notes, and scrolls if it's long, so the piano stays put.
 - **ABC** can be pasted and converted, for one tune with one voice. A blank line after the first note ends the tune, and the ABC is refused if anything but comments and fields such as `W:` comes after that. Repeat signs and their endings are written out, and the tune is refused if a first ending has no repeat sign or a second has one. An accidental applies in every octave, to the end of its bar. Ornaments, guitar chords and the tempo are left out. So are D.C., D.S., a coda, an order of parts and an octave shift, which the page names beside "Convert it". [Limits](#limits) says how it spots them.
-- **Undo** is offered under the notes after Restore, Convert or a change of key, and takes back the latest of those. It stays until the notes are edited or another tune is opened, in any tab, or the page is reloaded.
+- **Undo** is offered under the notes after Restore, Convert, a change of key, keeping a fingering, matching bars, or removing all pins or those that don't fit. It takes back the latest of those, and stays until the notes are edited or another tune is opened, in any tab, or the page is reloaded.
 - **Listen** has the coach play its plan, as soon as the sound has loaded. A breath that has no rest to hide in holds up the tune for at most half a second.
 - **Practice** lights each move and waits for you. The right note counts on any button, once it has had its time or its air, or if you let go after a third of that. A repeated note has to be played afresh, so while the last one is still sounding, the advice names the keys to let go of. If you stray, the coach plans again from where the bellows are.
 
 The bellows are a simple model, in which air used is pressure × reeds × time. They hold six seconds of one note at medium loudness.
+
+## Choosing a fingering
+
+- **A pin** follows a note or chord and its length. `@push` or `@pull` fixes its direction, and `=` with one key for each note fixes its buttons too, as in `G:2@push=Y` or `C+E@push=DF`, in either case. A pitch that's written twice in a chord takes one key. A pin on a rest is a misprint, and so is one with the wrong number of keys, or with a key that no box has. The coach plans around the pins, in Listen and Practice too, where the right note still counts on any button.
+- **A pin doesn't fit** if the box has each of the chord's notes, but can't give them as pinned. There's then no fingering, and the page names those pins and offers to remove just them. A pin on a note that the box lacks isn't one of them. Another box, loudness or key leaves the pins as they are, and is offered only if they'd all fit.
+- **Selecting a note** on the chart lists its ways on this box, whatever the row. Picking one pins it with its keys, and "Let the coach choose" removes its pin. Both are ordinary edits. "Practice from here" is there too.
+- **"Finger matching bars like this"** pins the selected note's bar as the chart shows it, and puts those pins on each bar that has the same pitches, lengths and rests in the same order. A bar ends at `|` or at the end of a line. Spelling doesn't matter, so `C#` matches `Db4`, but `C+E` doesn't match `E+C`, and `- -` doesn't match `-:2`.
+- **"Keep this fingering"** pins every note as the chart shows it, which during a practice includes the coach's changes.
+- **"Remove all pins"** removes everything from each `@` to the end of its word, even in a tune with a misprint. It leaves ABC alone, which has no pins.
+- **These controls change only pins.** One that's already right keeps its spelling, and a press that changes nothing offers no new Undo.
+- **The row** is kept with each tune, and starts at Any row. With Outer or Inner, a note or chord that can be played on just that row and the basses, in its pinned direction if it has one, is played there. Any other is left to the coach, and pinned keys outrank the row.
 
 ## Limits
 
