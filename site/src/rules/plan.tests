@@ -1,6 +1,8 @@
 import ./helpers { slow_tune }
 import ./move { breaths, reversals }
+import ./notation
 import ./note { Note }
+import ./songs { Song }
 import ./tuning { Direction, Tuning }
 
 fn plan_of(tuning: Tuning, text: Str, loudness: Loudness = :medium) -> Plan {
@@ -74,4 +76,24 @@ test "with less air it changes its later buttons, or else adds a breath" {
   plan = plan_of(:g_c, "E E E E")
   expect tablature(plan.resumed_at(140_000)) == "←F ←F →T →T"
   expect tablature(plan.resumed_at(0)) == "air ←F ←F ←F ←F"
+}
+
+// People have learned these, so a change to the coach mustn't move them.
+test "the songs keep the fingerings that they had before there were pins" {
+  (song, tempo, expected) = each(
+    (Song.scale, 80, "←D →D ←F →F ←G →G →H ←H →H →G ←G →F ←F →D ←D"),
+    (
+      Song.saints,
+      170,
+      "←D ←F →F ←G ←D ←F →F ←G air ←D ←F →F ←G →T →R →T ←T →T →T ←T →R →R →T ←G ←G →F ←F →F ←G ←F →R →D ←Z S D",
+    ),
+    (
+      Song.silent_night,
+      80,
+      "←F G →F G ←F G →R T ←F G →F G ←F G air ←D F →F J air →F J →F H ←F H →T I ←F Y →F U →F U air →G I ←G U →F U ←F Y →F U ←F Y →R T",
+    ),
+  )
+
+  chords = tune.chords_of(notation.parse(song.text), tempo)
+  expect Plan.of(Tuning.g_c.buttons(), chords, :medium).map(plan => tablature(plan)) == expected
 }
