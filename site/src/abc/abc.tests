@@ -69,7 +69,7 @@ test "a line that begins with a note and a repeat sign is music" {
 }
 
 fn sounds(music: Str, in_key: Str = "C") -> List<Mark> {
-  read("L:1/4\nK:{in_key}\n{music}").marks.filter(mark => mark is :notes(_, _) | :rest(_))
+  read("L:1/4\nK:{in_key}\n{music}").marks.filter(mark => mark is :notes(_, _, _) | :rest(_))
 }
 
 table Sign   | text: Str {
@@ -145,7 +145,7 @@ table Prefix | text: Str | semitones: Int? {
 // Each list has the pitches that sound in one beat.
 fn beats(marks: [Mark]) -> List<List<Int>> {
   marks.flat_map(mark => {
-    :notes(notes, length) = mark else return []
+    :notes(notes, length, _) = mark else return []
     List.filled(length / ticks_per_beat, notes.map(note => note.pitch()).sorted())
   })
 }

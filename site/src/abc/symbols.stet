@@ -27,11 +27,11 @@ pub fn as_played(symbols: [Symbol]) -> List<Mark> {
       :tie => is_tied = true
       :line_break => end_line(edit marks)
       :bar | :repeat_start | :repeat_end | :first_ending | :second_ending | :double_bar => {
-        if marks.last() is some(:notes(_, _) | :rest(_)) { marks.push(:bar) }
+        if marks.last() is some(:notes(_, _, _) | :rest(_)) { marks.push(:bar) }
       }
       :rest(length) => marks.push(:rest(length))
       :notes(heads, length) if is_tied => tie_on(edit marks, heads, length)
-      :notes(heads, length) => marks.push(:notes(heads.map(head => head.note), length))
+      :notes(heads, length) => marks.push(:notes(heads.map(head => head.note), length, none))
     }
 
     if symbol is :notes(_, _) | :rest(_) { is_tied = false }
@@ -94,16 +94,16 @@ fn end_line(edit marks: List<Mark>) {
 // others are played afresh.
 fn tie_on(edit marks: List<Mark>, heads: [Head], extra: Length) {
   var notes = heads.map(head => head.note)
-  if marks.find_last_where(mark => mark is :notes(_, _) | :rest(_)) is some(at)
-      and marks[at] is :notes(held, length) {
+  if marks.find_last_where(mark => mark is :notes(_, _, _) | :rest(_)) is some(at)
+      and marks[at] is :notes(held, length, _) {
     notes = heads.map(head => head.tied_from(held))
     if pitches(notes) == pitches(held) and Length.of(Int(length) + extra) is some(total) {
-      marks[at] = :notes(copy held, total)
+      marks[at] = :notes(copy held, total, none)
       return
     }
   }
 
-  marks.push(:notes(notes, extra))
+  marks.push(:notes(notes, extra, none))
 }
 
 // A tie carries an accidental over a bar line.

@@ -1,6 +1,6 @@
 // What the learner is holding down, and with what.
 import ./bellows { Arm, Hands, Loudness, end_of_travel, travel }
-import ./tuning { Button, Direction, Row }
+import ./tuning { Button, Direction, is_key }
 
 pub type Control = button(cap: Text) | valve | arm(direction: Direction)
 
@@ -28,7 +28,7 @@ pub fn Control.for_key(code: Str) -> Control? {
     "Semicolon" => :button(";")
     else => {
       cap = try code.strip_prefix("Key")
-      if Row.all.any(row => row.keys.contains(cap)) { :button(cap) } else { none }
+      if is_key(cap) { :button(cap) } else { none }
     }
   }
 }

@@ -1,5 +1,6 @@
-// The way that a tune is typed, as in "C D:1/2 F#5:2 | - C+E+G:3".
+// The way that a tune is typed, as in "C D:1/2 F#5:2 | - C+E+G:3@push".
 import ./note { Note }
+import ./pin { Pin }
 
 // This many ticks can make halves, quarters, triplets and dotted notes.
 pub const ticks_per_beat = 48
@@ -13,12 +14,18 @@ pub const longest_tune = 600
 
 pub type Length = Int where 1 <= it <= most_beats * ticks_per_beat
 
-pub type Mark = notes(notes: List<Note>, length: Length) | rest(length: Length) | bar | line_break
+pub type Mark =
+  | notes(notes: List<Note>, length: Length, pin: Pin?)
+  | rest(length: Length)
+  | bar
+  | line_break
 
 pub type Misprint =
   | not_a_note(word: Text)
   | bad_length(word: Text)
   | large_chord(word: Text)
+  | bad_pin(word: Text)
+  | pinned_rest(word: Text)
   | too_long
 
 pub fn Misprint.message(self) -> Text {
@@ -27,6 +34,9 @@ pub fn Misprint.message(self) -> Text {
     :bad_length(word) =>
       "“{word}” needs a length such as :2, :1/2 or :1.5, of up to {most_beats} beats."
     :large_chord(word) => "“{word}” needs too many fingers. A chord can have {largest_chord} notes."
+    :bad_pin(word) =>
+      "“{word}” needs a pin such as @push or @pull, or @push=DF with one key for each note."
+    :pinned_rest(word) => "“{word}” is a rest, which can't have a pin."
     :too_long => "That's more than {longest_tune} notes. Try one part at a time."
   }
 }
@@ -39,15 +49,19 @@ pub fn parse(text: Str) -> List<Mark> fails Misprint {
     for word in spaced.words() { marks.push(parse_word(word)) }
   }
 
-  if marks.count(mark => mark is :notes(_, _)) > longest_tune { fail Misprint.too_long }
+  if marks.count(mark => mark is :notes(_, _, _)) > longest_tune { fail Misprint.too_long }
   marks
 }
 
 fn parse_word(word: Str) -> Mark {
   if word == "|" { return :bar }
-  (names, beats) = word.cut(':')
+  (unpinned, typed_pin) = word.cut('@')
+  (names, beats) = unpinned.cut(':')
   length = parse_length(beats else "1") else fail Misprint.bad_length(word)
-  if names == "-" { return :rest(length) }
+  if names == "-" {
+    if typed_pin is not none { fail Misprint.pinned_rest(word) }
+    return :rest(length)
+  }
 
   var notes = List<Note>()
   for name in names.split('+') {
@@ -56,7 +70,10 @@ fn parse_word(word: Str) -> Mark {
   }
 
   if notes.size > largest_chord { fail Misprint.large_chord(word) }
-  :notes(notes, length)
+  pin = Pin.parse(typed_pin else return :notes(notes, length, none))
+    else fail Misprint.bad_pin(word)
+  if not pin.keys.is_empty() and pin.keys.size != notes.size { fail Misprint.bad_pin(word) }
+  :notes(notes, length, pin)
 }
 
 fn parse_length(beats: Str) -> Length? {
@@ -77,7 +94,8 @@ pub fn print(marks: [Mark]) -> Text {
 
 pub fn Mark.word(self) -> Text {
   match self {
-    :notes(notes, length) => notes.map(note => note.typed()).join("+") + suffix(length)
+    :notes(notes, length, pin) =>
+      notes.map(note => note.typed()).join("+") + suffix(length) + (pin?.typed() else "")
     :rest(length) => "-{suffix(length)}"
     :bar => "|"
     :line_break => "\n"
@@ -111,17 +129,17 @@ pub fn transposed(marks: [Mark], semitones: Int) -> List<Mark>? {
 
   // The notes that can be written run from C0 to B9.
   claim (result is not none) == every mark in marks {
-    if mark is :notes(notes, _) {
+    if mark is :notes(notes, _, _) {
       every note in notes { 12 <= note.pitch() + semitones < 132 }
     }
   }
 
   var moved = List<Mark>()
   for mark in marks {
-    if mark is :notes(notes, length) {
+    if mark is :notes(notes, length, pin) {
       shifted = notes.filter_map(note => Note.at(note.pitch() + semitones))
       if shifted.size < notes.size { return none }
-      moved.push(:notes(shifted, length))
+      moved.push(:notes(shifted, length, pin))
     } else {
       moved.push(mark)
     }
@@ -132,9 +150,10 @@ pub fn transposed(marks: [Mark], semitones: Int) -> List<Mark>? {
 
 // Whether every note has moved by the same interval, and nothing else has changed.
 spec fn is_moved(before: Mark, after: Mark, semitones: Int) -> Bool {
-  :notes(notes, length) = before else return after == before
-  after is :notes(shifted, kept_length)
+  :notes(notes, length, pin) = before else return after == before
+  after is :notes(shifted, kept_length, kept_pin)
     and kept_length == length
+    and kept_pin == pin
     and shifted.size == notes.size
     and every i, note in notes { shifted[i].pitch() == note.pitch() + semitones }
 }

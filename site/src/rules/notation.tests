@@ -1,8 +1,10 @@
+import ./tuning { Direction, Tuning }
+
 fn tidied(text: Str) -> Text { print(parse(text)) }
 
 test "notes, chords, rests and bars are read, each with its length" {
   expect tidied("c  D5:2|f#:0.5 -:1.5\nC+E+G:2/3") == "C4 D5:2 | F#4:1/2 -:3/2\nC4+E4+G4:2/3"
-  expect parse("A:1/4") == [:notes([Note { letter: :a }], 12)]
+  expect parse("A:1/4") == [:notes([Note { letter: :a }], 12, none)]
   expect parse("  ").is_empty()
 }
 
@@ -17,6 +19,33 @@ test "a misprint is quoted" {
 test "a length has to be a sensible number of beats" {
   word = each("C:", "C:0", "C:-1", "C:1/0", "C:0/0", "C:65", "C:x", "C:1e300", "C:1:1")
   expect parse(word) fails Misprint.bad_length(_)
+}
+
+test "a pin comes after the length, in either case" {
+  expect tidied("c@PULL G:2@Push=y|C+E:1/2@push=dF D6@push=[ E6@push=;")
+    == "C4@pull G4:2@push=Y | C4+E4:1/2@push=DF D6@push=[ E6@push=;"
+  expect tidied("C#+E+Db@pull=ER") == "C#4+E4@pull=ER"
+}
+
+test "a malformed pin is a misprint, and so is one on a rest" {
+  word = each(
+    "C@",
+    "C@up",
+    "C@push=",
+    "C@=D",
+    "C@push:2",
+    "C@push@pull",
+    "C@push=D=D",
+    "C@push=M",
+    "C@push=é",
+    "C@push=DF",
+    "C+E@push=D",
+    "C+E@push=D+F",
+  )
+  expect parse("D {word} E") fails Misprint.bad_pin("{word}")
+  expect parse("-@push") fails Misprint.pinned_rest("-@push")
+  expect parse("-:2@") fails Misprint.pinned_rest("-:2@")
+  expect parse("C @push") fails Misprint.not_a_note("@push")
 }
 
 test "a tune can have 600 notes" {
@@ -35,15 +64,22 @@ test "every length reads back" (length: Length) {
 test "transposing moves the notes, and keeps everything else" {
   moved = transposed(parse("C E:2 |\n- B+D5"), 2)
   expect moved.map(marks => print(marks)) == "D4 F#4:2 |\n- C#5+E5"
+  expect transposed(parse("C@pull E:2@push=F"), 2) == parse("D@pull F#:2@push=F")
   expect transposed(parse("C0"), -1) is none
 }
 
 // A transposed tune is printed into the editor and read again, which its proof doesn't cover.
-test "a printed tune reads back" (written: List<(Note, Note, Length, Bool)>) {
+test "a printed tune reads back" (written: List<(Note, Note, Length, Bool, Direction?, u8?)>) {
+  box = Tuning.g_c.buttons()
   var marks = List<Mark>()
-  for (low, high, length, ends_line) in written {
+  for (low, high, length, ends_line, direction, button) in written {
     marks.extend([:rest(length), if ends_line { :line_break } else { :bar }])
-    marks.push(:notes(if low.pitch() == high.pitch() { [low] } else { [low, high] }, length))
+    notes: List<Note> = if low.pitch() == high.pitch() { [low] } else { [low, high] }
+    keys = button.map(first => List.filled_by(notes.size, i => box[(first + i) % box.size].cap()))
+    marks.push(:notes(notes, length, direction.map(way => Pin {
+      direction: way,
+      keys: keys else [],
+    })))
   }
 
   expect parse(print(marks)) == marks

@@ -1,6 +1,7 @@
 // A tune as it's to be played, with its lengths turned into time.
 import ./notation { Length, Mark, ticks_per_beat }
 import ./note { Note, Pitch }
+import ./pin { Pin }
 
 pub const slowest = 40
 pub const fastest = 200
@@ -10,20 +11,26 @@ pub type Tempo = Int where slowest <= it <= fastest
 
 // The notes that sound together, of which there's often just one. `pause` is the silence before
 // them, in milliseconds.
-pub data Chord { notes: List<Note>, milliseconds: Size, pause: Int = 0, starts_bar: Bool = false }
-  where notes.size > 0 and milliseconds > 0
+pub data Chord {
+  notes: List<Note>,
+  milliseconds: Size,
+  pause: Int = 0,
+  starts_bar: Bool = false,
+  pin: Pin? = none,
+} where notes.size > 0 and milliseconds > 0
 
 pub fn Chord.pitches(self) -> List<Pitch> { @notes.map(note => note.pitch()) }
 
 pub fn Chord.name(self) -> Text { @notes.map(note => note.name()).join(" + ") }
 
 pub fn chords_of(marks: [Mark], tempo: Tempo) -> List<Chord> {
-  // The chords are just the notes that were written, in order, and each has its written length.
+  // The chords are just the notes that were written, in order, and each has its length and its pin.
   spec written = marks.filter(is_sounded)
   claim result.size == written.size
   claim every i, chord in result {
-    written[i] is :notes(notes, length)
+    written[i] is :notes(notes, length, pin)
       and chord.notes == notes
+      and chord.pin == pin
       and chord.milliseconds == time_of(length, tempo)
   }
 
@@ -36,8 +43,8 @@ pub fn chords_of(marks: [Mark], tempo: Tempo) -> List<Chord> {
     invariant chords.size == written_onsets(marks[..at], tempo).size
 
     match mark {
-      :notes(notes, length) => {
-        chords.push(Chord { notes, milliseconds: time_of(length, tempo), pause, starts_bar })
+      :notes(notes, length, pin) => {
+        chords.push(Chord { notes, milliseconds: time_of(length, tempo), pause, starts_bar, pin })
         pause = 0
         starts_bar = false
       }
@@ -49,11 +56,11 @@ pub fn chords_of(marks: [Mark], tempo: Tempo) -> List<Chord> {
   chords
 }
 
-spec fn is_sounded(mark: Mark) -> Bool { mark is :notes(_, _) }
+spec fn is_sounded(mark: Mark) -> Bool { mark is :notes(_, _, _) }
 
 spec fn written_time(marks: [Mark], tempo: Tempo) -> Int {
   marks.sum(mark => match mark {
-    :notes(_, length) | :rest(length) => time_of(length, tempo)
+    :notes(_, length, _) | :rest(length) => time_of(length, tempo)
     :bar | :line_break => 0
   })
 }

@@ -18,6 +18,8 @@ pub table Row | keys: Str {
   bass        | "ZXCV"
 }
 
+pub fn is_key(cap: Str) -> Bool { Row.all.any(row => row.keys.contains(cap)) }
+
 // `place` counts from the low end of the row.
 pub data Button { row: Row, place: Int, push: Pitch, pull: Pitch }
 

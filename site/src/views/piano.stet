@@ -27,7 +27,7 @@ pub view Piano() {
     <div class="keys" role="group" aria-label="Add a note">
       for pitch in middle_c..middle_c + 24 {
         note = Note.at(pitch) else continue
-        <PianoKey note={note} on.click={add(:notes([note], @length))}/>
+        <PianoKey note={note} on.click={add(:notes([note], @length, none))}/>
       }
     </div>
     <div class="tools">
