@@ -34,3 +34,16 @@ pub fn hold(tab: BrowserTab, keys: Str, time: Duration = 100ms) -> Text {
   wait(50ms)
   heard
 }
+
+pub fn open_on_two_rows(notes: Str) -> BrowserTab {
+  tab = open_tune(notes)
+  tab.click("G/C")
+  tab
+}
+
+// The chart's directions and keys, as in "Push D / Pull R T", without its breaths.
+pub fn fingering(tab: BrowserTab) -> Text {
+  directions = tab.texts(css("button.step b"))
+  keys = tab.texts(css("button.step .caps"))
+  List.filled_by(keys.size, i => "{directions[i]} {keys[i]}").join(" / ")
+}

@@ -1,5 +1,6 @@
 // The ways to finger one chord.
 import ./note { Pitch }
+import ./pin { Pin }
 import ./tuning { Button, Direction, Row }
 
 pub data Grip { direction: Direction, buttons: List<Button> }
@@ -49,6 +50,45 @@ fn grip_favoring(row: Row, box: [Button], pitches: [Pitch], direction: Direction
   }
 
   Grip { direction, buttons }
+}
+
+// Whether the grip goes in the pin's direction, and is on its keys if it has any.
+pub spec fn obeys(grip: Grip, pin: Pin?) -> Bool {
+  pinned = pin else return true
+  grip.direction == pinned.direction
+    and (pinned.keys.is_empty()
+      or every i, button in grip.buttons { pinned.keys.get(i) == button.cap() })
+}
+
+pub fn can_finger_as(box: [Button], pitches: [Pitch], pin: Pin?) -> Bool {
+  pinned = pin else return can_finger(box, pitches)
+  pinned_buttons(box, pitches, pinned) is not none
+}
+
+// The grips that are worth considering, of those that the pin leaves.
+pub fn pinned_grips(box: [Button], pitches: [Pitch], pin: Pin?) -> List<Grip> {
+  claim every grip in result { gives(grip, box, pitches) and obeys(grip, pin) }
+  claim result.is_empty() == not can_finger_as(box, pitches, pin)
+
+  pinned = pin else return grips_for(box, pitches)
+  buttons = pinned_buttons(box, pitches, pinned) else return []
+  if not pinned.keys.is_empty() { return [Grip { direction: pinned.direction, buttons }] }
+  grips_for(box, pitches).filter(grip => grip.direction == pinned.direction)
+}
+
+fn pinned_buttons(box: [Button], pitches: [Pitch], pin: Pin) -> List<Button>? {
+  claim (result is not none) == every i, pitch in pitches {
+    any button in box {
+      button.pitch(pin.direction) == pitch and pin.admits(i, button)
+    }
+  }
+
+  var buttons = List<Button>()
+  for i, pitch in pitches {
+    buttons.push(try box.first_where(it => it.pitch(pin.direction) == pitch and pin.admits(i, it)))
+  }
+
+  buttons
 }
 
 pub fn Grip.caps(self) -> Text { @buttons.map(button => button.cap()).join(" ") }

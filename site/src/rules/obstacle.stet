@@ -1,6 +1,6 @@
 // What can stop a tune from being played.
 import ./bellows { Loudness, travel }
-import ./grip { can_finger, has_pitch }
+import ./grip { can_finger, can_finger_as, has_pitch }
 import ./note { Note }
 import ./tune { Chord }
 import ./tuning { Button, Direction }
@@ -10,17 +10,32 @@ pub fn air_for(chord: Chord, loudness: Loudness) -> Int {
 }
 
 pub fn can_play(box: [Button], chord: Chord, loudness: Loudness) -> Bool {
-  // Only the instrument limits what can be played.
-  spec has_buttons = any direction: Direction {
-    every note in chord.notes {
-      any button in box { button.pitch(direction) == note.pitch() }
+  // Only the instrument and the pin limit what can be played.
+  spec has_buttons = match chord.pin {
+    none => any direction: Direction {
+      every note in chord.notes {
+        any button in box { button.pitch(direction) == note.pitch() }
+      }
+    }
+    some(pin) => every i, note in chord.notes {
+      any button in box {
+        button.pitch(pin.direction) == note.pitch()
+          and (pin.keys.is_empty() or pin.keys.get(i) == button.cap())
+      }
     }
   }
 
   claim result
     == (has_buttons and chord.notes.size * loudness.pressure * chord.milliseconds <= travel)
 
-  can_finger(box, chord.pitches()) and air_for(chord, loudness) <= travel
+  can_finger_as(box, chord.pitches(), chord.pin) and air_for(chord, loudness) <= travel
+}
+
+// Whether the box has the chord's notes, but can't give them as they're pinned.
+pub fn has_unfit_pin(box: [Button], chord: Chord) -> Bool {
+  chord.pin is not none
+    and chord.notes.all(note => has_note(box, note))
+    and not can_finger_as(box, chord.pitches(), chord.pin)
 }
 
 fn has_note(box: [Button], note: Note) -> Bool {
@@ -70,12 +85,18 @@ pub fn explain(box: [Button], chords: [Chord], loudness: Loudness) -> List<Text>
     }
   }
 
+  claim every chord in chords {
+    if has_unfit_pin(box, chord) { mentions(result, chord.pinned_name()) }
+  }
+
   missing = missing_notes(box, chords)
   on_box = chords.filter(chord => chord.notes.all(note => has_note(box, note)))
   split = on_box.filter(chord => not can_finger(box, chord.pitches()))
+  unfit = chords.filter(chord => has_unfit_pin(box, chord))
   breathless = on_box.filter(chord => air_for(chord, loudness) > travel)
   listed("Not on this box", missing.map(note => note.name()))
     + listed("Needs a push and a pull at once", split.map(chord => chord.name()))
+    + listed("Can't be played as pinned", unfit.map(chord => chord.pinned_name()))
     + listed("Longer than the bellows last at this loudness", breathless.map(chord => chord.name()))
 }
 

@@ -1,5 +1,5 @@
 // A learner's choice of how to play one chord, as in "@push" or "@push=DF".
-import ./tuning { Direction, is_key }
+import ./tuning { Button, Direction, is_key }
 
 // `keys` has one for each of the chord's notes, or is empty if only the direction is fixed.
 pub data Pin { direction: Direction, keys: List<Text> = [] }
@@ -16,4 +16,9 @@ pub fn Pin.parse(text: Str) -> Pin? {
 
 pub fn Pin.typed(self) -> Text {
   if @keys.is_empty() { "@{@direction.name}" } else { "@{@direction.name}={@keys.join("")}" }
+}
+
+// Whether the chord's note at `index` may be played on this button.
+pub fn Pin.admits(self, index: Int, button: Button) -> Bool {
+  @keys.is_empty() or @keys.get(index) == button.cap()
 }

@@ -1,6 +1,6 @@
 // The coach's fingering for a tune.
 import ./bellows { Loudness, Position, travel }
-import ./grip { Grip, gives, grips_for }
+import ./grip { Grip, gives, obeys, pinned_grips }
 import ./move { Move, is_faithful }
 import ./obstacle { air_for, can_play }
 import ./route { Choice, Stage }
@@ -22,8 +22,9 @@ const openings: List<Position> = [
 const settled_moves = 2
 
 pub type Plan { box: List<Button>, pub readonly loudness: Loudness, pub readonly moves: List<Move> }
-  // Every move plays its chord in full, within the bellows' travel.
+  // Every move plays its chord in full, within the bellows' travel, and as it's pinned.
   claim every move in @moves { is_faithful(move, @box, @loudness) }
+  claim every move in @moves { obeys(move.grip, move.chord.pin) }
   // Each move finds the bellows where the one before left them.
   claim every i in 1..@moves.size { @moves[i].before == @moves[i - 1].end }
 
@@ -35,7 +36,8 @@ pub fn Plan.of(box: [Button], chords: [Chord], loudness: Loudness) -> Plan? {
   }
 
   if not chords.all(chord => can_play(box, chord, loudness)) { return none }
-  stages = chords.map(chord => Stage { chord, grips: grips_for(box, chord.pitches()) })
+  stages =
+    chords.map(chord => Stage { chord, grips: pinned_grips(box, chord.pitches(), chord.pin) })
   choices = route.cheapest(stages, loudness, openings)
   laid_out(box, loudness, stages, choices, choices.first()?.start else 0)
 }
@@ -58,15 +60,17 @@ fn Plan.second_thoughts(self, index: Int) -> Stage {
   move = @moves[index]
   var grips: List<Grip> = [move.grip]
   if index >= settled_moves {
-    grips.append(grips_for(@box, move.chord.pitches()).filter(grip => grip != move.grip))
+    others = pinned_grips(@box, move.chord.pitches(), move.chord.pin)
+    grips.append(others.filter(grip => grip != move.grip))
   }
 
   Stage { chord: move.chord, grips }
 }
 
 spec fn is_sound(stage: Stage, box: [Button], loudness: Loudness) -> Bool {
-  air_for(stage.chord, loudness) <= travel
-    and every grip in stage.grips { gives(grip, box, stage.chord.pitches()) }
+  air_for(stage.chord, loudness) <= travel and every grip in stage.grips {
+    gives(grip, box, stage.chord.pitches()) and obeys(grip, stage.chord.pin)
+  }
 }
 
 fn laid_out(

@@ -97,3 +97,19 @@ test "the songs keep the fingerings that they had before there were pins" {
   chords = tune.chords_of(notation.parse(song.text), tempo)
   expect Plan.of(Tuning.g_c.buttons(), chords, :medium).map(plan => tablature(plan)) == expected
 }
+
+test "a pin fixes a direction, or the buttons too, even across the rows" {
+  expect tablature(plan_of(:g_c, "C@pull D@push E@PULL G:2@push=y C+E@push=DF"))
+    == "→R ←T →T ←Y ←D F"
+  expect tablature(plan_of(:g_c, "G+B+D5@push=GUI C5+A@pull=IG")) == "←G U I →I G"
+}
+
+test "the breaths and the other notes are planned around a pin" {
+  expect tablature(plan_of(:g_c, "C:4 C:4")) == "←D →R"
+  expect tablature(plan_of(:g_c, "C:4@push C:4@push")) == "←D air ←D"
+  expect tablature(plan_of(:g_c, "C:4 C:4@push")) == "→R ←D"
+}
+
+test "planning again takes a breath rather than leave a pin" {
+  expect tablature(plan_of(:g_c, "E E E@push E@push=F").resumed_at(140_000)) == "←F ←F air ←F ←F"
+}

@@ -23,6 +23,8 @@ pub fn Chord.pitches(self) -> List<Pitch> { @notes.map(note => note.pitch()) }
 
 pub fn Chord.name(self) -> Text { @notes.map(note => note.name()).join(" + ") }
 
+pub fn Chord.pinned_name(self) -> Text { @name() + (@pin?.typed() else "") }
+
 pub fn chords_of(marks: [Mark], tempo: Tempo) -> List<Chord> {
   // The chords are just the notes that were written, in order, and each has its length and its pin.
   spec written = marks.filter(is_sounded)

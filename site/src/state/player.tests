@@ -1,5 +1,5 @@
 import test_tabs { BrowserTab, css, open_tab, wait }
-import ../helpers { NoAudio, hold, open_tune, percent_open, text_of }
+import ../helpers { NoAudio, fingering, hold, open_on_two_rows, open_tune, percent_open, text_of }
 import ./speaker { Audio }
 
 with test_tabs, Audio = NoAudio {}
@@ -154,4 +154,33 @@ test "whenever the advice is to hold a note, holding it counts" {
   }
 
   panic("she never got to the end")
+}
+
+test "a pin outlasts every new plan in a practice, but its note counts on any button" {
+  tab = open_on_two_rows("F F F C:3@pull")
+  tab.set_frame_rate(20)
+  tab.click("Practice")
+  always(
+    () => fingering(tab) == "Pull F / Pull F / Pull F / Pull R",
+    () => {
+      _ = hold(tab, "space right", time: 1100ms)
+      expect percent_open(tab) == 100
+      for _ in 0..3 {
+        take_any_breath(tab)
+        expect text_of(tab, "#advice") == "Hold F and pull → for F4"
+        _ = hold(tab, "f right", time: 1s)
+      }
+
+      take_any_breath(tab)
+      expect text_of(tab, "#advice") == "Hold R and pull → for C4" and percent_open(tab) <= 50
+      _ = hold(tab, "d left", time: 3s)
+    },
+  )
+
+  expect text_of(tab, "#advice") == "That's the whole tune. Well played!"
+  expect tab.value("Notes") == "F F F C:3@pull"
+}
+
+fn take_any_breath(tab: BrowserTab) {
+  while text_of(tab, ".lit kbd") == "Space / ←" { _ = hold(tab, "space left") }
 }

@@ -1,5 +1,7 @@
 import test_tabs { css, open_tab, wait }
-import ../helpers { NoAudio, open_tune, percent_open, sounding, text_of }
+import ../helpers {
+  NoAudio, fingering, open_on_two_rows, open_tune, percent_open, sounding, text_of,
+}
 import ../state/speaker { Audio }
 
 with test_tabs, Audio = NoAudio {}
@@ -65,4 +67,28 @@ test "the chart scrolls to keep the lit move in sight" {
   wait(14s)
   expect tab.bounding_box(css("[aria-current=true]")).overlaps(tab.bounding_box(css("#moves")))
   expect not tab.bounding_box(css("#move-0")).overlaps(tab.bounding_box(css("#moves")))
+}
+
+test "pins hold at any tempo and loudness, and after a reload" {
+  tab = open_on_two_rows("C@pull D@push E@PULL G:2@push=y C+E@push=DF")
+  (tempo, loudness) = each(("60", "Medium"), ("40", "Loud"), ("200", "Soft"))
+  tab.type("Beats a minute", tempo)
+  tab.click(loudness)
+  expect fingering(tab) == "Pull R / Push T / Pull T / Push Y / Push D F"
+  tab.reload()
+  expect fingering(tab) == "Pull R / Push T / Pull T / Push Y / Push D F"
+}
+
+test "Listen takes the breath that two pins call for" {
+  tab = open_on_two_rows("C:4 C:4")
+  expect text_of(tab, ".step") == "Push D C4 / Pull R C4"
+  tab.type("Notes", "C:4@push C:4@push")
+  expect fingering(tab) == "Push D / Push D"
+  tab.click("Listen")
+  wait(2s)
+  expect (sounding(tab), text_of(tab, ".lit kbd")) == ("C4", "D / ←")
+  wait(2150ms)
+  expect (sounding(tab), text_of(tab, ".lit kbd")) == ("–", "Space / →")
+  wait(2s)
+  expect (sounding(tab), text_of(tab, ".lit kbd")) == ("C4", "D / ←")
 }

@@ -99,6 +99,8 @@ view Legend() {
     <dt>"G:2 G:1/2"</dt><dd>"length in beats"</dd>
     <dt>"-"</dt><dd>"a rest"</dd>
     <dt>"|"</dt><dd>"a bar line"</dd>
+    <dt>"G@push"</dt><dd>"a pin"</dd>
+    <dt>"G:2@push=Y"</dt><dd>"with its key"</dd>
   </dl>
 }
 

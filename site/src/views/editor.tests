@@ -1,5 +1,5 @@
 import test_tabs { BoundingBox, BrowserTab, css, open_tab, wait }
-import ../helpers { NoAudio, hold, percent_open, text_of }
+import ../helpers { NoAudio, fingering, hold, open_on_two_rows, percent_open, text_of }
 import ../state/speaker { Audio }
 
 with test_tabs, Audio = NoAudio {}
@@ -18,6 +18,26 @@ test "a misprint is quoted" {
   tab = open_tab("/")
   tab.type("Notes", "C H")
   expect text_of(tab, ".troubles p") == "“H” isn't a note. Try C, F#4 or Bb5, or C+E+G for a chord."
+}
+
+test "a malformed pin is quoted, and so is one on a rest" {
+  (word, advice) = each(
+    ("C@up", "needs a pin such as @push or @pull, or @push=DF with one key for each note."),
+    ("C+E@push=D", "needs a pin such as @push or @pull, or @push=DF with one key for each note."),
+    ("-@push", "is a rest, which can't have a pin."),
+  )
+
+  expect text_of(open_on_two_rows("G {word}"), ".troubles p") == "“{word}” {advice}"
+}
+
+test "another box or key is offered if the pins would fit it, and leaves them as they are" {
+  tab = open_on_two_rows("G@push=G A@pull=G")
+  expect fingering(tab) == "Push G / Pull G"
+  tab.click("D/G")
+  expect (fingering(tab), tab.value("Notes")) == ("", "G@push=G A@pull=G")
+  expect text_of(tab, ".offers button") == "Use the G/C box / Move it up 7 semitones"
+  tab.click("Move it up 7 semitones")
+  expect (fingering(tab), tab.value("Notes")) == ("Push G / Pull G", "D5@push=G E5@pull=G")
 }
 
 test "what's typed outlasts opening another tune, and a reload" {
