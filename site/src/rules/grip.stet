@@ -1,7 +1,7 @@
 // The ways to finger one chord.
 import ./note { Pitch }
 import ./pin { Pin }
-import ./tuning { Button, Direction, Row }
+import ./tuning { Button, Direction, Row, RowChoice }
 
 pub data Grip { direction: Direction, buttons: List<Button> }
 
@@ -65,8 +65,46 @@ pub fn can_finger_as(box: [Button], pitches: [Pitch], pin: Pin?) -> Bool {
   pinned_buttons(box, pitches, pinned) is not none
 }
 
-// The grips that are worth considering, of those that the pin leaves.
-pub fn pinned_grips(box: [Button], pitches: [Pitch], pin: Pin?) -> List<Grip> {
+// Whether the grip is on just the chosen row and the basses, if they can give its chord as pinned.
+pub spec fn keeps_to(
+  row: RowChoice,
+  grip: Grip,
+  box: [Button],
+  pitches: [Pitch],
+  pin: Pin?,
+) -> Bool {
+  if can_finger_as(buttons_on(row, box), pitches, pin) {
+    every button in grip.buttons { row.includes(button.row) }
+  }
+}
+
+// The grips that the coach may choose from.
+pub fn allowed_grips(box: [Button], pitches: [Pitch], pin: Pin?, row: RowChoice) -> List<Grip> {
+  claim every grip in result {
+    gives(grip, box, pitches) and obeys(grip, pin) and keeps_to(row, grip, box, pitches, pin)
+  }
+
+  // The row never takes away a chord's last grip.
+  claim result.is_empty() == not can_finger_as(box, pitches, pin)
+
+  on_row = pinned_grips(buttons_on(row, box), pitches, pin)
+  if on_row.is_empty() { pinned_grips(box, pitches, pin) } else { on_row }
+}
+
+fn buttons_on(row: RowChoice, box: [Button]) -> List<Button> {
+  claim every button: Button {
+    result.has(button)
+      == (box.has(button) and match row {
+        :any_row => true
+        :outer => button.row is :outer | :bass
+        :inner => button.row is :inner | :bass
+      })
+  }
+
+  box.filter(button => row.includes(button.row))
+}
+
+fn pinned_grips(box: [Button], pitches: [Pitch], pin: Pin?) -> List<Grip> {
   claim every grip in result { gives(grip, box, pitches) and obeys(grip, pin) }
   claim result.is_empty() == not can_finger_as(box, pitches, pin)
 

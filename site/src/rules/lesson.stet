@@ -3,7 +3,7 @@ import ./bellows { Motion, Position, Sound, direction_between, room, travel }
 import ./move { Cue, Move }
 import ./note { Pitch }
 import ./obstacle { air_for }
-import ./plan { Plan }
+import ./plan { Plan, is_as_chosen }
 import ./route { still_breathes }
 import ./tune { Chord }
 
@@ -16,11 +16,14 @@ pub type Lesson {
   lingering: List<Pitch> = [],
 }
   claim @credit >= 0
+  // The chart still shows the moves that are over, so they obey the pins and the row too.
+  claim every move in @played { is_as_chosen(move.grip, move.chord, @ahead.box, @ahead.row) }
   claim @lingering.is_empty() or @credit == 0
 
 // A lesson that begins at the move at `first`.
 pub fn Lesson.new(plan: Plan, first: Size) -> Lesson {
   claim result.moves() == plan.moves and result.ahead.loudness == plan.loudness
+  claim result.ahead.box == plan.box and result.ahead.row == plan.row
   claim result.played.size == first and result.credit == 0
   claim if plan.moves.get(first) is some(move) { result.can_be_followed_from(move.before) }
 
@@ -75,8 +78,9 @@ pub fn Lesson.percent_played(self) -> Int {
 }
 
 pub fn Lesson.hear(edit self, motion: Motion, milliseconds: Size) {
-  // However often the coach plans again, it never drops, adds or changes a note.
+  // However often the coach plans again, it never drops, adds or changes a note or its pin.
   claim @tune() == old @tune() and @ahead.loudness == old @ahead.loudness
+  claim @ahead.box == old @ahead.box and @ahead.row == old @ahead.row
 
   // What's lit can always be done from where the bellows really are.
   claim @can_be_followed_from(motion.to)

@@ -2,12 +2,12 @@ import ./bellows { Arm, Hands, Pressure, end_of_travel, squeeze }
 import ./helpers { slow_tune }
 import ./notation
 import ./songs { Song }
-import ./tuning { Button, Direction, Tuning }
+import ./tuning { Button, Direction, RowChoice, Tuning }
 
 data Pupil { lesson: Lesson, position: Position }
 
-fn Pupil.new(tuning: Tuning, chords: [Chord]) -> Pupil {
-  plan = Plan.of(tuning.buttons(), chords, :medium) else panic("the tune can be played")
+fn Pupil.new(tuning: Tuning, chords: [Chord], row: RowChoice = :any_row) -> Pupil {
+  plan = Plan.of(tuning.buttons(), chords, :medium, row: row) else panic("the tune can be played")
   Pupil { lesson: Lesson(plan, 0), position: plan.moves[0].before }
 }
 
@@ -168,6 +168,41 @@ test "whatever she does, what's lit can be done from where the bellows are" (whi
         air_left = air_for(cue.move.chord, :medium) - pupil.lesson.credit
         expect air_left <= room(pupil.position, cue.direction())
       }
+    }
+  }
+}
+
+// The ways that each row leaves for a note on the G/C box, worked out by hand.
+table Wish  | typed: Str    | any_row: Str | outer: Str | inner: Str {
+  free      | "C:2"         | "←D →R"      | "→R"       | "←D"
+  pulled    | "C:3@pull"    | "→R"         | "→R"       | "→R"
+  pushed    | "G:2@push"    | "←G ←Y"      | "←Y"       | "←G"
+  keyed     | "G:3@push=Y"  | "←Y"         | "←Y"       | "←Y"
+  off_row   | "F:2"         | "→F"         | "→F"       | "→F"
+  with_bass | "G2+D"        | "←XT →ZD"    | "←XT"      | "→ZD"
+  crossing  | "G+B@push=GU" | "←GU"        | "←GU"      | "←GU"
+  split     | "F+A"         | "→FG →FU"    | "→FG →FU"  | "→FG"
+}
+
+test "whatever she does, every move obeys her pins and her row" (
+  row: RowChoice,
+  wishes: List<Wish>,
+  whims: List<Whim>,
+) {
+  wanted = wishes + Wish.all
+  var pupil = Pupil(:g_c, slow_tune(wanted.map(wish => wish.typed).join(" ")), row: row)
+  for whim in whims {
+    pupil.frame(whim.hands(pupil.lesson.cue() else return), 10 * whim.frame)
+    pupil.frame(Hands {}, 20)
+    for i, move in pupil.lesson.moves() {
+      ways = match row {
+        :any_row => wanted[i].any_row
+        :outer => wanted[i].outer
+        :inner => wanted[i].inner
+      }
+
+      way = "{move.grip.direction.arrow}{move.grip.caps().replace(" ", "")}"
+      expect ways.words().list().has(way)
     }
   }
 }

@@ -1,11 +1,11 @@
 // The coach's fingering for a tune.
 import ./bellows { Loudness, Position, travel }
-import ./grip { Grip, gives, obeys, pinned_grips }
+import ./grip { Grip, allowed_grips, gives, keeps_to, obeys }
 import ./move { Move, is_faithful }
 import ./obstacle { air_for, can_play }
 import ./route { Choice, Stage }
 import ./tune { Chord }
-import ./tuning { Button }
+import ./tuning { Button, RowChoice }
 
 // A tune may begin with the bellows at any of these. The earlier ones win a tie.
 const openings: List<Position> = [
@@ -21,38 +21,56 @@ const openings: List<Position> = [
 // A new plan leaves this many of the next moves on the buttons that they had.
 const settled_moves = 2
 
-pub type Plan { box: List<Button>, pub readonly loudness: Loudness, pub readonly moves: List<Move> }
-  // Every move plays its chord in full, within the bellows' travel, and as it's pinned.
+pub type Plan {
+  pub readonly box: List<Button>,
+  pub readonly row: RowChoice,
+  pub readonly loudness: Loudness,
+  pub readonly moves: List<Move>,
+}
+  // Every move plays its chord in full, within the bellows' travel.
   claim every move in @moves { is_faithful(move, @box, @loudness) }
-  claim every move in @moves { obeys(move.grip, move.chord.pin) }
+  claim every move in @moves { is_as_chosen(move.grip, move.chord, @box, @row) }
   // Each move finds the bellows where the one before left them.
   claim every i in 1..@moves.size { @moves[i].before == @moves[i - 1].end }
 
-pub fn Plan.of(box: [Button], chords: [Chord], loudness: Loudness) -> Plan? {
-  // A tune is refused only if one of its chords can't be played at all.
+// Whether the grip obeys the learner's pin and her row.
+pub spec fn is_as_chosen(grip: Grip, chord: Chord, box: [Button], row: RowChoice) -> Bool {
+  obeys(grip, chord.pin) and keeps_to(row, grip, box, chord.pitches(), chord.pin)
+}
+
+pub fn Plan.of(
+  box: [Button],
+  chords: [Chord],
+  loudness: Loudness,
+  row: RowChoice = :any_row,
+) -> Plan? {
+  // A tune is refused only if one of its chords can't be played at all, whatever the row.
   claim (result is not none) == chords.all(chord => can_play(box, chord, loudness))
   claim if result is some(plan) {
-    plan.box == box and plan.loudness == loudness and plan.moves.map(move => move.chord) == chords
+    plan.box == box
+      and plan.row == row
+      and plan.loudness == loudness
+      and plan.moves.map(move => move.chord) == chords
   }
 
   if not chords.all(chord => can_play(box, chord, loudness)) { return none }
   stages =
-    chords.map(chord => Stage { chord, grips: pinned_grips(box, chord.pitches(), chord.pin) })
+    chords.map(chord => Stage { chord, grips: allowed_grips(box, chord.pitches(), chord.pin, row) })
   choices = route.cheapest(stages, loudness, openings)
-  laid_out(box, loudness, stages, choices, choices.first()?.start else 0)
+  laid_out(box, row, loudness, stages, choices, choices.first()?.start else 0)
 }
 
 // The same tune, for bellows that have turned out to be at `position`. It keeps its fingering if
 // that still has enough air.
 pub fn Plan.resumed_at(self, position: Position) -> Plan {
-  claim result.box == @box and result.loudness == @loudness
+  claim result.box == @box and result.row == @row and result.loudness == @loudness
   claim result.moves.map(move => move.chord) == @moves.map(move => move.chord)
   claim if result.moves.first() is some(first) { first.before == position }
 
   stages = List.filled_by(@moves.size, i => @second_thoughts(i))
   choices =
     route.retrace(@moves, @loudness, position) else route.cheapest(stages, @loudness, [position])
-  laid_out(@box, @loudness, stages, choices, position)
+  laid_out(@box, @row, @loudness, stages, choices, position)
 }
 
 // A move's own grip comes first, and is the only one for a move that the fingers are reaching for.
@@ -60,28 +78,29 @@ fn Plan.second_thoughts(self, index: Int) -> Stage {
   move = @moves[index]
   var grips: List<Grip> = [move.grip]
   if index >= settled_moves {
-    others = pinned_grips(@box, move.chord.pitches(), move.chord.pin)
+    others = allowed_grips(@box, move.chord.pitches(), move.chord.pin, @row)
     grips.append(others.filter(grip => grip != move.grip))
   }
 
   Stage { chord: move.chord, grips }
 }
 
-spec fn is_sound(stage: Stage, box: [Button], loudness: Loudness) -> Bool {
+spec fn is_sound(stage: Stage, box: [Button], row: RowChoice, loudness: Loudness) -> Bool {
   air_for(stage.chord, loudness) <= travel and every grip in stage.grips {
-    gives(grip, box, stage.chord.pitches()) and obeys(grip, stage.chord.pin)
+    gives(grip, box, stage.chord.pitches()) and is_as_chosen(grip, stage.chord, box, row)
   }
 }
 
 fn laid_out(
   box: [Button],
+  row: RowChoice,
   loudness: Loudness,
   stages: [Stage],
   choices: [Choice],
   opening: Position,
 ) -> Plan {
-  proved require every stage in stages { is_sound(stage, box, loudness) }
-  claim result.box == box and result.loudness == loudness
+  proved require every stage in stages { is_sound(stage, box, row, loudness) }
+  claim result.box == box and result.row == row and result.loudness == loudness
   claim result.moves.map(move => move.chord) == stages.map(stage => stage.chord)
   claim if result.moves.first() is some(first) { first.before == opening }
 
@@ -92,10 +111,10 @@ fn laid_out(
     moves.push(Move(stage.chord, stage.grips[choice.grip], loudness, before, choice.start))
   }
 
-  Plan { box, loudness, moves }
+  Plan { box, row, loudness, moves }
 }
 
 // What's left once the first `count` moves have been made.
 pub fn Plan.after(self, count: Size) -> Plan {
-  Plan { box: copy @box, loudness: @loudness, moves: @moves[count..] }
+  Plan { box: copy @box, row: @row, loudness: @loudness, moves: @moves[count..] }
 }

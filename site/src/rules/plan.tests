@@ -5,8 +5,14 @@ import ./note { Note }
 import ./songs { Song }
 import ./tuning { Direction, Tuning }
 
-fn plan_of(tuning: Tuning, text: Str, loudness: Loudness = :medium) -> Plan {
-  Plan.of(tuning.buttons(), slow_tune(text), loudness) else panic("the tune can be played")
+fn plan_of(
+  tuning: Tuning,
+  text: Str,
+  loudness: Loudness = :medium,
+  row: RowChoice = :any_row,
+) -> Plan {
+  Plan.of(tuning.buttons(), slow_tune(text), loudness, row: row)
+    else panic("the tune can be played")
 }
 
 fn tablature(plan: Plan) -> Text {
@@ -112,4 +118,15 @@ test "the breaths and the other notes are planned around a pin" {
 
 test "planning again takes a breath rather than leave a pin" {
   expect tablature(plan_of(:g_c, "E E E@push E@push=F").resumed_at(140_000)) == "←F ←F air ←F ←F"
+}
+
+test "a row includes the basses, and is kept to at the cost of a breath" {
+  expect tablature(plan_of(:g_c, "C2+G C+E F+C5", row: :outer)).starts_with("←Z Y →R T")
+  expect tablature(plan_of(:g_c, "C:4 C:4", row: :inner)) == "←D air ←D"
+  expect tablature(plan_of(:g_c, "E E E E", row: :inner).resumed_at(140_000)) == "←F ←F air ←F ←F"
+}
+
+test "the row does nothing on the one-row box" (row: RowChoice) {
+  notes = "C2 G2 C2+C G3:3 | G3:4 B3 G2+D E:5"
+  expect plan_of(:one_row, notes, row: row).moves == plan_of(:one_row, notes).moves
 }

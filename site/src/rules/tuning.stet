@@ -18,6 +18,19 @@ pub table Row | keys: Str {
   bass        | "ZXCV"
 }
 
+// The treble row that a learner wants to keep to.
+pub table RowChoice | title: Str {
+  any_row           | "Any row"
+  outer             | "Outer"
+  inner             | "Inner"
+}
+
+pub table RowChoice.includes(self, row: Row) -> Bool {
+  :outer | :inner => false
+  :inner | :outer => false
+  _      | _      => true
+}
+
 pub fn is_key(cap: Str) -> Bool { Row.all.any(row => row.keys.contains(cap)) }
 
 // `place` counts from the low end of the row.

@@ -10,10 +10,11 @@ import ../rules/plan { Plan }
 import ../rules/remedy { Remedy, remedies_for }
 import ../rules/songs { Song }
 import ../rules/tune { Tempo, chords_of }
+import ../rules/tuning { RowChoice }
 import ./settings
 
 // Each song keeps its own changes, so that opening one never loses what was typed in another.
-data Draft { song: Song, text: Text, tempo: Tempo }
+data Draft { song: Song, text: Text, tempo: Tempo, row: RowChoice = :any_row }
 data Book { open: Song = :saints, drafts: List<Draft> = [] }
 Book is Json
 
@@ -99,8 +100,9 @@ live reading = reading_of(@text)
 pub live song = @saved.value.open
 pub live text = @saved.value.draft(@song).text
 pub live tempo = @saved.value.draft(@song).tempo
+pub live row = @saved.value.draft(@song).row
 pub live chords = chords_of(@reading.marks, @tempo)
-pub live fingering = Plan.of(settings.box, @chords, settings.loudness)
+pub live fingering = Plan.of(settings.box, @chords, settings.loudness, row: @row)
 pub live remedies = remedies_for(@reading.marks, @tempo, settings.tuning, settings.loudness)
 pub live can_convert = @reading.converted is not none
 pub live conversion_warning = @reading.warning
@@ -136,6 +138,10 @@ task withdraw_undo {
 
 pub fn set_tempo(chosen: Tempo) {
   @saved.change(it => it.keep(Draft { ..it.draft(it.open), tempo: chosen }))
+}
+
+pub fn set_row(chosen: RowChoice) {
+  @saved.change(it => it.keep(Draft { ..it.draft(it.open), row: chosen }))
 }
 
 pub fn restore() { rewrite(@song.text, "The original notes are back.") }

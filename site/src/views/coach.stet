@@ -1,6 +1,7 @@
 // The coach's plan for the tune.
 import icons { Icon }
 import ../rules/move { Move, breaths, reversals }
+import ../rules/tuning { RowChoice }
 import ../state/book
 import ../state/player
 import ../state/settings
@@ -9,6 +10,13 @@ import ./chart { Chart }
 
 pub view Coach() {
   <section id="coach" aria-label="The coach">
+    <Fingering/>
+    <Choices/>
+  </section>
+}
+
+view Fingering() {
+  <div id="plan">
     if not player.moves.is_empty() {
       <header>
         <h2>{book.song.title}</h2>
@@ -27,7 +35,18 @@ pub view Coach() {
     } else {
       <p class="waiting">"The coach can't plan this tune yet. The reason is under its notes."</p>
     }
-  </section>
+  </div>
+}
+
+// These are there even without a fingering, so that they never move the piano.
+view Choices() {
+  <div class="choices">
+    <div class="segmented" role="group" aria-label="Row">
+      for row in RowChoice.all {
+        <button aria-pressed={row == book.row} on.click={book.set_row(row)}>{row.title}</button>
+      }
+    </div>
+  </div>
 }
 
 view Transport() {

@@ -1,4 +1,4 @@
-import test_tabs { css, open_tab, wait }
+import test_tabs { BrowserTab, css, open_tab, wait }
 import ../helpers {
   NoAudio, fingering, open_on_two_rows, open_tune, percent_open, sounding, text_of,
 }
@@ -25,10 +25,10 @@ test "the plan follows the loudness and the tempo" {
 
 test "there's no fingering for a tune that's unplayable or empty" {
   tab = open_tune("C C# D")
-  expect text_of(tab, "#coach")
+  expect text_of(tab, "#plan")
     == "The coach can't plan this tune yet. The reason is under its notes."
   tab.type("Notes", "- |")
-  expect text_of(tab, "#coach")
+  expect text_of(tab, "#plan")
     == "Enter a tune, and the coach will plan its pushes, pulls and breaths."
 }
 
@@ -91,4 +91,35 @@ test "Listen takes the breath that two pins call for" {
   expect (sounding(tab), text_of(tab, ".lit kbd")) == ("–", "Space / →")
   wait(2s)
   expect (sounding(tab), text_of(tab, ".lit kbd")) == ("C4", "D / ←")
+}
+
+test "a chosen row is used wherever it can be, and pinned keys outrank it" {
+  tab = open_on_two_rows("G A B C5 F")
+  tab.click("Outer")
+  expect fingering(tab) == "Push Y / Pull U / Push U / Pull I / Pull F"
+  tab.click("Inner")
+  expect fingering(tab) == "Push G / Pull G / Pull H / Push H / Pull F"
+  tab.type("Notes", "C@pull G@push=Y G@push")
+  expect fingering(tab) == "Pull R / Push Y / Push G"
+}
+
+fn chosen_row(tab: BrowserTab) -> Text { text_of(tab, "[aria-label=Row] [aria-pressed=true]") }
+
+test "each tune keeps its own row, through edits, a new tempo and a reload" {
+  tab = open_on_two_rows("G")
+  expect chosen_row(tab) == "Any row"
+  tab.click("Inner")
+  tab.type("Notes", "B")
+  tab.type("Beats a minute", "70")
+  tab.reload()
+  expect (chosen_row(tab), fingering(tab)) == ("Inner", "Pull H")
+  tab.click("When the Saints")
+  expect chosen_row(tab) == "Any row"
+}
+
+test "a tune that was saved before there were rows opens on any row" {
+  tab = open_tab("/")
+  tab.store(:local, "tunes", `{"open":"own","drafts":[{"song":"own","text":"C:4 C:4","tempo":60}]}`)
+  tab.reload()
+  expect (chosen_row(tab), fingering(tab)) == ("Any row", "Push D / Pull R")
 }
