@@ -5,7 +5,8 @@ import ../abc/abc { PastTheEnd, Unreadable }
 import ../abc/omission
 import ../abc/symbols { UnclearEndings }
 import ../rules/notation { Mark }
-import ../rules/obstacle
+import ../rules/obstacle { has_unfit_pin }
+import ../rules/pinning { with_pins, without_pins }
 import ../rules/plan { Plan }
 import ../rules/remedy { Remedy, remedies_for }
 import ../rules/songs { Song }
@@ -40,6 +41,17 @@ fn Book.replace(edit self, song: Song, text: Str, notice: Str) -> Replacement {
   before = copy @draft(song).text
   @write(song, text)
   Replacement { song, before, after: text, notice }
+}
+
+// `pinned` was made from `shown`, which is out of date in a tab that has missed another's edit.
+fn Book.repin(edit self, song: Song, shown: Str, pinned: Str, notice: Str) -> Replacement? {
+  claim match result {
+    some(it) => it.song == song and it.before == shown and it.after == pinned and old @draft(song).text == shown and @draft(song).text == pinned
+    none => identical(self, old self) and (pinned == shown or @draft(song).text != shown)
+  }
+
+  if pinned == shown or @draft(song).text != shown { return none }
+  @replace(song, pinned, notice)
 }
 
 fn Book.undo(edit self, replacement: Replacement) {
@@ -108,6 +120,8 @@ pub live can_convert = @reading.converted is not none
 pub live conversion_warning = @reading.warning
 pub live undo_notice: Text? = @undoable?.notice
 pub live can_restore = @song != :own and @text != @song.text
+pub live has_pins = @text.has('@') and not abc.is_abc(@text)
+pub live has_unfit_pins = @chords.any(chord => has_unfit_pin(settings.box, chord))
 
 pub live troubles: List<Text> = if @reading.complaint is some(complaint) {
   [complaint]
@@ -160,4 +174,16 @@ pub fn apply(remedy: Remedy) {
       rewrite(notation.print(moved), "The tune is in a new key.")
     }
   }
+}
+
+fn repin(pinned: Str, notice: Str) {
+  (shown_song, shown_text) = (@song, copy @text)
+  @undoable = @saved.change(it => it.repin(shown_song, shown_text, pinned, notice)) else return
+}
+
+pub fn remove_all_pins() { repin(without_pins(@text), "All the pins are gone.") }
+
+pub fn remove_unfit_pins() {
+  pins = @chords.map(chord => if has_unfit_pin(settings.box, chord) { none } else { chord.pin })
+  repin(with_pins(@text, pins), "The pins that didn't fit are gone.")
 }

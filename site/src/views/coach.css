@@ -8,6 +8,7 @@ p { margin: 0; color: var(--muted-foreground); }
 .waiting { place-self: center; text-align: center; }
 .transport { display: flex; gap: 0.4rem; margin-left: auto; }
 .choices { display: flex; flex-wrap: wrap; align-items: center; justify-content: space-between; gap: 0.4rem; }
+.pins { display: flex; gap: 0.4rem; }
 
 /* The header can take two lines, and then three. */
 @media (width < 1260px) {

@@ -46,6 +46,11 @@ view Choices() {
         <button aria-pressed={row == book.row} on.click={book.set_row(row)}>{row.title}</button>
       }
     </div>
+    <div class="pins">
+      <button class="ghost" disabled={not book.has_pins} on.click={book.remove_all_pins()}>
+        "Remove all pins"
+      </button>
+    </div>
   </div>
 }
 

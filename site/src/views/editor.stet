@@ -83,6 +83,11 @@ view Troubles() {
         if book.can_convert {
           <button class="small" on.click={book.convert()}>"Convert it"</button>
         }
+        if book.has_unfit_pins {
+          <button class="small" on.click={book.remove_unfit_pins()}>
+            "Remove the pins that don't fit"
+          </button>
+        }
         for remedy in book.remedies key remedy.label() {
           <button class="small" on.click={book.apply(remedy)}>{remedy.label()}</button>
         }

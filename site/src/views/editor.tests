@@ -35,9 +35,44 @@ test "another box or key is offered if the pins would fit it, and leaves them as
   expect fingering(tab) == "Push G / Pull G"
   tab.click("D/G")
   expect (fingering(tab), tab.value("Notes")) == ("", "G@push=G A@pull=G")
-  expect text_of(tab, ".offers button") == "Use the G/C box / Move it up 7 semitones"
+  expect text_of(tab, ".offers button")
+    == "Remove the pins that don't fit / Use the G/C box / Move it up 7 semitones"
   tab.click("Move it up 7 semitones")
   expect (fingering(tab), tab.value("Notes")) == ("Push G / Pull G", "D5@push=G E5@pull=G")
+}
+
+test "the pins that don't fit are named, and can be removed by themselves" {
+  tab = open_on_two_rows("C F@push G@push=D A@pull=U")
+  expect fingering(tab) == ""
+  expect text_of(tab, ".troubles p") == "Can't be played as pinned: F4@push, G4@push=D."
+  tab.click("Remove the pins that don't fit")
+  expect tab.value("Notes") == "C F G A@pull=U" and fingering(tab).ends_with("/ Pull U")
+  tab.click("Undo")
+  expect tab.value("Notes") == "C F@push G@push=D A@pull=U"
+}
+
+test "a pin on a missing note, or on one that's too long, isn't one that doesn't fit" {
+  tab = open_on_two_rows("C#@push f@PUSH  c:7@PULL")
+  tab.click("Remove the pins that don't fit")
+  expect tab.value("Notes") == "C#@push f  c:7@PULL"
+  expect not tab.is_visible("Remove the pins that don't fit")
+}
+
+test "all the pins can be removed, with or without a fingering" {
+  (typed, bare) = each(
+    ("c@pull  D:2@push=t|E", "c  D:2|E"),
+    ("F@push C#@pull", "F C#"),
+    ("C@up H@push -@pull", "C H -"),
+  )
+  tab = open_on_two_rows(typed)
+  tab.click("Remove all pins")
+  expect tab.value("Notes") == bare and tab.is_disabled("Remove all pins")
+  tab.click("Undo")
+  expect tab.value("Notes") == typed
+}
+
+test "an @ in ABC isn't a pin" {
+  expect paste_abc("GA|", header: "Z:me@home\n").is_disabled("Remove all pins")
 }
 
 test "what's typed outlasts opening another tune, and a reload" {
@@ -290,10 +325,12 @@ test "the browser's undo takes back what was just typed" {
 }
 
 // The spacing is odd, so that nothing but the very same text will do.
-table Rewrite | button: Str             | typed: Str {
-  restoring   | "Restore the original"  | " C  D\n\nE "
-  converting  | "Convert it"            | "K:G\nG^G % mine\n"
-  transposing | "Move it up 1 semitone" | "C#  F G#:2\n"
+table Rewrite | button: Str                      | typed: Str {
+  restoring   | "Restore the original"           | " C  D\n\nE "
+  converting  | "Convert it"                     | "K:G\nG^G % mine\n"
+  transposing | "Move it up 1 semitone"          | "C#  F G#:2\n"
+  unpinning   | "Remove all pins"                | "c@PULL  D@push=t\n"
+  fitting     | "Remove the pins that don't fit" | "c@PUSH  F@push\n"
 }
 
 fn open_rewritten(rewrite: Rewrite) -> BrowserTab {
@@ -370,6 +407,15 @@ test "Undo gives back a replaced edit that this tab never heard of" {
   expect tab.value("Notes") == "G A B"
 }
 
+test "a change of pins doesn't overwrite an edit that this tab never heard of" {
+  tab = open_on_two_rows("G@push A")
+  edit_unheard(tab, "G@push A", "G@push A B")
+  tab.click("Remove all pins")
+  expect tab.value("Notes") == "G@push A B" and not tab.is_visible("Undo")
+  tab.click("Remove all pins")
+  expect tab.value("Notes") == "G A B"
+}
+
 test "Undo works when nothing more can be saved" {
   tab = open_tab("/")
   tab.set_storage_full(true)
@@ -431,6 +477,8 @@ test "nothing that the page says about a tune moves the piano, at any width" {
     ("C D E F G ".repeat(60), ""),
     ("H", ""),
     (every_trouble, ""),
+    ("G@push=Y F#@push=T", "Remove the pins that don't fit"),
+    ("{every_trouble} F@push", "Remove all pins"),
     ("P:AB\nK:C\n!segno!^G!coda!G!D.C.!!8va(!", "Convert it"),
   ] {
     tab.type("Notes", "")
