@@ -130,3 +130,19 @@ fn pinned_buttons(box: [Button], pitches: [Pitch], pin: Pin) -> List<Button>? {
 }
 
 pub fn Grip.caps(self) -> Text { @buttons.map(button => button.cap()).join(" ") }
+
+// The pin that allows this grip and no other.
+pub fn Grip.pin(self) -> Pin {
+  Pin { direction: @direction, keys: @buttons.map(button => button.cap()) }
+}
+
+// A grip's own pin fits the box, and leaves the coach no other direction or keys.
+pub proof fn a_kept_grip_stays(kept: Grip, later: Grip, box: [Button], pitches: [Pitch]) {
+  require gives(kept, box, pitches)
+
+  claim can_finger_as(box, pitches, kept.pin())
+  claim if gives(later, box, pitches) and obeys(later, kept.pin()) {
+    later.direction == kept.direction
+      and every i, button in later.buttons { button.cap() == kept.buttons[i].cap() }
+  }
+}

@@ -4,6 +4,7 @@ import storage
 import ../abc/abc { PastTheEnd, Unreadable }
 import ../abc/omission
 import ../abc/symbols { UnclearEndings }
+import ../rules/move { Move }
 import ../rules/notation { Mark }
 import ../rules/obstacle { has_unfit_pin }
 import ../rules/pinning { with_pins, without_pins }
@@ -186,4 +187,9 @@ pub fn remove_all_pins() { repin(without_pins(@text), "All the pins are gone.") 
 pub fn remove_unfit_pins() {
   pins = @chords.map(chord => if has_unfit_pin(settings.box, chord) { none } else { chord.pin })
   repin(with_pins(@text, pins), "The pins that didn't fit are gone.")
+}
+
+// `shown` is the fingering on the chart, which a practice may have changed.
+pub fn keep_fingering(shown: [Move]) {
+  repin(with_pins(@text, shown.map(move => some(move.grip.pin()))), "Every note is pinned.")
 }

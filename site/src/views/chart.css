@@ -65,6 +65,10 @@ kbd {
   text-align: center;
 }
 
+/* Any pin shows on the graph, and pinned keys are squared off too. */
+.pinned { position: absolute; top: calc(var(--graph) - 1.05rem); display: flex; color: var(--brass); font-size: 0.85rem; }
+.keyed kbd { border-radius: 0.25rem; }
+
 @media (prefers-reduced-motion: reduce) {
   ol { scroll-behavior: auto; }
 }

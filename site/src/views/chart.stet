@@ -1,5 +1,6 @@
 // A fingering from left to right. A line shows how far open the bellows are, and below it are the
 // direction, the keys and the notes.
+import icons { Icon }
 import ../rules/bellows { Position, percent_open }
 import ../rules/move { Cue, Move }
 
@@ -74,6 +75,7 @@ view Notes(move: Move, is_lit: Bool, children: view(), ...button) {
   <button
     title="Practice from here"
     class="plain step {direction.name}"
+    class.keyed={move.chord.pin?.keys.is_empty() == false}
     aria-current={is_lit}
     style.width="{notes_width(move)}px"
     ...
@@ -84,6 +86,9 @@ view Notes(move: Move, is_lit: Bool, children: view(), ...button) {
       for button in move.grip.buttons key button.cap() { <kbd>{button.cap()}</kbd> }
     </span>
     <small>{move.chord.notes.map(note => note.name()).join(" ")}</small>
+    if move.chord.pin is not none {
+      <span class="pinned" role="img" aria-label="pinned"><Icon name={icons.pin}/></span>
+    }
     if is_lit { children() }
   </button>
 }

@@ -47,6 +47,9 @@ view Choices() {
       }
     </div>
     <div class="pins">
+      <button disabled={player.moves.is_empty()} on.click={book.keep_fingering(player.moves)}>
+        <Icon name={icons.pin}/>"Keep this fingering"
+      </button>
       <button class="ghost" disabled={not book.has_pins} on.click={book.remove_all_pins()}>
         "Remove all pins"
       </button>

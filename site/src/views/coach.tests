@@ -1,6 +1,6 @@
 import test_tabs { BrowserTab, css, open_tab, wait }
 import ../helpers {
-  NoAudio, fingering, open_on_two_rows, open_tune, percent_open, sounding, text_of,
+  NoAudio, fingering, hold, open_on_two_rows, open_tune, percent_open, sounding, text_of,
 }
 import ../state/speaker { Audio }
 
@@ -27,6 +27,7 @@ test "there's no fingering for a tune that's unplayable or empty" {
   tab = open_tune("C C# D")
   expect text_of(tab, "#plan")
     == "The coach can't plan this tune yet. The reason is under its notes."
+  expect tab.is_disabled("Keep this fingering")
   tab.type("Notes", "- |")
   expect text_of(tab, "#plan")
     == "Enter a tune, and the coach will plan its pushes, pulls and breaths."
@@ -122,4 +123,46 @@ test "a tune that was saved before there were rows opens on any row" {
   tab.store(:local, "tunes", `{"open":"own","drafts":[{"song":"own","text":"C:4 C:4","tempo":60}]}`)
   tab.reload()
   expect (chosen_row(tab), fingering(tab)) == ("Any row", "Push D / Pull R")
+}
+
+test "pinned notes are marked on the chart, and so are pinned keys" {
+  tab = open_on_two_rows("C D@pull E@push=F")
+  expect [0, 1, 2].map(i => tab.count(css("#move-{i} [aria-label=pinned]"))) == [0, 1, 1]
+  expect tab.texts(css(".keyed small")) == ["E4"]
+}
+
+test "a fingering that's kept no longer changes with the tempo or the loudness" {
+  tab = open_tab("/")
+  tab.click("Drunken Sailor")
+  (original, shown) = (tab.value("Notes"), fingering(tab))
+  tab.click("Keep this fingering")
+  kept = tab.value("Notes")
+  expect kept.starts_with("D2+A@pull=XG A:1/2@pull=G ") and kept.count("=") == 36
+  expect fingering(tab) == shown and tab.count(css(".keyed")) == 36
+  tab.type("Beats a minute", "80")
+  expect fingering(tab) == shown
+  tab.click("Restore the original")
+  expect tab.value("Notes") == original and fingering(tab) != shown
+  tab.click("Undo")
+  tab.click("Soft")
+  expect (tab.value("Notes"), fingering(tab)) == (kept, shown)
+}
+
+test "keeping a fingering twice leaves the first Undo" {
+  tab = open_on_two_rows("f@PULL=f  g@PUSH")
+  tab.click("Outer")
+  tab.double_click("Keep this fingering")
+  expect tab.value("Notes") == "f@PULL=f  g@push=Y"
+  tab.click("Undo")
+  expect tab.value("Notes") == "f@PULL=f  g@PUSH"
+}
+
+test "what's kept during a practice is what the coach has changed the plan to" {
+  tab = open_on_two_rows("E E E E")
+  tab.click("Practice")
+  expect fingering(tab) == "Push F / Push F / Push F / Push F"
+  _ = hold(tab, "g left", time: 2300ms)
+  expect fingering(tab) == "Push F / Push F / Pull T / Pull T"
+  tab.click("Keep this fingering")
+  expect tab.value("Notes") == "E@push=F E@push=F E@pull=T E@pull=T"
 }

@@ -331,6 +331,7 @@ table Rewrite | button: Str                      | typed: Str {
   transposing | "Move it up 1 semitone"          | "C#  F G#:2\n"
   unpinning   | "Remove all pins"                | "c@PULL  D@push=t\n"
   fitting     | "Remove the pins that don't fit" | "c@PUSH  F@push\n"
+  keeping     | "Keep this fingering"            | "f  d@PULL\n"
 }
 
 fn open_rewritten(rewrite: Rewrite) -> BrowserTab {
@@ -473,6 +474,7 @@ test "nothing that the page says about a tune moves the piano, at any width" {
   for (notes, button) in [
     ("", ""),
     ("C", ""),
+    ("C D", "Keep this fingering"),
     ("C C#", "Restore the original"),
     ("C D E F G ".repeat(60), ""),
     ("H", ""),
@@ -484,12 +486,13 @@ test "nothing that the page says about a tune moves the piano, at any width" {
     tab.type("Notes", "")
     tab.paste("Notes", notes)
     expect layout(tab) == before
-    if not tab.is_visible(css(".troubles")) { continue }
 
     // The message is in the space between the notes and the piano, and so is what it offers.
-    for box in tab.bounding_boxes(css(".troubles, .troubles button")) {
-      expect tab.bounding_box("Notes").y < box.y
-        and box.y + box.height < tab.bounding_box(css("#notation")).y
+    if tab.is_visible(css(".troubles")) {
+      for box in tab.bounding_boxes(css(".troubles, .troubles button")) {
+        expect tab.bounding_box("Notes").y < box.y
+          and box.y + box.height < tab.bounding_box(css("#notation")).y
+      }
     }
 
     if button != "" { tab.click(button) }
