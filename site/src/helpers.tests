@@ -47,3 +47,5 @@ pub fn fingering(tab: BrowserTab) -> Text {
   keys = tab.texts(css("button.step .caps"))
   List.filled_by(keys.size, i => "{directions[i]} {keys[i]}").join(" / ")
 }
+
+pub fn select_note(tab: BrowserTab, index: Int) { tab.click(css("#move-{index} > button")) }

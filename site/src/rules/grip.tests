@@ -17,3 +17,10 @@ test "a chord may cross rows, but not directions" {
   expect ways("C2+C4+E4") == ["push Z D F"]
   expect ways("F4+G4").is_empty()
 }
+
+test "every button that has a note is among its ways" (tuning: Tuning, direction: Direction) {
+  box = tuning.buttons()
+  for button in box {
+    expect grips_for(box, [button.pitch(direction)]).has(Grip { direction, buttons: [button] })
+  }
+}

@@ -7,6 +7,7 @@ import ../abc/symbols { UnclearEndings }
 import ../rules/move { Move }
 import ../rules/notation { Mark }
 import ../rules/obstacle { has_unfit_pin }
+import ../rules/pin { Pin }
 import ../rules/pinning { with_pins, without_pins }
 import ../rules/plan { Plan }
 import ../rules/remedy { Remedy, remedies_for }
@@ -47,7 +48,11 @@ fn Book.replace(edit self, song: Song, text: Str, notice: Str) -> Replacement {
 // `pinned` was made from `shown`, which is out of date in a tab that has missed another's edit.
 fn Book.repin(edit self, song: Song, shown: Str, pinned: Str, notice: Str) -> Replacement? {
   claim match result {
-    some(it) => it.song == song and it.before == shown and it.after == pinned and old @draft(song).text == shown and @draft(song).text == pinned
+    some(it) => it.song == song
+      and it.before == shown
+      and it.after == pinned
+      and old @draft(song).text == shown
+      and @draft(song).text == pinned
     none => identical(self, old self) and (pinned == shown or @draft(song).text != shown)
   }
 
@@ -192,4 +197,12 @@ pub fn remove_unfit_pins() {
 // `shown` is the fingering on the chart, which a practice may have changed.
 pub fn keep_fingering(shown: [Move]) {
   repin(with_pins(@text, shown.map(move => some(move.grip.pin()))), "Every note is pinned.")
+}
+
+// This is an ordinary edit, with no Undo.
+pub fn set_pin(index: Size, pin: Pin?) {
+  var pins = @chords.map(chord => chord.pin)
+  pins[index] = pin
+  (shown_song, shown_text, pinned) = (@song, copy @text, with_pins(@text, pins))
+  _ = @saved.change(it => it.repin(shown_song, shown_text, pinned, ""))
 }

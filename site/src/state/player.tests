@@ -1,5 +1,7 @@
 import test_tabs { BrowserTab, css, open_tab, wait }
-import ../helpers { NoAudio, fingering, hold, open_on_two_rows, open_tune, percent_open, text_of }
+import ../helpers {
+  NoAudio, fingering, hold, open_on_two_rows, open_tune, percent_open, select_note, text_of,
+}
 import ./speaker { Audio }
 
 with test_tabs, Audio = NoAudio {}
@@ -33,10 +35,14 @@ test "a learner who wastes air is given a breath that wasn't in the plan" {
   expect text_of(tab, "#summary") == "2 notes · 1 reversal · 1 breath · medium"
 }
 
-test "a click on a move practices from there, Practice starts over, and Escape stops" {
+test "any move can be practiced from, Practice starts over, and Escape stops" {
   tab = open_tune("C D E")
-  tab.click(css("#move-1 button"))
+  select_note(tab, 1)
+  tab.click("Practice from here")
+  expect not tab.is_visible("Practice from here")
   expect (text_of(tab, "#advice"), percent_open(tab)) == ("Hold D and pull → for D4", 33)
+  _ = hold(tab, "d right", time: 1100ms)
+  expect text_of(tab, "#advice") == "Hold F and push ← for E4"
   tab.click("Practice")
   expect text_of(tab, "#advice") == "Hold D and push ← for C4"
   tab.press("escape")
@@ -45,7 +51,8 @@ test "a click on a move practices from there, Practice starts over, and Escape s
 
 test "changing the tune ends a practice" {
   tab = open_tune("C D E")
-  tab.click(css("#move-2 button"))
+  select_note(tab, 2)
+  tab.click("Practice from here")
   tab.type("Notes", "G")
   wait(50ms)
   expect tab.count(css(".lit")) == 0 and text_of(tab, ".step") == "Push G G4"

@@ -42,6 +42,7 @@ li.bar { box-shadow: -1px 0 0 #ffffff30; }
 
 button.step { cursor: pointer; }
 button.step:hover { background: #ffffff12; }
+button.step[aria-expanded="true"] { z-index: 1; border-radius: 6px; background: #e3b55322; box-shadow: 0 0 0 2px var(--brass); }
 .played { opacity: 0.4; }
 .rest { --tone: #8d8178; }
 

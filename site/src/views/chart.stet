@@ -1,8 +1,10 @@
 // A fingering from left to right. A line shows how far open the bellows are, and below it are the
 // direction, the keys and the notes.
 import icons { Icon }
+import widgets/menus
 import ../rules/bellows { Position, percent_open }
 import ../rules/move { Cue, Move }
+import ./ways { Ways }
 
 const moves_in_sight = 40
 
@@ -16,7 +18,7 @@ fn notes_width(move: Move) -> Int {
   max(min(34 + move.chord.milliseconds / 30, 160), 12 + 28 * move.grip.buttons.size)
 }
 
-pub view Chart(moves: [Move], cue: Cue?, percent_played: Int, on.pick: Size) {
+pub view Chart(moves: [Move], cue: Cue?, percent_played: Int, on.practice: Size) {
   live reached = cue?.index
 
   // Every move ahead shifts a little with each note of a practice, so the far ones aren't drawn.
@@ -45,9 +47,10 @@ pub view Chart(moves: [Move], cue: Cue?, percent_played: Int, on.pick: Size) {
             </span>
           }
           <Notes
+            index={i}
             move={move}
             is_lit={@reached == i and cue?.is_breath == false}
-            on.click={on.pick(i)}
+            on.practice={on.practice(i)}
           >
             <span class="progress" style.width="{percent_played}%"></span>
           </Notes>
@@ -69,28 +72,31 @@ view Breath(move: Move, is_lit: Bool) {
 }
 
 // The children are drawn only while the chord is lit.
-view Notes(move: Move, is_lit: Bool, children: view(), ...button) {
+view Notes(index: Size, move: Move, is_lit: Bool, children: view(), on.practice) {
   direction = move.grip.direction
 
-  <button
-    title="Practice from here"
+  <menus.Popover
+    popup_label="How to play {move.chord.name()}"
+    title="Choose its fingering, or practice from here"
     class="plain step {direction.name}"
     class.keyed={move.chord.pin?.keys.is_empty() == false}
     aria-current={is_lit}
     style.width="{notes_width(move)}px"
-    ...
   >
-    <Slope from={move.start} to={move.end}/>
-    <b>{direction.title}</b>
-    <span class="caps">
-      for button in move.grip.buttons key button.cap() { <kbd>{button.cap()}</kbd> }
-    </span>
-    <small>{move.chord.notes.map(note => note.name()).join(" ")}</small>
-    if move.chord.pin is not none {
-      <span class="pinned" role="img" aria-label="pinned"><Icon name={icons.pin}/></span>
+    view label() {
+      <Slope from={move.start} to={move.end}/>
+      <b>{direction.title}</b>
+      <span class="caps">
+        for button in move.grip.buttons key button.cap() { <kbd>{button.cap()}</kbd> }
+      </span>
+      <small>{move.chord.notes.map(note => note.name()).join(" ")}</small>
+      if move.chord.pin is not none {
+        <span class="pinned" role="img" aria-label="pinned"><Icon name={icons.pin}/></span>
+      }
+      if is_lit { children() }
     }
-    if is_lit { children() }
-  </button>
+    <Ways index={index} chord={move.chord} on.practice={on.practice()}/>
+  </menus.Popover>
 }
 
 view Slope(from: Position, to: Position) {

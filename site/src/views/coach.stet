@@ -27,7 +27,7 @@ view Fingering() {
         key={book.song}
         moves={player.moves}
         cue={player.cue}
-        on.pick={practice(value)}
+        on.practice={practice(value)}
         percent_played={player.percent_played}
       />
     } else if book.troubles.is_empty() {

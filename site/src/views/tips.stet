@@ -20,7 +20,7 @@ pub view Tips() {
       <h2>"The coach waits for you"</h2>
       <p>
         "In Practice, play what's lit, at your own pace. If you use too much air, the coach plans again. "
-        "Click a note on the chart to start there, and press Escape to stop."
+        "Select a note on the chart to start there, or to pin its fingering. Press Escape to stop."
       </p>
     </div>
   </footer>

@@ -1,0 +1,36 @@
+// What can be done with the note that's selected on the chart.
+import icons { Icon }
+import widgets/menus
+import ../rules/grip { grips_for }
+import ../rules/tune { Chord }
+import ../state/book
+import ../state/settings
+
+pub view Ways(index: Size, chord: Chord, on.practice) {
+  <div class="selection">
+    <h3>{chord.pinned_name()}</h3>
+    <div class="ways" role="group" aria-label="Ways to play it">
+      for grip in grips_for(settings.box, chord.pitches()) key grip.pin().typed() {
+        <button
+          class={grip.direction.name}
+          aria-pressed={chord.pin == grip.pin()}
+          on.click={book.set_pin(index, grip.pin())}
+        >
+          "{grip.direction.title} {grip.caps()}"
+        </button>
+      }
+      <button aria-pressed={chord.pin is none} on.click={book.set_pin(index, none)}>
+        "Let the coach choose"
+      </button>
+    </div>
+    <button
+      class="ghost"
+      on.click={
+        menus.close_popover()
+        on.practice()
+      }
+    >
+      <Icon name={icons.lightbulb}/>"Practice from here"
+    </button>
+  </div>
+}
