@@ -184,9 +184,11 @@ table Wish  | typed: Str    | any_row: Str | outer: Str | inner: Str {
   split     | "F+A"         | "→FG →FU"    | "→FG →FU"  | "→FG"
 }
 
+type Wishes = List<Wish> where it.size <= 20
+
 test "whatever she does, every move obeys her pins and her row" (
   row: RowChoice,
-  wishes: List<Wish>,
+  wishes: Wishes,
   whims: List<Whim>,
 ) {
   wanted = wishes + Wish.all

@@ -32,9 +32,10 @@ table Choice | typed: Str | written: Str | pin: Pin? {
   pulled     | "@Pull"    | "@pull"      | Pin { direction: :pull }
 }
 
-test "each chord gets its own pin, and all else is left as it was typed" (
-  entries: List<(Spelling, Choice, Choice, Gap)>,
-) {
+// A tune of more than 600 notes is refused before it has a chart.
+type Entries = List<(Spelling, Choice, Choice, Gap)> where it.size <= 600
+
+test "each chord gets its own pin, and all else is left as it was typed" (entries: Entries) {
   start = each("", " ", "- ", "\u{feff}", "\u{feff} ", "\u{feff}- ")
   var text: Text = start, expected: Text = start, bare: Text = start
   for (chord, before, after, gap) in entries {

@@ -4,6 +4,7 @@ import storage
 import ../abc/abc { PastTheEnd, Unreadable }
 import ../abc/omission
 import ../abc/symbols { UnclearEndings }
+import ../rules/bars { pins_for_matching_bars }
 import ../rules/move { Move }
 import ../rules/notation { Mark }
 import ../rules/obstacle { has_unfit_pin }
@@ -197,6 +198,11 @@ pub fn remove_unfit_pins() {
 // `shown` is the fingering on the chart, which a practice may have changed.
 pub fn keep_fingering(shown: [Move]) {
   repin(with_pins(@text, shown.map(move => some(move.grip.pin()))), "Every note is pinned.")
+}
+
+pub fn finger_matching_bars(shown: [Move], selected: Size) {
+  pins = pins_for_matching_bars(@reading.marks, shown.map(move => move.grip.pin()), selected)
+  repin(with_pins(@text, pins), "That bar is pinned, and so is any that matches it.")
 }
 
 // This is an ordinary edit, with no Undo.

@@ -4,6 +4,7 @@ import widgets/menus
 import ../rules/grip { grips_for }
 import ../rules/tune { Chord }
 import ../state/book
+import ../state/player
 import ../state/settings
 
 pub view Ways(index: Size, chord: Chord, on.practice) {
@@ -23,6 +24,15 @@ pub view Ways(index: Size, chord: Chord, on.practice) {
         "Let the coach choose"
       </button>
     </div>
+    <button
+      class="ghost"
+      on.click={
+        menus.close_popover()
+        book.finger_matching_bars(player.moves, index)
+      }
+    >
+      <Icon name={icons.repeat}/>"Finger matching bars like this"
+    </button>
     <button
       class="ghost"
       on.click={

@@ -41,6 +41,40 @@ test "picking a way is an ordinary edit, which ends an Undo and a practice" {
   expect not tab.is_visible("Undo") and tab.is_disabled("Stop")
 }
 
+test "matching bars take the selected bar's pins, and removing them gives back what was typed" {
+  tab = open_on_two_rows("c  D:2 | E | C4 D:2 | C D")
+  select_note(tab, 0)
+  expect ways(tab) == "Push D / Pull R / Let the coach choose"
+  tab.click("Pull R")
+  select_note(tab, 1)
+  tab.click("Push T")
+  expect tab.value("Notes") == "c@pull=R  D:2@push=T | E | C4 D:2 | C D"
+  tab.click("Finger matching bars like this")
+  expect tab.value("Notes") == "c@pull=R  D:2@push=T | E | C4@pull=R D:2@push=T | C D"
+  tab.click("Remove all pins")
+  expect tab.value("Notes") == "c  D:2 | E | C4 D:2 | C D"
+}
+
+test "matching bars pins the coach's own choices, replaces other pins, and can be undone" {
+  tab = open_on_two_rows("C@pull G@push=Y\nC G")
+  tab.click("Inner")
+  select_note(tab, 3)
+  tab.click("Finger matching bars like this")
+  expect tab.value("Notes") == "C@push=D G@push=G\nC@push=D G@push=G"
+  tab.click("Undo")
+  expect tab.value("Notes") == "C@pull G@push=Y\nC G"
+}
+
+test "during a practice, matching bars take what the coach has changed the plan to" {
+  tab = open_on_two_rows("E E | E E")
+  tab.click("Practice")
+  _ = hold(tab, "g left", time: 2300ms)
+  expect fingering(tab) == "Push F / Push F / Pull T / Pull T"
+  select_note(tab, 2)
+  tab.click("Finger matching bars like this")
+  expect tab.value("Notes") == "E@pull=T E@pull=T | E@pull=T E@pull=T"
+}
+
 test "the keyboard selects a note, picks a way and comes back to the chart" {
   set_time_limit(120s)
   tab = open_on_two_rows("C D")
