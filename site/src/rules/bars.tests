@@ -35,7 +35,8 @@ test "the bars that match get the selected bar's pins, and no other changes" (
   text = bars.map(bar => bar.typed).join(each("|", "\n", " |\n| "))
 
   // Each chord is shown with a pin that no other has.
-  shown = List.filled_by(slow_tune(text).size, i => Pin { direction: :push, keys: ["{i}"] })
+  shown =
+    List.filled_by(slow_tune(text).size, i => Pin { direction: :push, keys: List.filled(i, "Q") })
   first = others[..at].sum(bar => slow_tune(bar.typed).size)
   size = slow_tune(model.typed).size
   expected = bars.flat_map(bar => if bar.kind == model.kind {

@@ -26,6 +26,9 @@ pub fn can_finger(box: [Button], pitches: [Pitch]) -> Bool {
 pub fn grips_for(box: [Button], pitches: [Pitch]) -> List<Grip> {
   claim every grip in result { gives(grip, box, pitches) }
   claim result.is_empty() == not can_finger(box, pitches)
+  claim every way: Direction {
+    result.any(grip => grip.direction == way) == pitches.all(pitch => has_pitch(box, pitch, way))
+  }
 
   var grips = List<Grip>()
   for direction in [Direction.push, Direction.pull] {
@@ -40,7 +43,7 @@ pub fn grips_for(box: [Button], pitches: [Pitch]) -> List<Grip> {
 
 fn grip_favoring(row: Row, box: [Button], pitches: [Pitch], direction: Direction) -> Grip? {
   claim (result is not none) == pitches.all(pitch => has_pitch(box, pitch, direction))
-  claim if result is some(grip) { gives(grip, box, pitches) }
+  claim if result is some(grip) { gives(grip, box, pitches) and grip.direction == direction }
 
   var buttons = List<Button>()
   for pitch in pitches {
@@ -61,6 +64,8 @@ pub spec fn obeys(grip: Grip, pin: Pin?) -> Bool {
 }
 
 pub fn can_finger_as(box: [Button], pitches: [Pitch], pin: Pin?) -> Bool {
+  claim if result { can_finger(box, pitches) }
+
   pinned = pin else return can_finger(box, pitches)
   pinned_buttons(box, pitches, pinned) is not none
 }
@@ -87,6 +92,9 @@ pub fn allowed_grips(box: [Button], pitches: [Pitch], pin: Pin?, row: RowChoice)
   // The row never takes away a chord's last grip.
   claim result.is_empty() == not can_finger_as(box, pitches, pin)
 
+  // With nothing chosen, the coach has its usual choice.
+  claim if pin is none and row == :any_row { result == grips_for(box, pitches) }
+
   on_row = pinned_grips(buttons_on(row, box), pitches, pin)
   if on_row.is_empty() { pinned_grips(box, pitches, pin) } else { on_row }
 }
@@ -101,16 +109,20 @@ fn buttons_on(row: RowChoice, box: [Button]) -> List<Button> {
       })
   }
 
+  claim if row == :any_row { result == box }
+
   box.filter(button => row.includes(button.row))
 }
 
 fn pinned_grips(box: [Button], pitches: [Pitch], pin: Pin?) -> List<Grip> {
   claim every grip in result { gives(grip, box, pitches) and obeys(grip, pin) }
   claim result.is_empty() == not can_finger_as(box, pitches, pin)
+  claim if pin is none { result == grips_for(box, pitches) }
 
   pinned = pin else return grips_for(box, pitches)
   buttons = pinned_buttons(box, pitches, pinned) else return []
   if not pinned.keys.is_empty() { return [Grip { direction: pinned.direction, buttons }] }
+  prove pitches.all(pitch => has_pitch(box, pitch, pinned.direction))
   grips_for(box, pitches).filter(grip => grip.direction == pinned.direction)
 }
 
@@ -118,6 +130,12 @@ fn pinned_buttons(box: [Button], pitches: [Pitch], pin: Pin) -> List<Button>? {
   claim (result is not none) == every i, pitch in pitches {
     any button in box {
       button.pitch(pin.direction) == pitch and pin.admits(i, button)
+    }
+  }
+
+  claim if result is some(found) {
+    found.size == pitches.size and every i, button in found {
+      box.has(button) and button.pitch(pin.direction) == pitches[i] and pin.admits(i, button)
     }
   }
 

@@ -2,7 +2,7 @@
 import ./tuning { Button, Direction, is_key }
 
 // `keys` has one for each of the chord's notes, or is empty if only the direction is fixed.
-pub data Pin { direction: Direction, keys: List<Text> = [] }
+pub data Pin { direction: Direction, keys: List<Text> = [] } where keys.all(key => is_key(key))
 
 // Reads what comes after the "@". Its keys needn't be on any one box.
 pub fn Pin.parse(text: Str) -> Pin? {
@@ -15,6 +15,10 @@ pub fn Pin.parse(text: Str) -> Pin? {
 }
 
 pub fn Pin.typed(self) -> Text {
+  // It never ends the word that it's added to.
+  claim result.size > 0 and result[0] == '@'
+  claim every byte in result.bytes { not byte.is_space() and byte != '|' }
+
   if @keys.is_empty() { "@{@direction.name}" } else { "@{@direction.name}={@keys.join("")}" }
 }
 

@@ -31,10 +31,10 @@ pub table RowChoice.includes(self, row: Row) -> Bool {
   _      | _      => true
 }
 
-pub fn is_key(cap: Str) -> Bool { Row.all.any(row => row.keys.contains(cap)) }
+pub fn is_key(cap: Str) -> Bool { cap.size == 1 and Row.all.any(row => row.keys.has(cap[0])) }
 
 // `place` counts from the low end of the row.
-pub data Button { row: Row, place: Int, push: Pitch, pull: Pitch }
+pub data Button { row: Row, place: Int, push: Pitch, pull: Pitch } where 0 <= place < row.keys.size
 
 pub fn Button.pitch(self, direction: Direction) -> Pitch {
   match direction {
@@ -44,7 +44,12 @@ pub fn Button.pitch(self, direction: Direction) -> Pitch {
 }
 
 // The key that presses this button, as a QWERTY keyboard labels it.
-pub fn Button.cap(self) -> Text { @row.keys[@place..@place + 1] }
+pub fn Button.cap(self) -> Text {
+  claim never panics
+  claim is_key(result)
+
+  @row.keys[@place..@place + 1]
+}
 
 pub table Tuning | title: Str  | about: Str {
   g_c            | "G/C"       | "The French and German two-row"
