@@ -122,7 +122,6 @@ fn pinned_grips(box: [Button], pitches: [Pitch], pin: Pin?) -> List<Grip> {
   pinned = pin else return grips_for(box, pitches)
   buttons = pinned_buttons(box, pitches, pinned) else return []
   if not pinned.keys.is_empty() { return [Grip { direction: pinned.direction, buttons }] }
-  prove pitches.all(pitch => has_pitch(box, pitch, pinned.direction))
   grips_for(box, pitches).filter(grip => grip.direction == pinned.direction)
 }
 

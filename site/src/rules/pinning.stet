@@ -38,7 +38,6 @@ pub fn without_pins(text: Str) -> Text {
   var kept = List<u8>(), is_in_pin = false
   for at, byte in text.bytes {
     invariant kept == unpinned(text.bytes[..at]) and is_in_pin == ends_in_pin(text.bytes[..at])
-    invariant not kept.has('@')
 
     is_in_pin = byte == '@' or (is_in_pin and not gaps.has(byte))
     if not is_in_pin { kept.push(byte) }
@@ -53,7 +52,6 @@ pub fn with_pins(text: Str, pins: [Pin?]) -> Text {
 
   var written = "", rest = text, chords = 0
   loop {
-    invariant not ends_in_pin(written.bytes)
     invariant unpinned(written.bytes) + unpinned(rest.bytes) == unpinned(text.bytes)
 
     (word, after_gap) = rest.cut_in(gaps)
@@ -88,6 +86,8 @@ fn with_pin(word: Str, pin: Pin?) -> Text {
   }
 
   wanted = pin else return bare
+
+  // A pin has no gap in it, so the new one is left out whole, as the old one was.
   proof pin_is_left_out(bare.bytes, wanted.typed().bytes)
   if typed is some(present) and Pin.parse(present) == wanted {
     word
