@@ -202,7 +202,7 @@ pub fn keep_fingering(shown: [Move]) {
 
 pub fn finger_matching_bars(shown: [Move], selected: Size) {
   pins = pins_for_matching_bars(@reading.marks, shown.map(move => move.grip.pin()), selected)
-  repin(with_pins(@text, pins), "That bar is pinned, and so is any that matches it.")
+  repin(with_pins(@text, pins), "That bar and any like it are pinned.")
 }
 
 // This is an ordinary edit, with no Undo.

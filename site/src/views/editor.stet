@@ -104,8 +104,10 @@ view Legend() {
     <dt>"G:2 G:1/2"</dt><dd>"length in beats"</dd>
     <dt>"-"</dt><dd>"a rest"</dd>
     <dt>"|"</dt><dd>"a bar line"</dd>
-    <dt>"G@push"</dt><dd>"a pin"</dd>
-    <dt>"G:2@push=Y"</dt><dd>"with its key"</dd>
+    <div>
+      <dt>"A@pull"</dt><dd>"pins a direction"</dd>
+      <dt>"G:2@push=Y"</dt><dd>"and keys"</dd>
+    </div>
   </dl>
 }
 

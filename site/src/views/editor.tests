@@ -71,6 +71,10 @@ test "all the pins can be removed, with or without a fingering" {
   expect tab.value("Notes") == typed
 }
 
+test "the help shows a pin's form" {
+  expect text_of(open_tab("/"), "#notation div") == "A@pull pins a direction G:2@push=Y and keys"
+}
+
 test "an @ in ABC isn't a pin" {
   expect paste_abc("GA|", header: "Z:me@home\n").is_disabled("Remove all pins")
 }
@@ -498,6 +502,21 @@ test "nothing that the page says about a tune moves the piano, at any width" {
     if button != "" { tab.click(button) }
     expect layout(tab) == before
   }
+}
+
+test "on a small phone, the reasons can be read beside Undo and every offer" {
+  set_time_limit(120s)
+  tab = open_on_two_rows("G A")
+  tab.set_reduced_motion(true)
+  tab.resize(360, 700)
+  tab.click("Inner")
+  before = layout(tab)
+  tab.click("Keep this fingering")
+  tab.click("D/G")
+  expect tab.is_visible("Undo") and tab.count(css(".offers button")) == 3
+  expect layout(tab) == before and tab.bounding_box(css(".reasons")).height > 20.0
+  offers = tab.bounding_box(css(".offers"))
+  expect offers.y + offers.height < tab.bounding_box(css("#notation")).y
 }
 
 fn layout(tab: BrowserTab) -> (F64, List<BoundingBox>) {
