@@ -23,13 +23,13 @@ The bellows are a simple model, in which air used is pressure × reeds × time. 
 
 ## Choosing a fingering
 
-- **A pin** follows a note or chord and its length. `@push` or `@pull` fixes its direction, and `=` with one key for each note fixes its buttons too, as in `G:2@push=Y` or `C+E@push=DF`, in either case. A pitch that's written twice in a chord takes one key. A pin on a rest is a misprint, and so is one with the wrong number of keys, or with a key that no box has. The coach plans around the pins, in Listen and Practice too, where the right note still counts on any button.
+- **A pin** follows a note or chord and its length. `@push` or `@pull` fixes its direction, and `=` with one key for each note fixes its buttons too, as in `G:2@push=Y` or `C+E@push=DF`, in either case. A pitch that's written twice in a chord takes one key. A pin on a rest is a misprint, and so is one with the wrong number of keys, or with a key that no box has. The coach plans around the pins, in Listen and Practice too, where the right note still counts on any button. A pinned note has a pin on the chart, and pinned keys are square.
 - **A pin doesn't fit** if the box has each of the chord's notes, but can't give them as pinned. There's then no fingering, and the page names those pins and offers to remove just them. A pin on a note that the box lacks isn't one of them. Another box, loudness or key leaves the pins as they are, and is offered only if they'd all fit.
-- **Selecting a note** on the chart lists its ways on this box, whatever the row. Picking one pins it with its keys, and "Let the coach choose" removes its pin. Both are ordinary edits. "Practice from here" is there too.
+- **Selecting a note** on the chart opens a panel with its ways on this box, whatever the row. A chord's are those that keep to one row as far as they can. Enter opens it too, and Escape closes it. Picking one pins it with its keys, and "Let the coach choose" removes its pin. Both are ordinary edits, so they stop Listen or Practice. "Practice from here" is there too.
 - **"Finger matching bars like this"** pins the selected note's bar as the chart shows it, and puts those pins on each bar that has the same pitches, lengths and rests in the same order. A bar ends at `|` or at the end of a line. Spelling doesn't matter, so `C#` matches `Db4`, but `C+E` doesn't match `E+C`, and `- -` doesn't match `-:2`.
 - **"Keep this fingering"** pins every note as the chart shows it, which during a practice includes the coach's changes.
 - **"Remove all pins"** removes everything from each `@` to the end of its word, even in a tune with a misprint. It leaves ABC alone, which has no pins.
-- **These controls change only pins.** One that's already right keeps its spelling, and a press that changes nothing offers no new Undo.
+- **These controls change only pins.** One that's already right keeps its spelling, and a press that changes nothing offers no new Undo. In a tab that has missed another tab's edit, the first press only brings that edit in.
 - **The row** is kept with each tune, and starts at Any row. With Outer or Inner, a note or chord that can be played on just that row and the basses, in its pinned direction if it has one, is played there. Any other is left to the coach, and pinned keys outrank the row.
 
 ## Limits
@@ -54,33 +54,43 @@ These are proved, for every call that returns.
 | The tune and its fingering | Where |
 |-|-|
 | In ABC, a blank line after a note ends the tune, and no line that's read after that changes it. | `Reader.read_line` |
-| A tune that has been read keeps its notes, in order, with their lengths and the rests before them. Each length is rounded up to a millisecond. | `chords_of` |
+| A tune that has been read keeps its notes, in order, with their lengths, their pins and the rests before them. Each length is rounded up to a millisecond. | `chords_of` |
 | Undo gives back exactly the text that was replaced, and touches no other tune. If the tune's text is no longer what replaced it, Undo changes nothing. When it's offered is only tested. | `Book.replace`, `Book.undo` |
-| Transposing moves every note by the same interval, and changes nothing else. It's refused only if a note would be outside C0 to B9. | `transposed` |
+| Transposing moves every note by the same interval, and changes nothing else, not even a pin. It's refused only if a note would be outside C0 to B9. | `transposed` |
 | A fingering has exactly the tune's notes, in order. Each move, made on those same bellows at the stated loudness, sounds its notes for their whole length within the travel. It begins where the last one ended, or with a breath from there. | `Plan`, `Plan.of` |
-| A tune that has been read gets no fingering only if one of its chords has no buttons in a single direction, or needs more than the whole travel. | `Plan.of`, `can_play` |
-| Just those tunes get a reason. It lists exactly the notes that no button has, and names each chord that can't be played though the box has its notes. | `explain`, `missing_notes` |
-| Each box, key or loudness that's offered would make the tune playable. Something is offered whenever another box or loudness would do. | `remedies_for` |
+| Each move goes in its pin's direction, and is on its pin's keys. It's on just the chosen row and the basses, if those can give it as pinned. | `Plan`, `Plan.of`, `buttons_on` |
+| A tune that has been read gets no fingering only if one of its chords has no buttons in a single direction, has none as it's pinned, or needs more than the whole travel. The row makes no difference to that. | `Plan.of`, `can_play` |
+| Just those tunes get a reason. It lists exactly the notes that no button has, and names each chord that can't be played though the box has its notes, with its pin if that doesn't fit. | `explain`, `missing_notes` |
+| Each box, key or loudness that's offered would make the tune playable, with its pins. Something is offered whenever another box or loudness would do. | `remedies_for` |
+
+| Pins | Where |
+|-|-|
+| A playable chord stays playable without its pin, or with any pin that fits. | `fitting_pins_do_no_harm` |
+| The pin that's made from a way to play a chord fits the box, and allows no other direction or keys. | `a_kept_grip_stays` |
+| Writing pins changes nothing in the text but pins, which run from an `@` to the end of its word. Removing them all leaves exactly the rest. That each pin goes on the right note is only tested. | `with_pins`, `without_pins` |
+| A change of pins is saved only over the text that it was made from. | `Book.repin` |
+| With no pin and on Any row, the coach chooses among all of a chord's usual ways. That it then fingers the songs as it used to is only tested. | `allowed_grips` |
 
 | Listen and Practice | Where |
 |-|-|
 | Listen makes every move in order, for its whole length and at the plan's loudness, however time is cut into frames. Only the lit chord ever sounds. | `Recital.of`, `Recital.advance` |
 | Its rests and breaths are silent. A breath gets the bellows to where the next chord starts, and holds up the tune for at most half a second. | `Recital`, `silence_before` |
-| Planning again during a practice never drops, adds or changes a note, and the new plan keeps within the travel too. | `Lesson.hear`, `Plan.resumed_at` |
+| Planning again during a practice never drops, adds or changes a note or its pin. The new plan keeps within the travel too, and every move, played or not, obeys the pins and the row. | `Lesson`, `Lesson.hear`, `Plan.resumed_at` |
 | The light moves on by one chord, just when that chord has had its time or its air, or is let go after a third. Silence and wrong notes count for nothing, and nor does holding on to the chord before. | `Lesson.hear` |
 | The lesson calls the lit chord held over just when holding it would get you no further. That the advice then says to let go is only tested. | `Lesson.hear`, `Lesson.is_held_over` |
 | From where the bellows really are, a lit chord has room for what's left of it at the stated loudness, and a lit breath points toward its mark. | `Lesson.new`, `Lesson.hear` |
 | A chord lights just its own buttons and direction, and a breath lights the valve and no button. | `Cue.controls` |
 
-Apart from ABC's blank line and Undo, the proofs begin once a tune has been read or a key has been named. They end at a list of pitches and a pressure, a list of lit controls, or a sentence. So these are only tested:
+Apart from ABC's blank line, Undo and writing pins, the proofs begin once a tune has been read or a key has been named. They end at a list of pitches and a pressure, a list of lit controls, or a sentence. So these are only tested:
 
-- Reading typed tunes and ABC, naming what a conversion leaves out, and writing a transposed tune back into the editor.
+- Reading typed tunes, their pins and ABC, naming what a conversion leaves out, and writing a transposed tune back into the editor.
+- Which bars match, which pins each control writes or removes, and that a single note's ways are all listed.
 - What a note is called, and which notes each box has. The tests spell out all four boxes, and play every key of each.
-- That the page passes the right box, loudness, tempo and position to those rules, and shows their answers. That includes the keys, the mouse and touch.
+- That the page passes the right box, loudness, tempo, row and position to those rules, and shows their answers. That includes the keys, the mouse and touch.
 - That a reason says why each chord is at fault, that another key is found where one would do, and that the key or loudness on offer is the nearest one.
 - That the search ends without a panic, and picks sensible places to breathe. It doesn't always find the best fingering.
 - That someone who follows the lights reaches the end.
-- That no message moves the piano, in windows from 360 pixels wide, and that Undo covers no control.
+- That no message or control for pins moves the piano, in windows from 360 pixels wide, and that Undo covers no control.
 - The synthesizer's pitch and loudness. A note fades out within a tenth of a second of the bellows stopping, so that it doesn't click.
 - That the speaker gets those notes and silences. The scripts in test/ play the built page in Chromium, record its output, and check its notes, silences, loudness and repeated notes. They also start it by touch and on a stalled network, and check that an unheard note asks for a tap.
 
@@ -92,4 +102,4 @@ Indexes, overflow and ranges such as a `Position`'s are checked at run time, whe
 
 In site/src, rules/ has the instrument, the planner and the synthesizer as plain functions, and abc/ reads ABC. state/ has the page's vars, and views/ draws them. test/listening has what the scripts use to work the page and to hear it.
 
-Of Stet's parts, it uses the look, icons and toasts. Undo isn't a toast, which would cover the controls for as long as it stayed. The page leaves out shortcuts, which hears presses but not held keys; tabs, whose arrow keys are needed for the bellows; and tooltips, whose hints would open over the chart and the piano as the pointer crosses them.
+Of Stet's parts, it uses the look, icons, toasts and the menus' popover. A selected note has a popover and not a menu, which would close at each pick. Undo isn't a toast, which would cover the controls for as long as it stayed. The page leaves out shortcuts, which hears presses but not held keys; tabs, whose arrow keys are needed for the bellows; and tooltips, whose hints would open over the chart and the piano as the pointer crosses them.
