@@ -67,7 +67,7 @@ These are proved, for every call that returns.
 |-|-|
 | A playable chord stays playable without its pin, or with any pin that fits. | `fitting_pins_do_no_harm` |
 | The pin that's made from a way to play a chord fits the box, and allows no other direction or keys. | `a_kept_grip_stays` |
-| Writing pins changes nothing in the text but pins, which run from an `@` to the end of its word. Removing them all leaves exactly the rest. That each pin goes on the right note is only tested. | `with_pins`, `without_pins` |
+| Writing pins changes nothing in the text but pins, which run from an `@` to the end of its word. Removing them all leaves exactly the rest. Where a word ends, and that each pin goes on the right note, are only tested. | `with_pins`, `without_pins` |
 | A change of pins is saved only over the text that it was made from. | `Book.repin` |
 | With no pin and on Any row, the coach chooses among all of a chord's usual ways. That it then fingers the songs as it used to is only tested. | `allowed_grips` |
 

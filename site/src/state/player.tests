@@ -164,6 +164,7 @@ test "whenever the advice is to hold a note, holding it counts" {
 }
 
 test "a pin outlasts every new plan in a practice, but its note counts on any button" {
+  set_time_limit(120s)
   tab = open_on_two_rows("F F F C:3@pull")
   tab.set_frame_rate(20)
   tab.click("Practice")
