@@ -28,9 +28,18 @@ The bellows are a simple model, in which air used is pressure × reeds × time. 
 - **Selecting a note** on the chart opens a panel with its ways on this box, whatever the row. A chord's are those that keep to one row as far as they can. Enter opens it too, and Escape closes it. Picking one pins it with its keys, and "Let the coach choose" removes its pin. Both are ordinary edits, so they stop Listen or Practice. "Practice from here" is there too.
 - **"Finger matching bars like this"** pins the selected note's bar as the chart shows it, and puts those pins on each bar that has the same pitches, lengths and rests in the same order. A bar ends at `|` or at the end of a line. Spelling doesn't matter, so `C#` matches `Db4`, but `C+E` doesn't match `E+C`, and `- -` doesn't match `-:2`.
 - **"Keep this fingering"** pins every note as the chart shows it, which during a practice includes the coach's changes.
-- **"Remove all pins"** removes everything from each `@` to the end of its word, even in a tune with a misprint. It leaves ABC alone, which has no pins.
+- **"Remove all pins"** removes everything from each `@` to the end of its word, even in a tune with a misprint. A word ends at a space, a `|` or a bracket. It leaves ABC alone, which has no pins.
 - **These controls change only pins.** One that's already right keeps its spelling, and a press that changes nothing offers no new Undo. In a tab that has missed another tab's edit, the first press only brings that edit in.
 - **The row** is kept with each tune, and starts at Any row. With Outer or Inner, a note or chord that can be played on just that row and the basses, in its pinned direction if it has one, is played there. Any other is left to the coach, and pinned keys outrank the row.
+
+## Slurs
+
+- **Round brackets make a slur,** as in `(C D E)`, with or without spaces around them. It may hold notes, chords and rests, and cross bar lines and the ends of lines. A slur that's never closed, a `)` that closes nothing, a slur inside another and a slur with no note are misprints, and the message gives the line.
+- **The coach takes no breath from a slur's first note to its last,** even if that means more breaths elsewhere, or other buttons. It may breathe in a rest that comes before the first note or after the last, and between two slurs that touch. The bellows may turn round inside a slur, and a slur of one note changes nothing.
+- **A slur that can't be played in one breath is still fingered,** with as few breaths inside it as will do, and the page says so. The bellows' travel, the pins and the row all outrank a slur.
+- **In Practice,** a breath before a slur stays lit until the slur has room, and lights up if you've used the air that the slur needs. If you run short inside a slur, the coach tries other buttons, and lights a breath there only if none would do. If you keep overshooting the mark before a slur, it turns you round twice, and then lets you begin from wherever the first note has room.
+- **The chart** draws a slur from its first note to its last. A change of key keeps slurs on the same notes, and they make no difference to which bars match. ABC's slurs are left out when it's converted.
+- **"Remove the last note"** keeps a slur's closing bracket, and removes both brackets with the slur's only note.
 
 ## Limits
 
