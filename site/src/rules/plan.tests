@@ -1,3 +1,4 @@
+import random
 import ./helpers { slow_tune }
 import ./move { breaths, reversals }
 import ./notation
@@ -102,6 +103,31 @@ test "the songs keep the fingerings that they had before there were pins" {
 
   chords = tune.chords_of(notation.parse(song.text), tempo)
   expect Plan.of(Tuning.g_c.buttons(), chords, :medium).map(plan => tablature(plan)) == expected
+}
+
+// The number was recorded from the coach as it was before there were slurs.
+test "tunes with no slurs keep every button and breath, when planned and when planned again" {
+  set_time_limit(120s)
+  words = ["C", "D", "E", "F", "G", "A", "B", "C5", "C+E", "F+A", "-", "C@push", "G2+D"]
+  var rng = random.new(17), digest = 0
+  for _ in 0..150 {
+    typed = List.filled_by(20, _ => {
+      (notes, pin) = words[rng.below(words.size)].cut('@')
+      length = "{notes}:{1 + rng.below(8)}/4"
+      "{length}{if pin is some(way) { "@{way}" } else { "" }}{if rng.below(4) == 0 { "|" } else { "" }}"
+    })
+
+    tuning = if rng.below(3) == 0 { Tuning.one_row } else { Tuning.g_c }
+    (loudness, row) = (Loudness.all[rng.below(3)], RowChoice.all[rng.below(3)])
+    plan = plan_of(tuning, typed.join(" "), loudness: loudness, row: row)
+    for move in plan.moves + plan.after(3).resumed_at(rng.below(travel + 1)).moves {
+      for number in [move.start, move.end] + move.grip.caps().bytes.map(byte => Int(byte)) {
+        digest = (digest * 1_000_003 + number) % 1_000_000_007
+      }
+    }
+  }
+
+  expect digest == 609_717_228
 }
 
 test "a pin fixes a direction, or the buttons too, even across the rows" {
