@@ -29,11 +29,11 @@ fn pins_in(bar: [Mark]) -> List<Pin?> {
   bar.flat_map(mark => if mark is :notes(_, _, pin) { [pin] } else { [] })
 }
 
-// A bar without its spelling or its pins. A rest has no pitches.
+// A bar without its spelling, its pins or its slurs. A rest has no pitches.
 fn music_of(bar: [Mark]) -> List<(List<Pitch>, Length)> {
   bar.filter_map(mark => match mark {
     :notes(notes, length, _) => (notes.map(note => note.pitch()), length)
     :rest(length) => (List<Pitch>(), length)
-    :bar | :line_break => none
+    :bar | :line_break | :slur_start | :slur_end => none
   })
 }

@@ -2,23 +2,25 @@ import ./helpers { slow_tune }
 import ./notation
 
 // Bars match just when they're of one kind.
-table Bar     | kind: Int | typed: Str {
-  plain       | 1         | "C# D:1/2"
-  respelled   | 1         | "db4 d4:0.5"
-  pinned      | 1         | "C#@push D:1/2@pull=Q"
-  longer      | 2         | "C# D@push"
-  higher      | 3         | "C#5 D:1/2"
-  backward    | 4         | "D:1/2 C#"
-  rest_before | 5         | "- C# D:1/2"
-  rest_after  | 6         | "C# D:1/2 -"
-  long_rest   | 7         | "C# D:1/2 -:2"
-  two_rests   | 8         | "C# D:1/2 - -"
-  begun       | 9         | "C#"
-  chord       | 10        | "C+E@pull"
-  inverted    | 11        | "E+C"
-  broken      | 12        | "C E"
-  silent      | 13        | "-"
-  empty       | 14        | ""
+table Bar      | kind: Int | typed: Str {
+  plain        | 1         | "C# D:1/2"
+  respelled    | 1         | "db4 d4:0.5"
+  pinned       | 1         | "C#@push D:1/2@pull=Q"
+  slurred      | 1         | "(C# D:1/2)"
+  half_slurred | 1         | "C#(D:1/2)"
+  longer       | 2         | "C# D@push"
+  higher       | 3         | "C#5 D:1/2"
+  backward     | 4         | "D:1/2 C#"
+  rest_before  | 5         | "- C# D:1/2"
+  rest_after   | 6         | "C# D:1/2 -"
+  long_rest    | 7         | "C# D:1/2 -:2"
+  two_rests    | 8         | "C# D:1/2 - -"
+  begun        | 9         | "C#"
+  chord        | 10        | "C+E@pull"
+  inverted     | 11        | "E+C"
+  broken       | 12        | "C E"
+  silent       | 13        | "-"
+  empty        | 14        | ""
 }
 
 // A tune of more than 600 notes is refused before it has a chart.

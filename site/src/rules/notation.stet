@@ -1,4 +1,4 @@
-// The way that a tune is typed, as in "C D:1/2 F#5:2 | - C+E+G:3@push".
+// The way that a tune is typed, as in "(C D:1/2) F#5:2 | - C+E+G:3@push".
 import ./note { Note }
 import ./pin { Pin }
 
@@ -19,6 +19,11 @@ pub type Mark =
   | rest(length: Length)
   | bar
   | line_break
+  | slur_start
+  | slur_end
+
+// What comes between two words.
+pub const gaps = ascii_set(" \t\n\r\u{c}|()")
 
 pub type Misprint =
   | not_a_note(word: Text)
@@ -26,6 +31,10 @@ pub type Misprint =
   | large_chord(word: Text)
   | bad_pin(word: Text)
   | pinned_rest(word: Text)
+  | open_slur(line: Int)
+  | stray_bracket(line: Int)
+  | nested_slur(line: Int)
+  | empty_slur(line: Int)
   | too_long
 
 pub fn Misprint.message(self) -> Text {
@@ -37,6 +46,10 @@ pub fn Misprint.message(self) -> Text {
     :bad_pin(word) =>
       "“{word}” needs a pin such as @push or @pull, or @push=DF with one key for each note."
     :pinned_rest(word) => "“{word}” is a rest, which can't have a pin."
+    :open_slur(line) => "A slur on line {line} is never closed. Put a “)” after its last note."
+    :stray_bracket(line) => "A “)” on line {line} closes nothing. A slur begins with a “(”."
+    :nested_slur(line) => "A slur on line {line} is inside another. Close the first one before it."
+    :empty_slur(line) => "A slur on line {line} has no note. It needs at least one."
     :too_long => "That's more than {longest_tune} notes. Try one part at a time."
   }
 }
@@ -45,16 +58,42 @@ pub fn parse(text: Str) -> List<Mark> fails Misprint {
   var marks = List<Mark>()
   for number, line in text.lines() {
     if number > 0 { marks.push(:line_break) }
-    spaced = line.replace("|", " | ")
+    spaced = line.replace("|", " | ").replace("(", " ( ").replace(")", " ) ")
     for word in spaced.words() { marks.push(parse_word(word)) }
   }
 
+  check_slurs(marks)
   if marks.count(mark => mark is :notes(_, _, _)) > longest_tune { fail Misprint.too_long }
   marks
 }
 
+fn check_slurs(marks: [Mark]) {
+  var line = 1, has_note = false
+  var opened_on: Int? = none
+  for mark in marks {
+    match mark {
+      :slur_start => {
+        if opened_on is not none { fail Misprint.nested_slur(line) }
+        opened_on = line
+        has_note = false
+      }
+      :slur_end => {
+        first_line = opened_on.take() else fail Misprint.stray_bracket(line)
+        if not has_note { fail Misprint.empty_slur(first_line) }
+      }
+      :notes(_, _, _) => has_note = true
+      :line_break => line += 1
+      :rest(_) | :bar => continue
+    }
+  }
+
+  if opened_on is some(first_line) { fail Misprint.open_slur(first_line) }
+}
+
 fn parse_word(word: Str) -> Mark {
   if word == "|" { return :bar }
+  if word == "(" { return :slur_start }
+  if word == ")" { return :slur_end }
   (unpinned, typed_pin) = word.cut('@')
   (names, beats) = unpinned.cut(':')
   length = parse_length(beats else "1") else fail Misprint.bad_length(word)
@@ -85,7 +124,8 @@ fn parse_length(beats: Str) -> Length? {
 pub fn print(marks: [Mark]) -> Text {
   var text = ""
   for i, mark in marks {
-    if i > 0 and mark != :line_break and marks[i - 1] != :line_break { text.add(" ") }
+    touches = i == 0 or mark is :line_break | :slur_end or marks[i - 1] is :line_break | :slur_start
+    if not touches { text.add(" ") }
     text.add(mark.word())
   }
 
@@ -99,6 +139,8 @@ pub fn Mark.word(self) -> Text {
     :rest(length) => "-{suffix(length)}"
     :bar => "|"
     :line_break => "\n"
+    :slur_start => "("
+    :slur_end => ")"
   }
 }
 
@@ -115,10 +157,23 @@ pub fn with_mark(text: Str, mark: Mark) -> Text {
   if needs_space { "{text} {mark.word()}" } else { "{text}{mark.word()}" }
 }
 
+// A slur keeps its brackets for as long as it has a note.
 pub fn without_last_word(text: Str) -> Text {
   trimmed = text.trim()
-  gap = trimmed.bytes.find_last_where(byte => byte.is_space() or byte == '|') else 0
-  trimmed[..gap].trim()
+  unclosed = trimmed.strip_suffix(")") else return before_last_word(trimmed)
+  (before, some(slurred)) = unclosed.cut_last('(') else return unclosed.trim()
+  kept = before_last_word(slurred.trim_end())
+  _ = parse("({kept})") catch misprint {
+    if misprint is :empty_slur(_) { return "{before}{kept}".trim() }
+  }
+
+  "{before}({kept})"
+}
+
+// A bar line or an opening bracket that touches the last word goes with it.
+fn before_last_word(text: Str) -> Str {
+  gap = text.bytes.find_last_where(byte => gaps.has(byte)) else return ""
+  if text[gap] == ')' { text[..gap + 1] } else { text[..gap].trim_end() }
 }
 
 // Returns none if a note would become too high or too low to write.

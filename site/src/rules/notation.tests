@@ -48,8 +48,38 @@ test "a malformed pin is a misprint, and so is one on a rest" {
   expect parse("C @push") fails Misprint.not_a_note("@push")
 }
 
+test "a slur's brackets may have spaces or none, and it may cross bars and lines" {
+  expect tidied("c(d e@push=f)( - f|g+b:2\na - )|(\nc)")
+    == "C4 (D4 E4@push=F) (- F4 | G4+B4:2\nA4 -) | (\nC4)"
+}
+
+test "a slur that's open, unopened, nested or empty is a misprint, on its own line" {
+  (text, misprint) = each(
+    ("(C D", Misprint.open_slur(1)),
+    ("(C)\nD (E\nF", Misprint.open_slur(2)),
+    ("C D)", Misprint.stray_bracket(1)),
+    ("(C\n\nD))", Misprint.stray_bracket(3)),
+    (")C(", Misprint.stray_bracket(1)),
+    ("(C (D) E)", Misprint.nested_slur(1)),
+    ("(\n(C))", Misprint.nested_slur(2)),
+    ("C () D", Misprint.empty_slur(1)),
+    ("C (-) D", Misprint.empty_slur(1)),
+    ("(C)\n(|\n)D", Misprint.empty_slur(2)),
+    ("(C D):2", Misprint.not_a_note(":2")),
+    ("(C D)@push", Misprint.not_a_note("@push")),
+  )
+
+  _ = parse(text) catch found {
+    expect found == misprint
+    return
+  }
+
+  panic("it was read")
+}
+
 test "a tune can have 600 notes" {
   expect parse("C ".repeat(600)).size == 600
+  expect parse("(C)".repeat(600)).size == 1800
   expect parse("C ".repeat(601)) fails Misprint.too_long
 }
 
@@ -65,6 +95,7 @@ test "transposing moves the notes, and keeps everything else" {
   moved = transposed(parse("C E:2 |\n- B+D5"), 2)
   expect moved.map(marks => print(marks)) == "D4 F#4:2 |\n- C#5+E5"
   expect transposed(parse("C@pull E:2@push=F"), 2) == parse("D@pull F#:2@push=F")
+  expect transposed(parse("(C - E)(F)"), 2) == parse("(D - F#)(G)")
   expect transposed(parse("C0"), -1) is none
 }
 
@@ -88,4 +119,23 @@ test "a printed tune reads back" (written: List<(Note, Note, Length, Bool, Direc
 test "removing the last word leaves the notes before it" {
   expect without_last_word(each("C D E:2 ", "C D|E", "C D |", "C D\nE♭")) == "C D"
   expect without_last_word(each("C", " ")) == ""
+}
+
+test "removing the last word never leaves half a slur, or an empty one" {
+  (text, expected) = each(
+    ("(C D E)", "(C D)"),
+    ("( C\nD ) ", "( C)"),
+    ("(C -)", "(C)"),
+    ("(C D)E", "(C D)"),
+    ("(C D) |", "(C D)"),
+    ("(C D)(E)", "(C D)"),
+    ("C ( D )", "C"),
+    ("C (- D)", "C -"),
+    ("(C)", ""),
+    ("C (D", "C"),
+    ("C D)", "C D"),
+    ("(H D)", "(H)"),
+  )
+
+  expect without_last_word(text) == expected
 }

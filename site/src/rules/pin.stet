@@ -17,7 +17,7 @@ pub fn Pin.parse(text: Str) -> Pin? {
 pub fn Pin.typed(self) -> Text {
   // It never ends the word that it's added to.
   claim result.size > 0 and result[0] == '@'
-  claim every byte in result.bytes { not byte.is_space() and byte != '|' }
+  claim every byte in result.bytes { not byte.is_space() and byte is not '|' | '(' | ')' }
 
   if @keys.is_empty() { "@{@direction.name}" } else { "@{@direction.name}={@keys.join("")}" }
 }

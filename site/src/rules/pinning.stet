@@ -1,8 +1,6 @@
 // Changing the pins in a typed tune, and nothing else in it.
+import ./notation { gaps }
 import ./pin { Pin }
-
-// What comes between two words.
-const gaps = ascii_set(" \t\n\r\u{c}|")
 
 // Whether the last byte is part of a pin, which runs from an "@" to the end of its word.
 spec fn ends_in_pin(text: [u8]) -> Bool {

@@ -6,7 +6,15 @@ test "removing every pin leaves the rest of the text, even if it can't be read" 
 }
 
 test "any text loses its pins without a panic" (text: Text) {
-  expect without_pins("{text} C@{text.replace("|", "").words().list().join("")}").ends_with(" C")
+  word = text.replace("|", "").replace("(", "").replace(")", "").words().list().join("")
+  expect without_pins("{text} C@{word}").ends_with(" C")
+}
+
+test "a pin goes inside a slur's brackets, and removing it leaves them" {
+  (push, pull) = (Pin { direction: :push }, Pin { direction: :pull, keys: ["F"] })
+  pinned = "(C@push F@pull=F)(- E@push)F@pull=F( G@push -)"
+  expect with_pins("(C F@push)(- E)F( G -)", [push, pull, push, pull, push]) == pinned
+  expect without_pins(pinned) == "(C F)(- E)F( G -)"
 }
 
 table Spelling | typed: Str {

@@ -9,6 +9,9 @@ pub const fastest = 200
 // Beats in a minute.
 pub type Tempo = Int where slowest <= it <= fastest
 
+// Whether a chord is the first in a slur, a later one, or neither.
+pub type Slurring = unslurred | begins | continues
+
 // The notes that sound together, of which there's often just one. `pause` is the silence before
 // them, in milliseconds.
 pub data Chord {
@@ -17,6 +20,7 @@ pub data Chord {
   pause: Int = 0,
   starts_bar: Bool = false,
   pin: Pin? = none,
+  slur: Slurring = :unslurred,
 } where notes.size > 0 and milliseconds > 0
 
 pub fn Chord.pitches(self) -> List<Pitch> { @notes.map(note => note.pitch()) }
@@ -39,19 +43,23 @@ pub fn chords_of(marks: [Mark], tempo: Tempo) -> List<Chord> {
   // Each begins when everything that was written before it is over, rests included.
   claim every i in 0..result.size { onset(result, i) == written_onsets(marks, tempo)[i] }
 
-  var chords = List<Chord>(), pause = 0, starts_bar = false
+  var chords = List<Chord>(), pause = 0, starts_bar = false, slur = Slurring.unslurred
   for at, mark in marks {
     invariant duration(chords) + pause == written_time(marks[..at], tempo)
     invariant chords.size == written_onsets(marks[..at], tempo).size
 
     match mark {
       :notes(notes, length, pin) => {
-        chords.push(Chord { notes, milliseconds: time_of(length, tempo), pause, starts_bar, pin })
+        milliseconds = time_of(length, tempo)
+        chords.push(Chord { notes, milliseconds, pause, starts_bar, pin, slur })
         pause = 0
         starts_bar = false
+        if slur == :begins { slur = :continues }
       }
       :rest(length) => pause += time_of(length, tempo)
       :bar | :line_break => starts_bar = true
+      :slur_start => slur = :begins
+      :slur_end => slur = :unslurred
     }
   }
 
@@ -63,7 +71,7 @@ spec fn is_sounded(mark: Mark) -> Bool { mark is :notes(_, _, _) }
 spec fn written_time(marks: [Mark], tempo: Tempo) -> Int {
   marks.sum(mark => match mark {
     :notes(_, length, _) | :rest(length) => time_of(length, tempo)
-    :bar | :line_break => 0
+    :bar | :line_break | :slur_start | :slur_end => 0
   })
 }
 

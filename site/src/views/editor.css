@@ -45,6 +45,7 @@ textarea::placeholder { color: #6d6150; }
 
 #notation { display: grid; grid-template-columns: auto 1fr auto 1fr; align-items: baseline; gap: 0.15rem 0.6rem; margin: 0; font-size: 0.78rem; }
 #notation div { display: flex; flex-wrap: wrap; grid-column: 1 / -1; align-items: baseline; gap: inherit; }
+#notation .wide { grid-column: span 3; }
 #notation dt { color: var(--brass); font-family: ui-monospace, monospace; }
 #notation dd { margin: 0; color: var(--muted-foreground); white-space: nowrap; }
 

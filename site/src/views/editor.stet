@@ -104,6 +104,7 @@ view Legend() {
     <dt>"G:2 G:1/2"</dt><dd>"length in beats"</dd>
     <dt>"-"</dt><dd>"a rest"</dd>
     <dt>"|"</dt><dd>"a bar line"</dd>
+    <dt>"(C D E)"</dt><dd class="wide">"a slur, with no breath in it"</dd>
     <div>
       <dt>"A@pull"</dt><dd>"pins a direction"</dd>
       <dt>"G:2@push=Y"</dt><dd>"and keys"</dd>

@@ -1,5 +1,5 @@
 import test_tabs { BoundingBox, BrowserTab, css, open_tab, wait }
-import ../helpers { NoAudio, fingering, hold, open_on_two_rows, percent_open, text_of }
+import ../helpers { NoAudio, fingering, hold, open_on_two_rows, open_tune, percent_open, text_of }
 import ../state/speaker { Audio }
 
 with test_tabs, Audio = NoAudio {}
@@ -73,6 +73,37 @@ test "all the pins can be removed, with or without a fingering" {
 
 test "the help shows a pin's form" {
   expect text_of(open_tab("/"), "#notation div") == "A@pull pins a direction G:2@push=Y and keys"
+}
+
+test "the help shows a slur's form" {
+  expect text_of(open_tab("/"), "#notation").contains("(C D E) a slur, with no breath in it")
+}
+
+test "a misprinted slur says what's wrong, and has no fingering" {
+  (notes, message) = each(
+    ("(C D", "A slur on line 1 is never closed. Put a “)” after its last note."),
+    ("C D)", "A “)” on line 1 closes nothing. A slur begins with a “(”."),
+    ("(C (D) E)", "A slur on line 1 is inside another. Close the first one before it."),
+    ("C () D", "A slur on line 1 has no note. It needs at least one."),
+    ("C (-) D", "A slur on line 1 has no note. It needs at least one."),
+  )
+
+  tab = open_on_two_rows(notes)
+  expect (text_of(tab, ".troubles p"), fingering(tab)) == (message, "")
+}
+
+test "a change of key keeps the slurs on the same notes" {
+  tab = open_tune("(G A B) C5 (D5 | E5 F#5)")
+  expect text_of(tab, ".troubles p") == "Not on this box: F♯5."
+  tab.click("Move it up 5 semitones")
+  expect tab.value("Notes") == "(C5 D5 E5) F5 (G5 | A5 B5)"
+}
+
+test "ABC's own slurs are left out" {
+  tab = open_on_two_rows("")
+  tab.paste("Notes", "X:1\nL:1/4\nK:C\n(CD) EF|")
+  tab.click("Convert it")
+  expect tab.value("Notes") == "C4 D4 E4 F4"
 }
 
 test "an @ in ABC isn't a pin" {

@@ -65,6 +65,16 @@ test "matching bars pins the coach's own choices, replaces other pins, and can b
   expect tab.value("Notes") == "C@pull G@push=Y\nC G"
 }
 
+test "bars match whatever their slurs, which pinning and unpinning leave alone" {
+  tab = open_on_two_rows("(F A)|F (A|F) A")
+  tab.click("Inner")
+  select_note(tab, 0)
+  tab.click("Finger matching bars like this")
+  expect tab.value("Notes") == "(F@pull=F A@pull=G)|F@pull=F (A@pull=G|F@pull=F) A@pull=G"
+  tab.click("Remove all pins")
+  expect tab.value("Notes") == "(F A)|F (A|F) A"
+}
+
 test "during a practice, matching bars take what the coach has changed the plan to" {
   tab = open_on_two_rows("E E | E E")
   tab.click("Practice")
