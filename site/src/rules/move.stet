@@ -46,6 +46,10 @@ pub spec fn is_faithful(move: Move, box: [Button], loudness: Loudness) -> Bool {
 
 pub fn breaths(moves: [Move]) -> Int { moves.count(move => move.breath() is not none) }
 
+pub fn Move.breaks_slur(self) -> Bool { @chord.slur == :continues and @breath() is not none }
+
+pub fn breaths_in_slurs(moves: [Move]) -> Int { moves.count(move => move.breaks_slur()) }
+
 // How often the bellows turn round between one chord and the next.
 pub fn reversals(moves: [Move]) -> Int {
   var count = 0

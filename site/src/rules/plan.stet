@@ -3,7 +3,8 @@ import ./bellows { Loudness, Position, travel }
 import ./grip { Grip, allowed_grips, gives, keeps_to, obeys }
 import ./move { Move, is_faithful }
 import ./obstacle { air_for, can_play }
-import ./route { Choice, Stage }
+import ./route { Choice }
+import ./stage { Stage, with_ends }
 import ./tune { Chord }
 import ./tuning { Button, RowChoice }
 
@@ -18,7 +19,7 @@ const openings: List<Position> = [
   0,
 ]
 
-// A new plan leaves this many of the next moves on the buttons that they had.
+// A new plan leaves this many of the next moves on the buttons that they had, if the slurs allow.
 const settled_moves = 2
 
 pub type Plan {
@@ -54,10 +55,14 @@ pub fn Plan.of(
   }
 
   if not chords.all(chord => can_play(box, chord, loudness)) { return none }
-  stages =
-    chords.map(chord => Stage { chord, grips: allowed_grips(box, chord.pitches(), chord.pin, row) })
+  stages = with_ends(chords.map(chord => first_thoughts(box, row, chord)), loudness)
   choices = route.cheapest(stages, loudness, openings)
   laid_out(box, row, loudness, stages, choices, choices.first()?.start else 0)
+}
+
+fn first_thoughts(box: [Button], row: RowChoice, chord: Chord) -> Stage {
+  grips = allowed_grips(box, chord.pitches(), chord.pin, row)
+  Stage { chord, grips, is_joined: chord.slur == :continues }
 }
 
 // The same tune, for bellows that have turned out to be at `position`. It keeps its fingering if
@@ -67,22 +72,19 @@ pub fn Plan.resumed_at(self, position: Position) -> Plan {
   claim result.moves.map(move => move.chord) == @moves.map(move => move.chord)
   claim if result.moves.first() is some(first) { first.before == position }
 
-  stages = List.filled_by(@moves.size, i => @second_thoughts(i))
-  choices =
-    route.retrace(@moves, @loudness, position) else route.cheapest(stages, @loudness, [position])
+  stages = with_ends(List.filled_by(@moves.size, i => @second_thoughts(i)), @loudness)
+  choices = route.retrace(@moves, stages, @loudness, position)
+    else route.cheapest(stages, @loudness, [position])
   laid_out(@box, @row, @loudness, stages, choices, position)
 }
 
-// A move's own grip comes first, and is the only one for a move that the fingers are reaching for.
+// A move's own grip comes first, and is settled for a move that the fingers are reaching for.
 fn Plan.second_thoughts(self, index: Int) -> Stage {
   move = @moves[index]
-  var grips: List<Grip> = [move.grip]
-  if index >= settled_moves {
-    others = allowed_grips(@box, move.chord.pitches(), move.chord.pin, @row)
-    grips.append(others.filter(grip => grip != move.grip))
-  }
-
-  Stage { chord: move.chord, grips }
+  var stage = first_thoughts(@box, @row, move.chord)
+  stage.grips = [move.grip] + stage.grips.filter(grip => grip != move.grip)
+  stage.is_settled = index < settled_moves
+  stage
 }
 
 spec fn is_sound(stage: Stage, box: [Button], row: RowChoice, loudness: Loudness) -> Bool {

@@ -1,6 +1,6 @@
 import random
 import ./helpers { slow_tune }
-import ./move { breaths, reversals }
+import ./move { breaths, breaths_in_slurs, reversals }
 import ./notation
 import ./note { Note }
 import ./songs { Song }
@@ -155,4 +155,111 @@ test "a row includes the basses, and is kept to at the cost of a breath" {
 test "the row does nothing on the one-row box" (row: RowChoice) {
   notes = "C2 G2 C2+C G3:3 | G3:4 B3 G2+D E:5"
   expect plan_of(:one_row, notes, row: row).moves == plan_of(:one_row, notes).moves
+}
+
+test "a slur moves a breath from a bar line or a rest to before its first note" {
+  expect tablature(plan_of(:g_c, "F:2 F:2 | F F:2")) == "→F →F air →F →F"
+  expect tablature(plan_of(:g_c, "F:2 (F:2{each(" | ", "\n")}F F:2)")) == "→F air →F →F →F"
+  expect tablature(plan_of(:g_c, "F:3 F - F:3")) == "→F →F air →F"
+  expect tablature(plan_of(:g_c, "F:3 ( F - F:3 )")) == "→F air →F →F"
+}
+
+test "there may be a breath between two slurs, or in a rest at a slur's edge" {
+  expect tablature(plan_of(:g_c, "(F:2|F:2)(F:2|F:2)")) == "→F →F air →F →F"
+  expect tablature(plan_of(:g_c, each("F:2 F:2 (- F F:2)", "(F:2 F:2 -) F F:2")))
+    == "→F →F air →F →F"
+}
+
+test "the bellows may turn round in a slur, and a slur of one note changes nothing" {
+  expect tablature(plan_of(:g_c, "(C:4 C:4)")) == "←D →R"
+  for (slurred, plain) in [("(C) D E", "C D E"), ("F:3 (F) - (F:3)", "F:3 F - F:3")] {
+    expect plan_of(:g_c, slurred).moves.map(move => (move.grip, move.start))
+      == plan_of(:g_c, plain).moves.map(move => (move.grip, move.start))
+  }
+}
+
+test "a slur is kept at the cost of more breaths, or of other buttons" {
+  expect tablature(plan_of(:g_c, "F:3 F:3 F:3 F:3")) == "→F →F air →F →F"
+  expect tablature(plan_of(:g_c, "F:3 (F:3 F:3) F:3")) == "→F air →F →F air →F"
+  expect tablature(plan_of(:g_c, "D:4 - D:3")) == "→D air →D"
+  expect tablature(plan_of(:g_c, "(D:4 - D:3)")) == "←T →D"
+}
+
+test "a slur that has room from just one place begins there" {
+  plan = plan_of(:one_row, "{each("", "F:6")} (F:2 E:6)")
+  expect plan.moves[plan.moves.size - 2].start == 200_000 and breaths_in_slurs(plan.moves) == 0
+}
+
+test "a slur that's too long has as few breaths as will do, in the best of the places" {
+  expect tablature(plan_of(:g_c, "(F:4 F:4)")) == "→F air →F"
+  expect tablature(plan_of(:g_c, "(F:3 F - F F:3)")) == "→F →F air →F →F"
+  expect tablature(plan_of(:g_c, "(F:3 - F:3 F:3 - F:3)")) == "→F →F air →F →F"
+  expect tablature(plan_of(:g_c, "F:3 (F:4 F:2 F:2 F:4)")) == "→F air →F →F air →F →F"
+}
+
+test "pins and the row outrank a slur" {
+  expect tablature(plan_of(:g_c, "(C:4@push C:4@push)")) == "←D air ←D"
+  expect tablature(plan_of(:g_c, "(C:4 C:4)", row: :inner)) == "←D air ←D"
+}
+
+test "planning again keeps a slur, by a breath before it or by changing even the next buttons" {
+  expect tablature(plan_of(:g_c, "(F:2 F:2)").resumed_at(150_000)) == "air →F →F"
+  expect tablature(plan_of(:g_c, "(E E E E)").after(1).resumed_at(10_000)).starts_with("→T")
+}
+
+test "planning again drops a breath in a slur, once there's air enough without it" {
+  short = plan_of(:g_c, "(F:2 F:2 F:1)").after(1).resumed_at(160_000)
+  expect tablature(short) == "→F air →F"
+  expect tablature(short.resumed_at(150_000)) == "→F →F"
+}
+
+// The directions that each row leaves for a note on the G/C box, worked out by hand.
+table Tone | note: Str | pin: Str | any_row: Str | inner: Str {
+  either   | "C"       | ""       | "←→"         | "←"
+  pulled   | "F"       | ""       | "→"          | "→"
+  pushed   | "G"       | "@push"  | "←"          | "←"
+}
+
+// The bellows hold 24 quarters of a beat.
+type Quarters = Int where 1 <= it <= 24
+
+type Slurs = List<List<(Tone, Quarters, Bool)>>
+  where it.size <= 5 and it.all(slur => slur.size <= 12)
+
+// A slow model, which has the fewest breaths that can leave the bellows at each quarter.
+fn fewest_breaths(slur: [(Tone, Quarters, Bool)], row: RowChoice) -> Int {
+  var fewest = List.filled(25, 0)
+  for (tone, quarters, _) in slur {
+    ways = if row == :inner { tone.inner } else { tone.any_row }
+    var next = List.filled(25, slur.size)
+    for before in 0..=24 {
+      for start in 0..=24 {
+        for (arrow, end) in [("←", start - quarters), ("→", start + quarters)] {
+          if not ways.contains(arrow) or not (0 <= end <= 24) { continue }
+          next[end] = min(next[end], fewest[before] + (if start == before { 0 } else { 1 }))
+        }
+      }
+    }
+
+    fewest = next
+  }
+
+  fewest.min() else panic("there are 25 positions")
+}
+
+test "each slur has as few breaths as any way of playing it" (slurs: Slurs, opening: Position) {
+  set_time_limit(120s)
+  row = each(RowChoice.any_row, RowChoice.inner)
+  typed = slurs.filter(slur => not slur.is_empty()).map(slur => {
+    words = slur.map(((tone, quarters, has_rest)) => {
+      "{if has_rest { "- " } else { "" }}{tone.note}:{quarters}/4{tone.pin}"
+    })
+
+    "({words.join(" ")})"
+  })
+
+  plan = plan_of(:g_c, typed.join(each("", " E:2 | ")), row: row)
+  fewest = slurs.sum(slur => fewest_breaths(slur, row))
+  expect breaths_in_slurs(plan.moves) == fewest
+  expect breaths_in_slurs(plan.resumed_at(opening).moves) == fewest
 }

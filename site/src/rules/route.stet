@@ -4,6 +4,7 @@ import ./bellows { Loudness, Position, room, travel }
 import ./grip { Grip }
 import ./move { Move }
 import ./obstacle { air_for }
+import ./stage { Stage }
 import ./tune { Chord }
 
 const percent = travel / 100
@@ -18,9 +19,6 @@ const reserve = 12 * percent
 // A breath that stops this far short of its mark has been taken.
 const near_enough = 4 * percent
 
-// A chord, and the grips to choose from.
-pub data Stage { chord: Chord, grips: List<Grip> }
-
 // `grip` is a position among its stage's grips.
 pub data Choice { grip: Int, start: Position }
 
@@ -32,10 +30,15 @@ pub fn cheapest(stages: [Stage], loudness: Loudness, openings: [Position]) -> Li
   var layers = List<List<Route>>()
   for i, stage in stages {
     air = air_for(stage.chord, loudness)
-    routes = if i == 0 {
-      first_routes(stage, air, openings)
+    marks = copy breathing_marks + stage.slur_marks(air)
+    var routes = if i == 0 {
+      first_routes(stage, air, marks, openings)
     } else {
-      later_routes(stage, air, stages[i - 1], layers[i - 1])
+      later_routes(stage, air, marks, stages[i - 1], layers[i - 1])
+    }
+
+    if stage.is_settled and routes.any(route => route.choice.grip == 0) {
+      routes.retain(route => route.choice.grip == 0)
     }
 
     layers.push(thinned(routes))
@@ -44,15 +47,21 @@ pub fn cheapest(stages: [Stage], loudness: Loudness, openings: [Position]) -> Li
   trace_back(layers)
 }
 
-// Follows the same grips and breaths from a new opening, or gives none if the air would run out.
-// Each choice is of the first grip.
-pub fn retrace(moves: [Move], loudness: Loudness, opening: Position) -> List<Choice>? {
+// Follows the same grips and breaths from a new opening, or gives none if the air would run out or
+// a slur could do with fewer breaths. Each choice is of the first grip.
+pub fn retrace(
+  moves: [Move],
+  stages: [Stage],
+  loudness: Loudness,
+  opening: Position,
+) -> List<Choice>? {
   var choices = List<Choice>(), position = opening
-  for move in moves {
+  for i, move in moves {
     air = air_for(move.chord, loudness)
     start = if still_breathes(move, air, position) { move.start } else { position }
-    position = try Position.of(start + move.grip.direction.sign * air)
-    choices.push(Choice { grip: 0, start })
+    next = try leg(stages[i], 0, air, position, start)
+    position = next.end
+    choices.push(next.choice)
   }
 
   choices
@@ -64,30 +73,34 @@ pub fn still_breathes(move: Move, air: Int, position: Position) -> Bool {
     or air > room(position, move.grip.direction)
 }
 
-fn first_routes(stage: Stage, air: Int, openings: [Position]) -> List<Route> {
+fn first_routes(stage: Stage, air: Int, marks: [Position], openings: [Position]) -> List<Route> {
   var routes = List<Route>()
-  for number, grip in stage.grips {
+  for number in 0..stage.grips.size {
     for opening in openings {
-      starts: List<Position> = if air <= room(opening, grip.direction) {
-        [opening]
+      if leg(stage, number, air, opening, opening) is some(direct) {
+        routes.push(direct)
       } else {
-        breathing_marks
+        routes.append(marks.filter_map(start => leg(stage, number, air, opening, start)))
       }
-
-      routes.append(starts.filter_map(start => leg(stage, number, air, opening, start)))
     }
   }
 
   routes
 }
 
-fn later_routes(stage: Stage, air: Int, previous: Stage, so_far: [Route]) -> List<Route> {
+fn later_routes(
+  stage: Stage,
+  air: Int,
+  marks: [Position],
+  previous: Stage,
+  so_far: [Route],
+) -> List<Route> {
   var routes = List<Route>()
   for parent, route in so_far {
     // A breath forgets where the bellows were, so only each grip's cheapest route needs to try one.
     var starts: List<Position> = [route.end]
     if so_far.find_where(other => other.choice.grip == route.choice.grip) == parent {
-      starts.extend(breathing_marks)
+      starts.extend(marks)
     }
 
     for number, grip in stage.grips {
@@ -102,11 +115,12 @@ fn later_routes(stage: Stage, air: Int, previous: Stage, so_far: [Route]) -> Lis
   routes
 }
 
-// One stage by itself, or none if its chord has no room at `start`.
+// One stage by itself, or none if its chord has no room at `start`, or its slur could do better.
 fn leg(stage: Stage, grip: Int, air: Int, before: Position, start: Position) -> Route? {
   direction = stage.grips[grip].direction
   if air > room(start, direction) { return none }
   end: Position = start + direction.sign * air
+  if not stage.allows(air, before, start, end) { return none }
   cost = breath_cost(stage.chord, (start - before).abs()) + reserve_cost(end)
   Route { choice: Choice { grip, start }, end, cost }
 }
@@ -124,7 +138,7 @@ fn thinned(routes: [Route]) -> List<Route> {
 
 fn trace_back(layers: [List<Route>]) -> List<Choice> {
   last = layers.last() else return []
-  var route = last.first() else panic("a playable chord fits at one end of the travel")
+  var route = last.first() else panic("a playable chord has a mark to start from")
   var choices: List<Choice> = [route.choice]
   for i in reverse 0..layers.size - 1 {
     route = layers[i][route.parent]
