@@ -4,8 +4,12 @@ import ./move { Cue, Move }
 import ./note { Pitch }
 import ./obstacle { air_for }
 import ./plan { Plan, is_as_chosen }
-import ./route { still_breathes }
+import ./route { spare_in_slur, still_breathes }
 import ./tune { Chord }
+import ./tuning { Direction }
+
+// A slur may have room only from a place that's too small to hit, so the coach doesn't insist.
+const most_tries = 3
 
 pub type Lesson {
   played: List<Move>,
@@ -14,6 +18,8 @@ pub type Lesson {
   credit: Int = 0,
   // The last chord, for as long as it goes on sounding. A repeated note has to be played afresh.
   lingering: List<Pitch> = [],
+  // The way that a breath has gone since the last chord, and again each time that it has turned.
+  tries: List<Direction> = [],
 }
   claim @credit >= 0
   // The chart still shows the moves that are over, so they obey the pins and the row too.
@@ -133,7 +139,8 @@ pub fn Lesson.hear(edit self, motion: Motion, milliseconds: Size) {
     @move_on(motion.to)
     @lingering = if is_right { heard } else { [] }
   } else if @is_out_of_date(move, air, motion) {
-    @ahead = @ahead.resumed_at(motion.to)
+    if move.breath() is some(way) and @tries.last() != way { @tries.push(way) }
+    @ahead = @ahead.resumed_at(motion.to, has_begun: @tries.size >= most_tries)
   }
 }
 
@@ -141,6 +148,7 @@ fn Lesson.move_on(edit self, position: Position) {
   @played.push(@ahead.moves[0])
   @ahead = @ahead.after(1).resumed_at(position)
   @credit = 0
+  @tries = []
 }
 
 // While the bellows are moving, or a chord is partly played, the plan is left alone unless what's
@@ -149,8 +157,9 @@ fn Lesson.is_out_of_date(self, move: Move, air: Int, motion: Motion) -> Bool {
   if motion.direction() is none and @credit == 0 { return motion.to != move.before }
   if move.breath() is not none {
     is_past_mark = direction_between(motion.to, move.start) != move.breath()
-    return is_past_mark or not still_breathes(move, air, motion.to)
+    return is_past_mark or not still_breathes(@ahead.moves, air, motion.to)
   }
 
   air - @credit > room(motion.to, move.grip.direction)
+    or (@credit == 0 and spare_in_slur(@ahead.moves, motion.to) is some(spare) and spare < 0)
 }

@@ -117,8 +117,16 @@ test "someone who follows the lights gets to the end, however late or hard she p
 ) {
   song = each(Song.saints, Song.silent_night)
   var pupil = Pupil(:g_c, tune.chords_of(notation.parse(song.text), song.tempo))
+  _ = pupil.follow(reaction, touch)
+  expect pupil.lit() == "done"
+}
+
+// Does what's lit, and gives the number of the note that each lit breath came before.
+fn Pupil.follow(edit self, reaction: Reaction, touch: Touch) -> List<Int> {
+  var breaths = List<Int>()
   for _ in 0..100 {
-    cue = pupil.lesson.cue() else break
+    cue = @lesson.cue() else break
+    if cue.is_breath { breaths.push(cue.index) }
     arm = Arm { toward: end_of_travel(cue.direction()), pressure: touch }
     hands = if cue.is_breath {
       Hands { is_valve_open: true, arm }
@@ -126,16 +134,76 @@ test "someone who follows the lights gets to the end, however late or hard she p
       Hands { buttons: cue.move.grip.buttons, arm }
     }
 
-    lit = pupil.lit()
-    while pupil.lit() == lit {
-      expect room(pupil.position, cue.direction()) > 0
-      pupil.hold(hands, reaction)
+    lit = (@lit(), some(cue.direction()))
+    while (@lit(), @lesson.cue()?.direction()) == lit {
+      expect room(@position, cue.direction()) > 0
+      @hold(hands, reaction)
     }
 
-    pupil.hold(Hands {}, 20)
+    @hold(Hands {}, 20)
   }
 
+  breaths
+}
+
+test "she gets to the end of slurs that are tight, too long or have one place to start" (
+  reaction: Reaction,
+  touch: Touch,
+) {
+  notes = each(
+    "F:3 (F:3 F:3)",
+    "F:6 (F:2 G:6@push)",
+    "G:5 (C:2 F:3 G:5.9@push F:4) (E:3 E:4)",
+    "(F:4 F:4 C:1 F:2 G:6@push)",
+  )
+
+  var pupil = Pupil(:g_c, slow_tune(notes))
+  _ = pupil.follow(reaction, touch)
   expect pupil.lit() == "done"
+}
+
+type Promptly = Int where 20 <= it <= 300
+
+test "someone who follows the lights breathes once, before the slur" (reaction: Promptly) {
+  var pupil = Pupil(:g_c, slow_tune(each("F:3 ( F - F:3 )", "F:2 (F:2 | F F:2)")))
+  expect pupil.follow(reaction, 50) == [1]
+}
+
+test "a breath before a tight slur stays lit right up to its mark" {
+  var pupil = Pupil(:g_c, slow_tune("F:3 (F:3 F:2.9)"))
+  pupil.play("F", :pull, 3000)
+  while pupil.lit() == "air" { pupil.play(" ", :push, 20) }
+  expect pupil.position == 0
+}
+
+test "holding on to a note until the slur after it has no room brings a breath before the slur" {
+  var pupil = Pupil(:one_row, slow_tune("A (F:2 F:2)"))
+  pupil.play("G", :pull, 2000)
+  expect pupil.lit() == "1: F4" and pupil.position == 100_000
+  pupil.play("G", :pull, 20)
+  expect pupil.lit() == "air"
+}
+
+test "running short in a slur brings other buttons if there are any, and otherwise a breath" {
+  (tuning, lit) = each((Tuning.g_c, "1: E4"), (Tuning.one_row, "air"))
+  var pupil = Pupil(tuning, slow_tune("(E:2 E:2)"))
+  pupil.play("F", :push, 5000)
+  expect pupil.lit() == lit
+}
+
+test "someone who keeps overshooting the mark before a slur is turned round twice, and no more" {
+  var pupil = Pupil(:one_row, slow_tune("F:6 (F:2 E:6)"))
+  expect pupil.follow(20, 50) == [1, 1, 1, 2]
+}
+
+test "air that's wasted before a slur brings a breath every time" {
+  var pupil = Pupil(:one_row, slow_tune("(F:2 F:2)"))
+  for _ in 0..5 {
+    pupil.play("G", :pull, 2100)
+    expect pupil.lit() == "air"
+    pupil.play(" ", :push, 1000)
+    expect pupil.lit() == "0: F4"
+  }
 }
 
 type Fingers = lit_chord | valve | chord_and_valve | any_button | wrong_note | nothing
@@ -156,7 +224,8 @@ fn Whim.hands(self, cue: Cue) -> Hands {
 }
 
 test "whatever she does, what's lit can be done from where the bellows are" (whims: List<Whim>) {
-  var pupil = Pupil(:g_c, slow_tune("C:5 F:3 F:3 - G:2 C:4 | G:5 E:6 G"))
+  notes = each("C:5 F:3 F:3 - G:2 C:4 | G:5 E:6 G", "(C:5 F:3) (F:3 - G:2 C:4 | G:5) (E:6 G)")
+  var pupil = Pupil(:g_c, slow_tune(notes))
   for whim in whims {
     hands = whim.hands(pupil.lesson.cue() else return)
     for _ in 0..whim.frames {

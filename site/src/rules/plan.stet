@@ -66,24 +66,25 @@ fn first_thoughts(box: [Button], row: RowChoice, chord: Chord) -> Stage {
 }
 
 // The same tune, for bellows that have turned out to be at `position`. It keeps its fingering if
-// that still has enough air.
-pub fn Plan.resumed_at(self, position: Position) -> Plan {
+// that still has enough air. With `has_begun`, a slur at its start counts as already under way.
+pub fn Plan.resumed_at(self, position: Position, has_begun: Bool = false) -> Plan {
   claim result.box == @box and result.row == @row and result.loudness == @loudness
   claim result.moves.map(move => move.chord) == @moves.map(move => move.chord)
   claim if result.moves.first() is some(first) { first.before == position }
 
-  stages = with_ends(List.filled_by(@moves.size, i => @second_thoughts(i)), @loudness)
+  stages = with_ends(List.filled_by(@moves.size, i => @second_thoughts(i, has_begun)), @loudness)
   choices = route.retrace(@moves, stages, @loudness, position)
     else route.cheapest(stages, @loudness, [position])
   laid_out(@box, @row, @loudness, stages, choices, position)
 }
 
 // A move's own grip comes first, and is settled for a move that the fingers are reaching for.
-fn Plan.second_thoughts(self, index: Int) -> Stage {
+fn Plan.second_thoughts(self, index: Int, has_begun: Bool) -> Stage {
   move = @moves[index]
   var stage = first_thoughts(@box, @row, move.chord)
   stage.grips = [move.grip] + stage.grips.filter(grip => grip != move.grip)
   stage.is_settled = index < settled_moves
+  if has_begun and index == 0 and @moves.get(1)?.chord.slur == :continues { stage.is_joined = true }
   stage
 }
 

@@ -58,7 +58,7 @@ pub fn retrace(
   var choices = List<Choice>(), position = opening
   for i, move in moves {
     air = air_for(move.chord, loudness)
-    start = if still_breathes(move, air, position) { move.start } else { position }
+    start = if still_breathes(moves[i..], air, position) { move.start } else { position }
     next = try leg(stages[i], 0, air, position, start)
     position = next.end
     choices.push(next.choice)
@@ -67,10 +67,27 @@ pub fn retrace(
   choices
 }
 
-pub fn still_breathes(move: Move, air: Int, position: Position) -> Bool {
+// Whether the first move's breath has yet to be taken. A slur that's short of air needs all of it.
+pub fn still_breathes(moves: [Move], air: Int, position: Position) -> Bool {
+  move = moves[0]
   direction = move.breath() else return false
-  (move.start - position) * direction.sign > near_enough
+  is_tight = spare_in_slur(moves, position) is some(spare) and spare < reserve
+  (move.start - position) * direction.sign > (if is_tight { 0 } else { near_enough })
     or air > room(position, move.grip.direction)
+}
+
+// The least travel that the moves would leave, from `start` to their slur's end or next breath.
+// It's negative if the air would run out, and none if no such slur follows the first move.
+pub fn spare_in_slur(moves: [Move], start: Position) -> Int? {
+  joined = moves[1..].find_where(move => move.chord.slur != :continues or move.breaks_slur())
+    else moves.size - 1
+  if joined == 0 { return none }
+  shift = start - moves[0].start
+  spares = moves[..joined + 1].map(move => {
+    room(move.end, move.grip.direction) - move.grip.direction.sign * shift
+  })
+
+  spares.min()
 }
 
 fn first_routes(stage: Stage, air: Int, marks: [Position], openings: [Position]) -> List<Route> {

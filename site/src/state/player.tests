@@ -192,3 +192,25 @@ test "a pin outlasts every new plan in a practice, but its note counts on any bu
 fn take_any_breath(tab: BrowserTab) {
   while text_of(tab, ".lit kbd") == "Space / ←" { _ = hold(tab, "space left") }
 }
+
+test "in Practice the valve is lit just once, before the slur" {
+  set_time_limit(120s)
+  tab = open_on_two_rows("F:3 ( F - F:3 )")
+  tab.set_frame_rate(20)
+  tab.click("Practice")
+  for (lit, keys) in [
+    ("F / →", "f right"),
+    ("Space / ←", "space left"),
+    ("F / →", "f right"),
+    ("F / →", "f right"),
+  ] {
+    played = tab.count(css(".played"))
+    expect text_of(tab, ".lit kbd") == lit
+    for key in keys.words() { tab.key_down(key) }
+    while text_of(tab, ".lit kbd") == lit and tab.count(css(".played")) == played { wait(50ms) }
+    for key in keys.words() { tab.key_up(key) }
+    wait(100ms)
+  }
+
+  expect text_of(tab, "#advice") == "That's the whole tune. Well played!"
+}

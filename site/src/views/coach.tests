@@ -1,4 +1,4 @@
-import test_tabs { BrowserTab, css, open_tab, wait }
+import test_tabs { BrowserTab, becomes_true, css, open_tab, wait }
 import ../helpers {
   NoAudio, fingering, hold, open_on_two_rows, open_tune, percent_open, sounding, text_of,
 }
@@ -165,4 +165,22 @@ test "what's kept during a practice is what the coach has changed the plan to" {
   expect fingering(tab) == "Push F / Push F / Pull T / Pull T"
   tab.click("Keep this fingering")
   expect tab.value("Notes") == "E@push=F E@push=F E@pull=T E@pull=T"
+}
+
+test "in Listen the bellows are still during a slur's rest" {
+  tab = open_on_two_rows("F:3 ( F - F:3 )")
+  tab.click("Listen")
+  wait(3100ms)
+  expect text_of(tab, ".lit kbd") == "Space / ←"
+  expect becomes_true(1s, () => sounding(tab) == "F4")
+  wait(1100ms)
+  opening = percent_open(tab)
+  for _ in 0..7 {
+    expect (sounding(tab), percent_open(tab), tab.is_visible(css(".valve[aria-current=true]")))
+      == ("–", opening, false)
+    wait(100ms)
+  }
+
+  wait(400ms)
+  expect sounding(tab) == "F4"
 }
