@@ -21,7 +21,7 @@ ol {
   scrollbar-width: thin;
 }
 
-li { display: flex; flex: none; margin: 0; }
+li { position: relative; display: flex; flex: none; margin: 0; }
 li.bar { box-shadow: -1px 0 0 #ffffff30; }
 
 .step {
@@ -43,7 +43,7 @@ li.bar { box-shadow: -1px 0 0 #ffffff30; }
 button.step { cursor: pointer; }
 button.step:hover { background: #ffffff12; }
 button.step[aria-expanded="true"] { z-index: 1; border-radius: 6px; background: #e3b55322; box-shadow: 0 0 0 2px var(--brass); }
-.played { opacity: 0.4; }
+.played > .step { opacity: 0.4; }
 .rest { --tone: #8d8178; }
 
 svg { position: absolute; top: 0; left: 0; width: 100%; height: var(--graph); overflow: visible; background: #0000002e; }
@@ -69,6 +69,20 @@ kbd {
 /* Any pin shows on the graph, and pinned keys are squared off too. */
 .pinned { position: absolute; top: calc(var(--graph) - 1.05rem); display: flex; color: var(--brass); font-size: 0.85rem; }
 .keyed kbd { border-radius: 0.25rem; }
+
+/* The arc stops short of its box, so that two slurs that touch don't look like one. */
+.slur { position: absolute; top: -0.35rem; z-index: 2; height: 1.1rem; pointer-events: none; }
+
+.slur::before {
+  content: "";
+  position: absolute;
+  inset: 0 0.5rem;
+  border: solid var(--foreground);
+  border-width: 2.5px 1px 0;
+  border-radius: 3rem 3rem 0 0 / 1.1rem 1.1rem 0 0;
+}
+
+.slur.broken::before { border-style: dashed; border-color: #ff8d7a; }
 
 @media (prefers-reduced-motion: reduce) {
   ol { scroll-behavior: auto; }

@@ -3,7 +3,7 @@
 import icons { Icon }
 import widgets/menus
 import ../rules/bellows { Position, percent_open }
-import ../rules/move { Cue, Move }
+import ../rules/move { Cue, Move, breaths_in_slurs }
 import ./ways { Ways }
 
 const moves_in_sight = 40
@@ -54,10 +54,32 @@ pub view Chart(moves: [Move], cue: Cue?, percent_played: Int, on.practice: Size)
           >
             <span class="progress" style.width="{percent_played}%"></span>
           </Notes>
+          if move.chord.slur == :begins { <Slur moves={slur_from(moves[i..])}/> }
         </li>
       }
     </ol>
   </div>
+}
+
+fn slur_from(moves: [Move]) -> [Move] {
+  later = moves[1..].find_where(move => move.chord.slur != :continues) else moves.size - 1
+  moves[..later + 1]
+}
+
+// It's drawn from its first move, and leaves out the silence before that.
+view Slur(moves: [Move]) {
+  live is_broken = breaths_in_slurs(moves) > 0
+  live width = moves.sum(move => silence_width(move) + notes_width(move)) - silence_width(moves[0])
+  live remark = if @is_broken { ", with a breath in it" } else { "" }
+
+  <span
+    class="slur"
+    class.broken={@is_broken}
+    role="img"
+    aria-label="Slur over {moves.size.with_noun("note", "notes")}{@remark}"
+    style.left="{silence_width(moves[0])}px"
+    style.width="{@width}px"
+  ></span>
 }
 
 view Breath(move: Move, is_lit: Bool) {

@@ -184,3 +184,66 @@ test "in Listen the bellows are still during a slur's rest" {
   wait(400ms)
   expect sounding(tab) == "F4"
 }
+
+// Each slur on the chart, as the number of its first note and its label.
+fn slurs(tab: BrowserTab) -> List<(Int, Text?)> {
+  var found = List<(Int, Text?)>()
+  for i in 0..tab.count(css("#moves li")) {
+    slur = css("#move-{i} .slur")
+    if tab.count(slur) > 0 { found.push((i, tab.attribute(slur, "aria-label"))) }
+  }
+
+  found
+}
+
+fn steps(tab: BrowserTab) -> Text { text_of(tab, ".step b").replace(" /", "") }
+
+test "a slur moves the breath, and is on the chart, after a reload too" {
+  tab = open_on_two_rows("F:2 F:2 | F F:2")
+  expect steps(tab) == "Pull Pull Air ← Pull Pull" and slurs(tab).is_empty()
+  tab.type("Notes", "")
+  tab.paste("Notes", "F:2 (F:2{each(" | ", "\n")}F F:2)")
+  for _ in 0..2 {
+    expect steps(tab) == "Pull Air ← Pull Pull Pull" and slurs(tab) == [(1, "Slur over 3 notes")]
+    expect text_of(tab, ".broken-slurs") == ""
+    tab.reload()
+  }
+}
+
+test "two slurs that touch are drawn as two, and one note has a slur of its own" {
+  tab = open_on_two_rows("(F:2|F:2)(F:2|F:2)")
+  expect steps(tab) == "Pull Pull Air ← Pull Pull"
+  expect slurs(tab) == [(0, "Slur over 2 notes"), (2, "Slur over 2 notes")]
+  tab.type("Notes", "(C) D E")
+  expect slurs(tab) == [(0, "Slur over 1 note")]
+}
+
+test "a slur's arc reaches from its first note to its last, and no further" {
+  set_time_limit(120s)
+  tab = open_on_two_rows("F:3 (- F - F+A:1/2 | F:2 -)(C D) E")
+  arcs = tab.bounding_boxes(css(".slur"))
+  notes = tab.bounding_boxes(css("button.step"))
+  expect arcs.map(arc => (arc.x, arc.x + arc.width))
+    == [(1, 3), (4, 5)].map(((first, last)) => (notes[first].x, notes[last].x + notes[last].width))
+}
+
+test "a slur in Silent Night moves the breath from between “All” and “is”" {
+  tab = open_tab("/")
+  tab.click("Silent Night")
+  expect tab.count(css("#move-9 .valve")) == 1
+  slurred = tab.value("Notes").replace("F+D5:2 F+D5 |", "(F+D5:2 F+D5) |")
+  tab.type("Notes", "")
+  tab.paste("Notes", slurred)
+  expect slurs(tab) == [(8, "Slur over 2 notes")] and text_of(tab, "#tempo") == "Tempo 96"
+  expect [9, 10].map(i => tab.count(css("#move-{i} .valve"))) == [0, 1]
+}
+
+test "a slur that can't be played in one breath is pointed out, until it can" {
+  tab = open_on_two_rows("(C D) (F:4 F:4)")
+  expect slurs(tab) == [(0, "Slur over 2 notes"), (2, "Slur over 2 notes, with a breath in it")]
+  expect tab.count(css(".slur.broken")) == 1
+  expect text_of(tab, ".broken-slurs")
+    == "Not every slur can be played in one breath. The coach breathes inside those that are dashed on the chart, first before note 4, F4."
+  tab.click("Soft")
+  expect tab.count(css(".slur.broken, .broken-slurs")) == 0
+}

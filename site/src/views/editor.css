@@ -26,6 +26,8 @@ textarea::placeholder { color: #6d6150; }
 .undo { display: flex; align-items: center; justify-content: space-between; gap: 0.5rem; }
 .undo p { margin: 0; color: var(--muted-foreground); }
 
+.broken-slurs { min-height: 0; margin: 0; overflow-y: auto; color: #ffc2b5; }
+
 .troubles {
   display: flex;
   flex-direction: column;

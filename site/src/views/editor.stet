@@ -25,6 +25,7 @@ pub view Editor() {
       <Notes/>
       <Undo/>
       <Troubles/>
+      <BrokenSlurs/>
     </div>
     <Legend/>
     <Piano/>
@@ -94,6 +95,16 @@ view Troubles() {
       </div>
     </div>
   }
+}
+
+view BrokenSlurs() {
+  plan = book.fingering else return
+  first = plan.moves.find_where(move => move.breaks_slur()) else return
+
+  <p class="broken-slurs" role="status">
+    "Not every slur can be played in one breath. The coach breathes inside those that are dashed on "
+    "the chart, first before note {first + 1}, {plan.moves[first].chord.name()}."
+  </p>
 }
 
 view Legend() {

@@ -513,6 +513,7 @@ test "nothing that the page says about a tune moves the piano, at any width" {
     ("C C#", "Restore the original"),
     ("C D E F G ".repeat(60), ""),
     ("H", ""),
+    ("(F+A:8 F+A:8) (C D)", "Keep this fingering"),
     (every_trouble, ""),
     ("G@push=Y F#@push=T", "Remove the pins that don't fit"),
     ("{every_trouble} F@push", "Remove all pins"),
