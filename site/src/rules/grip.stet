@@ -92,6 +92,15 @@ pub fn allowed_grips(box: [Button], pitches: [Pitch], pin: Pin?, row: RowChoice)
   // The row never takes away a chord's last grip.
   claim result.is_empty() == not can_finger_as(box, pitches, pin)
 
+  // No direction is left out that the pin and the row would allow.
+  claim every other: Grip {
+    if gives(other, box, pitches)
+        and obeys(other, pin)
+        and keeps_to(row, other, box, pitches, pin) {
+      any grip in result { grip.direction == other.direction }
+    }
+  }
+
   // With nothing chosen, the coach has its usual choice.
   claim if pin is none and row == :any_row { result == grips_for(box, pitches) }
 
@@ -118,6 +127,11 @@ fn pinned_grips(box: [Button], pitches: [Pitch], pin: Pin?) -> List<Grip> {
   claim every grip in result { gives(grip, box, pitches) and obeys(grip, pin) }
   claim result.is_empty() == not can_finger_as(box, pitches, pin)
   claim if pin is none { result == grips_for(box, pitches) }
+  claim every other: Grip {
+    if gives(other, box, pitches) and obeys(other, pin) {
+      any grip in result { grip.direction == other.direction }
+    }
+  }
 
   pinned = pin else return grips_for(box, pitches)
   buttons = pinned_buttons(box, pitches, pinned) else return []

@@ -3,7 +3,8 @@ import ./bellows { Loudness, Position, travel }
 import ./grip { Grip, allowed_grips, gives, keeps_to, obeys }
 import ./move { Move, is_faithful }
 import ./obstacle { air_for, can_play }
-import ./route { Choice }
+import ./rivals { is_allowed, is_complete, keeps_slurs, searching_keeps_slurs }
+import ./route { Choice, are_allowed, first_breath_can_be_skipped }
 import ./stage { Stage, with_ends }
 import ./tune { Chord }
 import ./tuning { Button, RowChoice }
@@ -54,10 +55,17 @@ pub fn Plan.of(
       and plan.moves.map(move => move.chord) == chords
   }
 
+  claim if result is some(plan) { keeps_slurs(plan) }
+
   if not chords.all(chord => can_play(box, chord, loudness)) { return none }
   stages = with_ends(chords.map(chord => first_thoughts(box, row, chord)), loudness)
   choices = route.cheapest(stages, loudness, openings)
-  laid_out(box, row, loudness, stages, choices, choices.first()?.start else 0)
+  opening = choices.first()?.start else 0
+  proof first_breath_can_be_skipped(choices, stages, loudness, openings, opening)
+  plan = laid_out(box, row, loudness, stages, choices, opening)
+  prove every stage in stages { is_complete(stage, box, row) }
+  proof searching_keeps_slurs(plan, stages)
+  plan
 }
 
 fn first_thoughts(box: [Button], row: RowChoice, chord: Chord) -> Stage {
@@ -71,15 +79,23 @@ pub fn Plan.resumed_at(self, position: Position, has_begun: Bool = false) -> Pla
   claim result.box == @box and result.row == @row and result.loudness == @loudness
   claim result.moves.map(move => move.chord) == @moves.map(move => move.chord)
   claim if result.moves.first() is some(first) { first.before == position }
+  claim has_begun or keeps_slurs(result)
 
   stages = with_ends(List.filled_by(@moves.size, i => @second_thoughts(i, has_begun)), @loudness)
+  prove every stage in stages { is_sound(stage, @box, @row, @loudness) }
   choices = route.retrace(@moves, stages, @loudness, position)
     else route.cheapest(stages, @loudness, [position])
-  laid_out(@box, @row, @loudness, stages, choices, position)
+  plan = laid_out(@box, @row, @loudness, stages, choices, position)
+  prove has_begun or every stage in stages { is_complete(stage, @box, @row) }
+  proof searching_keeps_slurs(plan, stages)
+  plan
 }
 
 // A move's own grip comes first, and is settled for a move that the fingers are reaching for.
 fn Plan.second_thoughts(self, index: Int, has_begun: Bool) -> Stage {
+  claim result.chord == @moves[index].chord and is_sound(result, @box, @row, @loudness)
+  claim has_begun or is_complete(result, @box, @row)
+
   move = @moves[index]
   var stage = first_thoughts(@box, @row, move.chord)
   stage.grips = [move.grip] + stage.grips.filter(grip => grip != move.grip)
@@ -103,14 +119,22 @@ fn laid_out(
   opening: Position,
 ) -> Plan {
   proved require every stage in stages { is_sound(stage, box, row, loudness) }
+  proved require are_allowed(choices, stages, loudness, [opening])
   claim result.box == box and result.row == row and result.loudness == loudness
   claim result.moves.map(move => move.chord) == stages.map(stage => stage.chord)
   claim if result.moves.first() is some(first) { first.before == opening }
+  claim every i, move in result.moves { is_allowed(move, stages[i], loudness) }
 
   var moves = List<Move>()
   for i, stage in stages {
+    invariant every j, move in moves { is_allowed(move, stages[j], loudness) }
+    invariant if i > 0 {
+      moves[i - 1].end == choices[i - 1].end(stages[i - 1], air_for(stages[i - 1].chord, loudness))
+    }
+
     choice = choices[i]
     before = moves.last()?.end else opening
+    prove choice.is_allowed(stage, air_for(stage.chord, loudness), before)
     moves.push(Move(stage.chord, stage.grips[choice.grip], loudness, before, choice.start))
   }
 

@@ -25,10 +25,68 @@ pub data Choice { grip: Int, start: Position }
 // The cheapest way found to the end of a stage. `parent` is its place among the stage before's.
 data Route { choice: Choice, end: Position, cost: Int, parent: Int = 0 }
 
+pub spec fn Choice.end(self, stage: Stage, air: Int) -> Int {
+  if stage.grips.get(@grip) is some(grip) { @start + grip.direction.sign * air } else { -1 }
+}
+
+// Whether the chord has room, and its stage allows the choice.
+pub spec fn Choice.is_allowed(self, stage: Stage, air: Int, before: Int) -> Bool {
+  end = @end(stage, air)
+  0 <= end <= travel and stage.wastes_no_breath(air, before, @start, end)
+}
+
+spec fn Route.comes_from(self, before: Int, stage: Stage, air: Int) -> Bool {
+  @choice.is_allowed(stage, air, before) and @end == @choice.end(stage, air)
+}
+
+pub spec fn are_allowed(
+  choices: [Choice],
+  stages: [Stage],
+  loudness: Loudness,
+  openings: [Position],
+) -> Bool {
+  choices.size == stages.size and every i, choice in choices {
+    air = air_for(stages[i].chord, loudness)
+    if i == 0 {
+      any opening in openings { choice.is_allowed(stages[0], air, opening) }
+    } else {
+      before = choices[i - 1].end(stages[i - 1], air_for(stages[i - 1].chord, loudness))
+      choice.is_allowed(stages[i], air, before)
+    }
+  }
+}
+
+pub proof fn first_breath_can_be_skipped(
+  choices: [Choice],
+  stages: [Stage],
+  loudness: Loudness,
+  openings: [Position],
+  opening: Position,
+) {
+  require are_allowed(choices, stages, loudness, openings)
+    and (choices.is_empty() or opening == choices[0].start)
+  claim are_allowed(choices, stages, loudness, [opening])
+}
+
 // Gives a choice for each stage. The first chord starts at one of `openings` if it can.
 pub fn cheapest(stages: [Stage], loudness: Loudness, openings: [Position]) -> List<Choice> {
+  claim are_allowed(result, stages, loudness, openings)
+
   var layers = List<List<Route>>()
   for i, stage in stages {
+    invariant layers.size == i
+    invariant every j, layer in layers {
+      every route in layer {
+        needed = air_for(stages[j].chord, loudness)
+        if j == 0 {
+          any opening in openings { route.comes_from(opening, stages[0], needed) }
+        } else {
+          layers[j - 1].get(route.parent) is some(parent)
+            and route.comes_from(parent.end, stages[j], needed)
+        }
+      }
+    }
+
     air = air_for(stage.chord, loudness)
     marks = copy breathing_marks + stage.slur_marks(air)
     var routes = if i == 0 {
@@ -44,7 +102,7 @@ pub fn cheapest(stages: [Stage], loudness: Loudness, openings: [Position]) -> Li
     layers.push(thinned(routes))
   }
 
-  trace_back(layers)
+  trace_back(layers).map(route => route.choice)
 }
 
 // Follows the same grips and breaths from a new opening, or gives none if the air would run out or
@@ -55,8 +113,20 @@ pub fn retrace(
   loudness: Loudness,
   opening: Position,
 ) -> List<Choice>? {
+  proved require moves.size == stages.size
+  proved require every i, move in moves { move.chord == stages[i].chord }
+  claim if result is some(choices) { are_allowed(choices, stages, loudness, [opening]) }
+
   var choices = List<Choice>(), position = opening
   for i, move in moves {
+    invariant are_allowed(choices, stages[..i], loudness, [opening])
+    invariant position
+      == if i == 0 {
+        opening
+      } else {
+        choices[i - 1].end(stages[i - 1], air_for(stages[i - 1].chord, loudness))
+      }
+
     air = air_for(move.chord, loudness)
     start = if still_breathes(moves[i..], air, position) { move.start } else { position }
     next = try leg(stages[i], 0, air, position, start)
@@ -91,6 +161,10 @@ pub fn spare_in_slur(moves: [Move], start: Position) -> Int? {
 }
 
 fn first_routes(stage: Stage, air: Int, marks: [Position], openings: [Position]) -> List<Route> {
+  claim every route in result {
+    any opening in openings { route.comes_from(opening, stage, air) }
+  }
+
   var routes = List<Route>()
   for number in 0..stage.grips.size {
     for opening in openings {
@@ -112,6 +186,10 @@ fn later_routes(
   previous: Stage,
   so_far: [Route],
 ) -> List<Route> {
+  claim every route in result {
+    so_far.get(route.parent) is some(parent) and route.comes_from(parent.end, stage, air)
+  }
+
   var routes = List<Route>()
   for parent, route in so_far {
     // A breath forgets where the bellows were, so only each grip's cheapest route needs to try one.
@@ -134,6 +212,8 @@ fn later_routes(
 
 // One stage by itself, or none if its chord has no room at `start`, or its slur could do better.
 fn leg(stage: Stage, grip: Int, air: Int, before: Position, start: Position) -> Route? {
+  claim if result is some(route) { route.comes_from(before, stage, air) }
+
   direction = stage.grips[grip].direction
   if air > room(start, direction) { return none }
   end: Position = start + direction.sign * air
@@ -144,6 +224,8 @@ fn leg(stage: Stage, grip: Int, air: Int, before: Position, start: Position) -> 
 
 // Keeps one of each set of routes that count as the same, and puts the cheapest first.
 fn thinned(routes: [Route]) -> List<Route> {
+  claim every route in result { routes.has(route) }
+
   var best = Map<Int, Route>()
   for route in routes {
     edit kept = best.get_or_insert(route.choice.grip * travel + route.end / grain, route)
@@ -153,16 +235,27 @@ fn thinned(routes: [Route]) -> List<Route> {
   best.values().sorted_by(route => route.cost)
 }
 
-fn trace_back(layers: [List<Route>]) -> List<Choice> {
-  last = layers.last() else return []
-  var route = last.first() else panic("a playable chord has a mark to start from")
-  var choices: List<Choice> = [route.choice]
-  for i in reverse 0..layers.size - 1 {
-    route = layers[i][route.parent]
-    choices.push(route.choice)
+fn trace_back(layers: [List<Route>]) -> List<Route> {
+  claim result.size == layers.size
+  claim every i, route in result {
+    layers[i].has(route) and (i == 0 or layers[i - 1].get(route.parent) == result[i - 1])
   }
 
-  choices.reversed()
+  last = layers.last() else return []
+  var route = last.first() else panic("a playable chord has a mark to start from")
+  var path: List<Route> = [route]
+  for i in reverse 0..layers.size - 1 {
+    invariant path.size == layers.size - i and route == path[path.size - 1]
+    invariant every back, found in path {
+      at = layers.size - 1 - back
+      layers[at].has(found) and (back == 0 or layers[at].get(path[back - 1].parent) == found)
+    }
+
+    route = layers[i][route.parent]
+    path.push(route)
+  }
+
+  path.reversed()
 }
 
 // A breath interrupts the tune, which matters least in a rest, and next least at a bar line.
