@@ -139,9 +139,15 @@ pub fn Lesson.hear(edit self, motion: Motion, milliseconds: Size) {
     @move_on(motion.to)
     @lingering = if is_right { heard } else { [] }
   } else if @is_out_of_date(move, air, motion) {
-    if move.breath() is some(way) and @tries.last() != way { @tries.push(way) }
-    @ahead = @ahead.resumed_at(motion.to, has_begun: @tries.size >= most_tries)
+    @plan_again(motion.to)
   }
+}
+
+fn Lesson.plan_again(edit self, position: Position) {
+  claim @can_be_followed_from(position)
+
+  if @ahead.moves[0].breath() is some(way) and @tries.last() != way { @tries.push(way) }
+  @ahead = @ahead.resumed_at(position, has_begun: @tries.size >= most_tries)
 }
 
 fn Lesson.move_on(edit self, position: Position) {

@@ -1,5 +1,5 @@
 // The coach's fingering for a tune.
-import ./bellows { Loudness, Position, travel }
+import ./bellows { Loudness, Position, room, travel }
 import ./grip { Grip, allowed_grips, gives, keeps_to, obeys }
 import ./move { Move, is_faithful }
 import ./obstacle { air_for, can_play }
@@ -78,7 +78,11 @@ fn first_thoughts(box: [Button], row: RowChoice, chord: Chord) -> Stage {
 pub fn Plan.resumed_at(self, position: Position, has_begun: Bool = false) -> Plan {
   claim result.box == @box and result.row == @row and result.loudness == @loudness
   claim result.moves.map(move => move.chord) == @moves.map(move => move.chord)
-  claim if result.moves.first() is some(first) { first.before == position }
+  claim if result.moves.first() is some(first) {
+    first.before == position
+      and air_for(first.chord, @loudness) <= room(first.start, first.grip.direction)
+  }
+
   claim has_begun or keeps_slurs(result)
 
   stages = with_ends(List.filled_by(@moves.size, i => @second_thoughts(i, has_begun)), @loudness)
@@ -123,6 +127,10 @@ fn laid_out(
   claim result.box == box and result.row == row and result.loudness == loudness
   claim result.moves.map(move => move.chord) == stages.map(stage => stage.chord)
   claim if result.moves.first() is some(first) { first.before == opening }
+  claim every move in result.moves {
+    air_for(move.chord, loudness) <= room(move.start, move.grip.direction)
+  }
+
   claim every i, move in result.moves { is_allowed(move, stages[i], loudness) }
 
   var moves = List<Move>()
