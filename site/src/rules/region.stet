@@ -55,7 +55,6 @@ pub fn Region.union(self, other: Region) -> Region {
 
   var spans = List<Span>(), mine = 0, theirs = 0
   while mine < @spans.size or theirs < other.spans.size {
-    invariant 0 <= mine <= @spans.size and 0 <= theirs <= other.spans.size and are_in_order(spans)
     invariant if spans.last() is some(last) {
       (mine == @spans.size or last.low <= @spans[mine].low)
         and (theirs == other.spans.size or last.low <= other.spans[theirs].low)

@@ -63,6 +63,7 @@ proof fn beats_rival(plan: Plan, rival: Plan, stages: [Stage]) {
   claim is_no_worse(plan, rival)
 
   if competes(plan, rival) and stages.size > 0 {
+    // Both plans go through the same stages, so they can be compared a move at a time.
     plan_goes_through(plan, stages)
     plan_goes_through(rival, stages)
     allowed_moves_are_best(stages, plan.loudness, plan.moves, rival.moves, stages.size)
