@@ -45,14 +45,14 @@ The bellows are a simple model, in which air used is pressure × reeds × time. 
 
 - **Listen may miss short notes on a slow device.** It can pass over a note that's shorter than a frame, and it slows down below ten frames a second.
 - **A fingering needn't be the best one.** It can have a breath that another opening would save, as in `C:2 D:5.5` on the one-row at tempo 60.
-- **A slur that takes nearly all the travel leaves no slack in Practice.** Hold one of its notes too long, even by a frame if it's an exact fit, and the valve lights inside it, since a lit note always has room.
+- **Practice may leave a slur no slack,** even a short one that comes near the end of the travel. Hold one of its notes too long, even by a frame if it's an exact fit, and the valve lights inside it, since a lit note always has room.
 - **One slur over hundreds of very short notes is slow to plan,** if it ends in a note that takes the whole travel. That can take a second, and half a second for each new plan in Practice.
 - **A chord may have five notes on one side,** which takes more fingers than a player has there.
 - **ABC's signs are spotted by their spelling.** A sign in quotes, or between `!` marks with no space in it, counts if it has one of these as whole words, in either case: D.C, DC, da capo, dacapo; D.S, DS, segno; coda, alcoda, dacoda; 8va, 8vb, 15ma, 15mb, octave. An order of parts is a `P:` of more than one character, before the first `K:`. A `V:` shifts the octave if it has an `octave=` other than 0, or a word that ends in `+8` or `-8`. Anything else gets no warning, such as "back to the top", `transpose=-12` or a `%%` line, and a remark that merely has one of those words does get one.
 
 ## The rules, and how they're kept
 
-These are proved, for every call that returns.
+The rules in these tables are proved. The proofs don't rule out a crash or a hang.
 
 | The instrument | Where |
 |-|-|
@@ -68,10 +68,10 @@ These are proved, for every call that returns.
 | A tune that has been read keeps its notes, in order, with their lengths, their pins and the rests before them, whatever its slurs. Each length is rounded up to a millisecond. | `chords_of` |
 | Undo gives back exactly the text that was replaced, and touches no other tune. If the tune's text is no longer what replaced it, Undo changes nothing. When it's offered is only tested. | `Book.replace`, `Book.undo` |
 | Transposing moves every note by the same interval, and changes nothing else, not even a pin or a slur. It's refused only if a note would be outside C0 to B9. | `transposed` |
-| A fingering has exactly the tune's notes, in order. Each move, made on those same bellows at the stated loudness, sounds its notes for their whole length within the travel. It begins where the last one ended, or with a breath from there. | `Plan`, `Plan.of` |
+| A fingering has exactly the tune's notes, in order. Each move, made at the stated loudness, sounds its notes for their whole length within the travel. It begins where the last one ended, or with a breath from there. | `Plan`, `Plan.of` |
 | Each move goes in its pin's direction, and is on its pin's keys. It's on just the chosen row and the basses, if those can give it as pinned. | `Plan`, `Plan.of`, `buttons_on` |
-| A tune that has been read gets no fingering only if one of its chords has no buttons in a single direction, has none as it's pinned, or needs more than the whole travel. The row and the slurs make no difference to that. | `Plan.of`, `can_play` |
-| Just those tunes get a reason. It lists exactly the notes that no button has, and names each chord that can't be played though the box has its notes, with its pin if that doesn't fit. | `explain`, `missing_notes` |
+| A tune that has been read always gets a fingering, unless a note or chord isn't on the box in any one direction, can't be played as pinned, or needs more than the whole travel. The row and the slurs make no difference to that. | `Plan.of`, `can_play` |
+| If a tune that has been read gets no fingering, there's always a reason. It lists exactly the notes that no button has. It also names each chord that can't be played though the box has its notes, with its pin if that doesn't fit. | `explain`, `missing_notes` |
 | Each box, key or loudness that's offered would make the tune playable, with its pins. Something is offered whenever another box or loudness would do. | `remedies_for` |
 
 | Pins | Where |
@@ -79,39 +79,39 @@ These are proved, for every call that returns.
 | A playable chord stays playable without its pin, or with any pin that fits. | `fitting_pins_do_no_harm` |
 | The pin that's made from a way to play a chord fits the box, and allows no other direction or keys. | `a_kept_grip_stays` |
 | Writing pins changes nothing in the text but pins, which run from an `@` to the end of its word. Removing them all leaves exactly the rest. Where a word ends, and that each pin goes on the right note, are only tested. | `with_pins`, `without_pins` |
-| A change of pins is saved only over the text that it was made from. | `Book.repin` |
-| With no pin and on Any row, the coach chooses among all of a chord's usual ways. That it then fingers the songs as it used to is only tested. | `allowed_grips` |
+| A change of pins isn't saved if the tune's text has changed meanwhile, as it may in another tab. | `Book.repin` |
+| With no pin and on Any row, the coach considers every direction that a chord can be played in. | `allowed_grips` |
 
 | Slurs | Where |
 |-|-|
-| No fingering of the tune, with the same box, loudness, pins and row, has fewer breaths inside slurs than the coach's. So if they can all be avoided, they are. Which notes a slur covers is only tested. | `Plan.of`, `keeps_slurs` |
-| That's true of each new plan in a practice too, from where the bellows are, unless the coach has stopped asking for a mark that you keep overshooting. When it plans again, and when it stops asking, are only tested. | `Plan.resumed_at` |
+| No fingering of the tune, with the same box, loudness, pins and row, has fewer breaths inside slurs than the coach's. So if the chart and Listen can avoid them all, they do. Which notes a slur covers is only tested. | `Plan.of`, `keeps_slurs` |
+| Each new plan in Practice has the fewest too, from where the bellows are, unless the coach has given up on a mark that you keep overshooting. A plan takes each note to last exactly its length, so you can still be told to breathe inside a slur. | `Plan.resumed_at` |
 
 | Listen and Practice | Where |
 |-|-|
-| Listen makes every move in order, for its whole length and at the plan's loudness, however time is cut into frames. Only the lit chord ever sounds. | `Recital.of`, `Recital.advance` |
+| Listen makes every move in order, for its whole length and at the plan's loudness. Only the lit chord ever sounds. The speaker is told what sounds once a frame, so you may not hear a note that's shorter than that. | `Recital.of`, `Recital.advance` |
 | Its rests and breaths are silent. A breath gets the bellows to where the next chord starts, and holds up the tune for at most half a second. | `Recital`, `silence_before` |
 | Planning again during a practice never drops, adds or changes a note or its pin. The new plan keeps within the travel too, and every move, played or not, obeys the pins and the row. | `Lesson`, `Lesson.hear`, `Plan.resumed_at` |
 | The light moves on by one chord, just when that chord has had its time or its air, or is let go after a third. Silence and wrong notes count for nothing, and nor does holding on to the chord before. | `Lesson.hear` |
-| The lesson calls the lit chord held over just when holding it would get you no further. That the advice then says to let go is only tested. | `Lesson.hear`, `Lesson.is_held_over` |
+| The coach knows when a repeated note has to be played afresh, which is just when holding it would get you no further. That the advice then says to let go is only tested. | `Lesson.hear`, `Lesson.is_held_over` |
 | From where the bellows really are, a lit chord has room for what's left of it at the stated loudness, and a lit breath points toward its mark. | `Lesson.new`, `Lesson.hear` |
 | A chord lights just its own buttons and direction, and a breath lights the valve and no button. | `Cue.controls` |
 
-Apart from ABC's blank line, Undo and writing pins, the proofs begin once a tune has been read or a key has been named. They end at a list of pitches and a pressure, a list of lit controls, or a sentence. So these are only tested:
+Apart from ABC's blank line, Undo and writing pins, the proofs don't cover reading your text, keys and mouse, or getting the answers to the screen and the speaker. These are only tested:
 
 - Reading typed tunes, their pins, their slurs and ABC, naming what a conversion leaves out, and writing a transposed tune back into the editor.
-- That a tune with no slurs is fingered as it was before there were any. The tests compare three songs and 150 generated tunes.
+- That a tune with no pins or slurs is fingered as it was before the page had them. The tests compare three songs, and for slurs, 150 generated tunes too.
 - Which bars match, which pins each control writes or removes, and that a single note's ways are all listed.
 - What a note is called, and which notes each box has. The tests spell out all four boxes, and play every key of each.
 - That the page passes the right box, loudness, tempo, row and position to those rules, and shows their answers. That includes the keys, the mouse and touch.
 - That a reason says why each chord is at fault, that another key is found where one would do, and that the key or loudness on offer is the nearest one.
 - That the search ends without a panic, and picks sensible places to breathe. It doesn't always find the best fingering.
-- That someone who follows the lights reaches the end, and breathes before a slur.
+- When Practice plans again, and when it gives up on a mark. So it isn't proved that someone who follows the lights reaches the end, or breathes before a slur. [REVIEWS.md](REVIEWS.md) has cases where she doesn't.
 - That no message or control for pins or slurs moves the piano, in windows from 360 pixels wide, and that Undo covers no control.
 - The synthesizer's pitch and loudness. A note fades out within a tenth of a second of the bellows stopping, so that it doesn't click.
 - That the speaker gets those notes and silences. The scripts in test/ play the built page in Chromium, record its output, and check its notes, silences, loudness and repeated notes. They also start it by touch and on a stalled network, and check that an unheard note asks for a tap.
 
-Those scripts can name only notes that last about half a second, around middle C. They can't judge its tone. The speaker is told what sounds once a frame, so it may miss a short note that Listen did make.
+Those scripts can name only notes that last about half a second, around middle C. They can't judge its tone.
 
 Indexes, overflow and ranges such as a `Position`'s are checked at run time, wherever the compiler can't prove them.
 
