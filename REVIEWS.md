@@ -41,3 +41,52 @@ README.md names each of these gaps. I tried them, and they could hurt a learner.
 - 600 notes under one slur or 300, 600 five-note chords, and 50,000 rests. The slowest, README.md's worst case, took 1.3 s.
 
 I didn't listen to the sound, or try touch.
+
+## 2027-01-08, second review: touch, the mouse, sound, the chart and ABC
+
+The code is the same as above, and so are the defaults. Everything was seen in the built page in Chromium, with phones and touch emulated. The bugs above haven't been mended, so these are numbered on from them.
+
+### Bugs, worst first
+
+**4. Practice rubs out each breath once it's taken, and ends by showing a fingering that can't be played.**
+- Input: `F:2 F:2 | F F:2`. Press Practice, and follow the lights to the end, taking the one breath.
+- Right answer: the chart still has the breath at the bar line, and the summary says "1 breath". SPEC.md says that a fingering stays within the travel, and the summary's notes and reversals count the whole tune.
+- What it did: beside "Well played!", it said "4 notes · 0 reversals · 0 breaths". The chart showed seven seconds of pulling with no breath, on bellows that hold six. Silent Night, as it comes, ended with "0 breaths" after five were lit and taken. Stop brings back the first plan.
+- With `(F:4 F:4)`, the slur turned from dashed to solid after the breath inside it. The page still said that the coach "breathes inside those that are dashed".
+
+**5. On a phone, the chart leaves the lit note out of sight.**
+- Input: at 390 by 844, practice `C:4 D:4 E:4 F:4 G:4`, and play the first two notes. Or at 360 by 740, listen to Silent Night as it comes.
+- Right answer: the lit move is in sight. SPEC.md has the page light each move as she reaches it, and the chart scrolls by itself for that.
+- What it did: the chart showed just the two notes that were over, with 1% of the lit one and nothing of what came next. It did so for each note from the third on. In Silent Night the tenth chord was wholly hidden for as long as it sounded, and three were at tempo 60. The buttons still lit.
+
+**6. A second finger that brushes the picture kills the drag.**
+- Input: on a touch screen, hold the D button, and drag the picture to the right, so that D4 sounds. Touch the picture with another finger, lift that one, and go on dragging with the first.
+- Right answer: D4 goes on, since the finger that's dragging never left the picture. Without the brush, the same drag opened the bellows to 93%.
+- What it did: the note stopped at 54%, and the moving finger did nothing more. The advice was "Still bellows make no sound. Drag them".
+
+**7. The piano adds the wrong note to ABC that hasn't been converted yet.**
+- Input: the lines `X:1`, `L:1/4`, `K:C` and `CD|`. With one beat chosen, pick E5 and G4 on the piano, and press "Convert it".
+- Right answer: `C4 D4 | E5 G4`, or a piano that refuses until the tune is converted.
+- What it did: it gave `C4 D4 | E4:5 G4:4`, with no warning. E5 is an octave low, and both lengths are wrong.
+
+**8. Some rare ABC headers give a wrong tune, with no warning.**
+- Input: the lines `X:1`, `M:4/4`, `K:C`, `M:2/4` and `CD`. It gave `C4:1/4 D4:1/4`. The right answer is `C4:1/2 D4:1/2`, since in ABC only the header's meter sets the unit of length.
+- Input: the lines `X:1`, `T:A`, `H:Learned from`, `Dad`, `K:C` and `CD`. It put "Dad" at the start of the tune, as `D4:1/2 A5:1/2 D5:1/2`. The right answer is just the C and the D, or a refusal, since ABC's music begins after `K:`.
+
+### For the owner to decide
+
+- **The keys are named for a QWERTY keyboard, and the page doesn't say so.** On a German one, a learner who's told "Hold Y and push ← for G4" presses her Y and gets the bass C2. Should the names follow her keyboard?
+- **During Practice the chart stops 40 notes ahead,** so a later note can't be selected for "Practice from here" until Stop. It drew 40 of 120, with no sign of the rest.
+- **In a high-contrast theme (forced colors), no button lights up.** The advice and the chart still name the keys.
+- **A D.C. with no quotes becomes two notes.** `CD|EF| D.C.` converts to `C4 D4 | E4 F4 | D4 C4`. README.md says only that such a sign gets no warning.
+
+### Tried, with no bug
+
+- The recorded sound of every note on all four boxes, for its pitch and length. Repeated notes were each struck, down to a sixth of a beat at tempo 200. At an eighth of a beat, some ran together.
+- Whole practices by touch alone, and of four songs by mouse alone, with gentle and hard drags. A long press, a double tap, a finger that slides off its button, and a pen.
+- "Keep this fingering" on the songs, in 30 mixes of box and tempo. No button or breath moved.
+- Double clicks on Convert, a change of key and removing unfit pins. Storage that's full or blocked, Back during Listen, and typing through an input method.
+- About 60 odd pieces of ABC, with ties, repeats, endings and fields, and 25 odd typed tunes. A 490 KB tune book was refused in about a second, and Listen kept its frame rate with 600 notes.
+- About 4,500 random clicks, keys and edits, with no script error.
+
+I didn't try a real phone or another browser, or judge the tone.
