@@ -1,20 +1,33 @@
-import ./bellows { Arm, Hands, Pressure, end_of_travel, squeeze }
+import ./bellows { Arm, Hands, Loudness, Pressure, end_of_travel, squeeze }
+import ./controls { Control }
 import ./helpers { slow_tune }
 import ./notation
 import ./songs { Song }
 import ./tuning { Button, Direction, RowChoice, Tuning }
 
-data Pupil { lesson: Lesson, position: Position }
+// `asked` has each breath that has lit or turned round, however briefly.
+data Pupil { lesson: Lesson, position: Position, asked: List<Cue> = [] }
 
-fn Pupil.new(tuning: Tuning, chords: [Chord], row: RowChoice = :any_row) -> Pupil {
-  plan = Plan.of(tuning.buttons(), chords, :medium, row: row) else panic("the tune can be played")
+fn Pupil.new(
+  tuning: Tuning,
+  chords: [Chord],
+  row: RowChoice = :any_row,
+  loudness: Loudness = :medium,
+) -> Pupil {
+  plan = Plan.of(tuning.buttons(), chords, loudness, row: row) else panic("the tune can be played")
   Pupil { lesson: Lesson(plan, 0), position: plan.moves[0].before }
 }
 
 fn Pupil.frame(edit self, hands: Hands, milliseconds: Size) {
+  before = @light()
   motion = squeeze(@position, hands, milliseconds)
   @position = motion.to
   @lesson.hear(motion, milliseconds)
+  if @lesson.cue() is some(cue) and cue.is_breath and @light() != before { @asked.push(cue) }
+}
+
+fn Pupil.light(self) -> (Int, List<Control>)? {
+  @lesson.cue().map(cue => (cue.index, cue.controls()))
 }
 
 fn Pupil.hold(edit self, hands: Hands, milliseconds: Int) {
@@ -121,19 +134,22 @@ test "someone who follows the lights gets to the end, however late or hard she p
   expect pupil.lit() == "done"
 }
 
+fn hands_for(cue: Cue, pressure: Pressure) -> Hands {
+  arm = Arm { toward: end_of_travel(cue.direction()), pressure }
+  if cue.is_breath {
+    Hands { is_valve_open: true, arm }
+  } else {
+    Hands { buttons: cue.move.grip.buttons, arm }
+  }
+}
+
 // Does what's lit, and gives the number of the note that each lit breath came before.
 fn Pupil.follow(edit self, reaction: Reaction, touch: Touch) -> List<Int> {
   var breaths = List<Int>()
   for _ in 0..100 {
     cue = @lesson.cue() else break
     if cue.is_breath { breaths.push(cue.index) }
-    arm = Arm { toward: end_of_travel(cue.direction()), pressure: touch }
-    hands = if cue.is_breath {
-      Hands { is_valve_open: true, arm }
-    } else {
-      Hands { buttons: cue.move.grip.buttons, arm }
-    }
-
+    hands = hands_for(cue, touch)
     lit = (@lit(), some(cue.direction()))
     while (@lit(), @lesson.cue()?.direction()) == lit {
       expect room(@position, cue.direction()) > 0
@@ -194,6 +210,31 @@ test "running short in a slur brings other buttons if there are any, and otherwi
 test "someone who keeps overshooting the mark before a slur is turned round twice, and no more" {
   var pupil = Pupil(:one_row, slow_tune("F:6 (F:2 E:6)"))
   expect pupil.follow(20, 50) == [1, 1, 1, 2]
+}
+
+// She holds what's lit until `lateness` after the light changes, and lets go before she looks
+// again.
+fn Pupil.follow_late(edit self, lateness: Int, pressure: Pressure) {
+  for _ in 0..60 {
+    hands = hands_for(@lesson.cue() else return, pressure)
+    light = @light()
+    while @light() == light { @frame(hands, 10) }
+    for _ in 0..lateness / 10 { @frame(hands, 10) }
+    @frame(Hands {}, 10)
+  }
+}
+
+test "a slur whose first note goes either way doesn't turn her round for ever" {
+  (notes, tuning, loudness, lateness) = each(
+    ("F:5 (C:2 C:5)", Tuning.g_c, Loudness.medium, 300),
+    ("F:5 (C:2 C:4)", Tuning.g_c, Loudness.medium, 250),
+    ("B:3 (B D:3)", Tuning.d_g, Loudness.loud, 200),
+  )
+
+  var pupil = Pupil(tuning, slow_tune(notes), loudness: loudness)
+  pupil.follow_late(lateness, loudness.pressure)
+  expect pupil.asked.count(cue => cue.index == 1) <= 3
+  expect pupil.lit() == "done"
 }
 
 test "air that's wasted before a slur brings a breath every time" {
