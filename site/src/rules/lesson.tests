@@ -1,8 +1,11 @@
+import random
 import ./bellows { Arm, Hands, Loudness, Pressure, end_of_travel, squeeze }
 import ./controls { Control }
+import ./grip { grips_for }
 import ./helpers { slow_tune }
 import ./notation
 import ./songs { Song }
+import ./tune { Slurring }
 import ./tuning { Button, Direction, RowChoice, Tuning }
 
 // `asked` has each breath that has lit or turned round, however briefly.
@@ -235,6 +238,41 @@ test "a slur whose first note goes either way doesn't turn her round for ever" {
   pupil.follow_late(lateness, loudness.pressure)
   expect pupil.asked.count(cue => cue.index == 1) <= 3
   expect pupil.lit() == "done"
+}
+
+// Notes that take up to the whole travel, most of them in slurs.
+fn drawn_tune(edit rng: random.Rng, loudness: Loudness) -> List<Chord> {
+  var chords = List<Chord>()
+  for _ in 0..2 + rng.below(5) {
+    notes = slow_tune(["C", "D", "E", "F", "G", "C+E"][rng.below(6)])[0].notes
+    air = (1 + rng.below(12)) * travel / 12
+    slur: Slurring = if chords.is_empty() or rng.below(3) == 0 { :begins } else { :continues }
+    chords.push(Chord { notes, milliseconds: air / (notes.size * loudness.pressure), slur })
+  }
+
+  chords
+}
+
+test "a late follower gets through any tune, and a note's fourth breath is only for want of room" (
+  seed: u64,
+) {
+  var rng = random.new(seed)
+  for _ in 0..20 {
+    tuning = [Tuning.g_c, Tuning.b_c, Tuning.one_row][rng.below(3)]
+    loudness = Loudness.all[rng.below(3)]
+    chords = drawn_tune(edit rng, loudness)
+    var pupil = Pupil(tuning, chords, loudness: loudness)
+    pupil.follow_late(rng.below(501), [loudness.pressure, 20, 100][rng.below(3)])
+    expect pupil.lit() == "done"
+    for i, chord in chords {
+      breaths = pupil.asked.filter(cue => cue.index == i)
+      expect breaths.size <= 4
+      fourth = breaths.get(3) else continue
+      for grip in grips_for(tuning.buttons(), chord.pitches()) {
+        expect air_for(chord, loudness) > room(fourth.move.before, grip.direction)
+      }
+    }
+  }
 }
 
 test "air that's wasted before a slur brings a breath every time" {

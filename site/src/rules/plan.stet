@@ -84,6 +84,11 @@ pub fn Plan.resumed_at(self, position: Position, has_begun: Bool = false) -> Pla
   }
 
   claim has_begun or keeps_slurs(result)
+  claim if has_begun and result.moves.first() is some(first) and first.breath() is not none {
+    every grip in allowed_grips(@box, first.chord.pitches(), first.chord.pin, @row) {
+      air_for(first.chord, @loudness) > room(position, grip.direction)
+    }
+  }
 
   stages = with_ends(List.filled_by(@moves.size, i => @second_thoughts(i, has_begun)), @loudness)
   prove every stage in stages { is_sound(stage, @box, @row, @loudness) }
