@@ -37,7 +37,7 @@ The bellows are a simple model, in which air used is pressure × reeds × time. 
 - **Round brackets make a slur,** as in `(C D E)`, with or without spaces around them. It may hold notes, chords and rests, and cross bar lines and the ends of lines. A slur that's never closed, a `)` that closes nothing, a slur inside another and a slur with no note are misprints, and the message gives the line.
 - **The coach takes no breath from a slur's first note to its last,** even if that means more breaths elsewhere, or other buttons. It may breathe in a rest that comes before the first note or after the last, and between two slurs that touch. The bellows may turn round inside a slur, and a slur of one note changes nothing.
 - **A slur that can't be played in one breath is still fingered,** with as few breaths inside it as will do, and the page says so. The bellows' travel, the pins and the row all outrank a slur.
-- **In Practice,** a breath before a slur stays lit until the slur has room, and lights up if you've used the air that the slur needs. If you run short inside a slur, the coach tries other buttons, and lights a breath there only if none would do. If you keep overshooting the mark before a slur, it turns you round twice, and then lets you begin from wherever the first note has room.
+- **In Practice,** a breath before a slur stays lit until the slur has room, and lights up if you've used the air that the slur needs. If you run short inside a slur, the coach tries other buttons, and lights a breath there only if none would do. If you keep overshooting a mark, before a slur or inside one, it turns you round twice, and then lets you begin from wherever the note has room, on the push or the pull. So at most three breaths light before a note, and a fourth only if the third leaves it no room either way.
 - **The chart** draws a slur from its first note to its last. A change of key keeps slurs on the same notes, and they make no difference to which bars match. ABC's slurs are left out when it's converted.
 - **"Remove the last note"** keeps a slur's closing bracket, and removes both brackets with the slur's only note.
 
@@ -85,6 +85,7 @@ The rules in these tables are proved. The proofs don't rule out a crash or a han
 | Slurs | Where |
 |-|-|
 | No fingering of the tune, with the same box, loudness, pins and row, has fewer breaths inside slurs than the coach's. So if the chart and Listen can avoid them all, they do. Which notes a slur covers is only tested. | `Plan.of`, `keeps_slurs` |
+| Once the coach has given up on a mark, it lights a breath there only if the note has no room on any buttons that the pin and the row allow. When it gives up is only tested. | `Plan.resumed_at` |
 | Each new plan in Practice has the fewest too, from where the bellows are, unless the coach has given up on a mark that you keep overshooting. A plan takes each note to last exactly its length, so you can still be told to breathe inside a slur. | `Plan.resumed_at` |
 
 | Listen and Practice | Where |
@@ -106,7 +107,7 @@ Apart from ABC's blank line, Undo and writing pins, the proofs don't cover readi
 - That the page passes the right box, loudness, tempo, row and position to those rules, and shows their answers. That includes the keys, the mouse and touch.
 - That a reason says why each chord is at fault, that another key is found where one would do, and that the key or loudness on offer is the nearest one.
 - That the search ends without a panic, and picks sensible places to breathe. It doesn't always find the best fingering.
-- When Practice plans again, and when it gives up on a mark. So it isn't proved that someone who follows the lights reaches the end, or breathes before a slur. [REVIEWS.md](REVIEWS.md) has cases where she doesn't.
+- When Practice plans again, and when it gives up on a mark. So it isn't proved that someone who follows the lights reaches the end, or breathes before a slur. The tests follow the lights of generated tunes to the end, up to half a second late.
 - That no message or control for pins or slurs moves the piano, in windows from 360 pixels wide, and that Undo covers no control.
 - The synthesizer's pitch and loudness. A note fades out within a tenth of a second of the bellows stopping, so that it doesn't click.
 - That the speaker gets those notes and silences. The scripts in test/ play the built page in Chromium, record its output, and check its notes, silences, loudness and repeated notes. They also start it by touch and on a stalled network, and check that an unheard note asks for a tap.

@@ -8,7 +8,8 @@ import ./route { spare_in_slur, still_breathes }
 import ./tune { Chord }
 import ./tuning { Direction }
 
-// A slur may have room only from a place that's too small to hit, so the coach doesn't insist.
+// A slur may have room only from a place that's too small to hit, so the coach doesn't insist. Once
+// it has lit this many breaths before a chord, it lights another only if the chord has no room.
 const most_tries = 3
 
 pub type Lesson {
@@ -18,8 +19,8 @@ pub type Lesson {
   credit: Int = 0,
   // The last chord, for as long as it goes on sounding. A repeated note has to be played afresh.
   lingering: List<Pitch> = [],
-  // The way that a breath has gone since the last chord, and again each time that it has turned.
-  tries: List<Direction> = [],
+  // The way of each breath that has lit, or turned round, since the last chord.
+  tries: List<Direction>,
 }
   claim @credit >= 0
   // The chart still shows the moves that are over, so they obey the pins and the row too.
@@ -33,7 +34,14 @@ pub fn Lesson.new(plan: Plan, first: Size) -> Lesson {
   claim result.played.size == first and result.credit == 0
   claim if plan.moves.get(first) is some(move) { result.can_be_followed_from(move.before) }
 
-  Lesson { played: plan.moves[..first], ahead: plan.after(first) }
+  ahead = plan.after(first)
+  Lesson { played: plan.moves[..first], ahead, tries: first_tries(ahead) }
+}
+
+fn first_breath(plan: Plan) -> Direction? { try plan.moves.first()?.breath() }
+
+fn first_tries(plan: Plan) -> List<Direction> {
+  if first_breath(plan) is some(way) { [way] } else { [] }
 }
 
 pub fn Lesson.moves(self) -> List<Move> { @played + @ahead.moves }
@@ -139,22 +147,35 @@ pub fn Lesson.hear(edit self, motion: Motion, milliseconds: Size) {
     @move_on(motion.to)
     @lingering = if is_right { heard } else { [] }
   } else if @is_out_of_date(move, air, motion) {
-    @plan_again(motion.to)
+    @plan_again(motion)
   }
 }
 
-fn Lesson.plan_again(edit self, position: Position) {
-  claim @can_be_followed_from(position)
+fn Lesson.plan_again(edit self, motion: Motion) {
+  claim @can_be_followed_from(motion.to)
 
-  if @ahead.moves[0].breath() is some(way) and @tries.last() != way { @tries.push(way) }
-  @ahead = @ahead.resumed_at(position, has_begun: @tries.size >= most_tries)
+  if @tries.size <= most_tries {
+    plan = @ahead.resumed_at(motion.to)
+    if first_breath(plan) is some(way) and way != first_breath(@ahead) {
+      // Someone who's using up the air of her last breath hasn't missed its mark.
+      is_used_up = @tries.last() == way and motion.direction() == way.opposite()
+      if not is_used_up { @tries.push(way) }
+    }
+
+    if @tries.size <= most_tries {
+      @ahead = plan
+      return
+    }
+  }
+
+  @ahead = @ahead.resumed_at(motion.to, must_begin: true)
 }
 
 fn Lesson.move_on(edit self, position: Position) {
   @played.push(@ahead.moves[0])
   @ahead = @ahead.after(1).resumed_at(position)
   @credit = 0
-  @tries = []
+  @tries = first_tries(@ahead)
 }
 
 // While the bellows are moving, or a chord is partly played, the plan is left alone unless what's

@@ -74,8 +74,9 @@ fn first_thoughts(box: [Button], row: RowChoice, chord: Chord) -> Stage {
 }
 
 // The same tune, for bellows that have turned out to be at `position`. It keeps its fingering if
-// that still has enough air. With `has_begun`, a slur at its start counts as already under way.
-pub fn Plan.resumed_at(self, position: Position, has_begun: Bool = false) -> Plan {
+// that still has enough air. With `must_begin`, no breath comes first if the first chord has room
+// on any grip, whatever that costs its slur.
+pub fn Plan.resumed_at(self, position: Position, must_begin: Bool = false) -> Plan {
   claim result.box == @box and result.row == @row and result.loudness == @loudness
   claim result.moves.map(move => move.chord) == @moves.map(move => move.chord)
   claim if result.moves.first() is some(first) {
@@ -83,33 +84,47 @@ pub fn Plan.resumed_at(self, position: Position, has_begun: Bool = false) -> Pla
       and air_for(first.chord, @loudness) <= room(first.start, first.grip.direction)
   }
 
-  claim has_begun or keeps_slurs(result)
-  claim if has_begun and result.moves.first() is some(first) and first.breath() is not none {
-    every grip in allowed_grips(@box, first.chord.pitches(), first.chord.pin, @row) {
-      air_for(first.chord, @loudness) > room(position, grip.direction)
-    }
+  claim must_begin or keeps_slurs(result)
+  claim if must_begin and result.moves.first() is some(first) and first.breath() is not none {
+    @has_no_room(first.chord, position)
   }
 
-  stages = with_ends(List.filled_by(@moves.size, i => @second_thoughts(i, has_begun)), @loudness)
+  begins_at = if must_begin { some(position) } else { none }
+  stages = with_ends(List.filled_by(@moves.size, i => @second_thoughts(i, begins_at)), @loudness)
   prove every stage in stages { is_sound(stage, @box, @row, @loudness) }
   choices = route.retrace(@moves, stages, @loudness, position)
     else route.cheapest(stages, @loudness, [position])
   plan = laid_out(@box, @row, @loudness, stages, choices, position)
-  prove has_begun or every stage in stages { is_complete(stage, @box, @row) }
+  prove must_begin or every stage in stages { is_complete(stage, @box, @row) }
   proof searching_keeps_slurs(plan, stages)
   plan
 }
 
+// Whether the chord would run out of air from here, on every grip that the pin and the row allow.
+spec fn Plan.has_no_room(self, chord: Chord, position: Position) -> Bool {
+  every grip in allowed_grips(@box, chord.pitches(), chord.pin, @row) {
+    air_for(chord, @loudness) > room(position, grip.direction)
+  }
+}
+
 // A move's own grip comes first, and is settled for a move that the fingers are reaching for.
-fn Plan.second_thoughts(self, index: Int, has_begun: Bool) -> Stage {
+fn Plan.second_thoughts(self, index: Int, begins_at: Position?) -> Stage {
   claim result.chord == @moves[index].chord and is_sound(result, @box, @row, @loudness)
-  claim has_begun or is_complete(result, @box, @row)
+  claim begins_at is not none or is_complete(result, @box, @row)
+  claim if index == 0 and begins_at is some(position) and result.may_breathe {
+    @has_no_room(result.chord, position)
+  }
 
   move = @moves[index]
   var stage = first_thoughts(@box, @row, move.chord)
   stage.grips = [move.grip] + stage.grips.filter(grip => grip != move.grip)
   stage.is_settled = index < settled_moves
-  if has_begun and index == 0 and @moves.get(1)?.chord.slur == :continues { stage.is_joined = true }
+  if index == 0 and begins_at is some(position) {
+    air = air_for(move.chord, @loudness)
+    stage.is_joined = true
+    stage.may_breathe = stage.grips.all(grip => air > room(position, grip.direction))
+  }
+
   stage
 }
 

@@ -12,6 +12,8 @@ pub data Stage {
   grips: List<Grip>,
   // Whether a breath before the chord would be inside a slur.
   is_joined: Bool,
+  // Whether a breath may come before the chord at all.
+  may_breathe: Bool = true,
   // Whether the first grip is to be kept, unless a slur needs another.
   is_settled: Bool = false,
   // Where the chord should leave the bellows. From anywhere else, its slur takes one breath more.
@@ -48,6 +50,7 @@ pub spec fn look_ahead(stages: [Stage], loudness: Loudness) -> Bool {
 
 // A move may take a breath in a slur, or leave one owing, only in place of one that was owed.
 pub spec fn Stage.wastes_no_breath(self, air: Int, before: Int, start: Int, end: Int) -> Bool {
+  if start != before and not @may_breathe { return false }
   (takes, leaves_owing) = (@is_joined and start != before, not @ends.holds(end))
   was_owed = @is_joined and not @lasts_from(air, before)
   if was_owed { not (takes and leaves_owing) } else { not (takes or leaves_owing) }
@@ -118,6 +121,7 @@ pub fn Stage.slur_marks(self, air: Int) -> List<Position> {
 pub fn Stage.allows(self, air: Int, before: Position, start: Position, end: Position) -> Bool {
   claim result == @wastes_no_breath(air, before, start, end)
 
+  if start != before and not @may_breathe { return false }
   if not @is_joined { return @ends.has(end) }
   if @grips.any(grip => @ends.has(before + grip.direction.sign * air)) {
     start == before and @ends.has(end)
