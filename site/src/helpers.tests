@@ -49,3 +49,18 @@ pub fn fingering(tab: BrowserTab) -> Text {
 }
 
 pub fn select_note(tab: BrowserTab, index: Int) { tab.click(css("#move-{index} > button")) }
+
+// The chart's directions and breaths, as in "Pull Air ← Pull".
+pub fn steps(tab: BrowserTab) -> Text { text_of(tab, ".step b").replace(" /", "") }
+
+// Holds the lit keys until `lateness` after the light changes, and returns what was lit.
+pub fn follow_the_light(tab: BrowserTab, lateness: Duration = 0ms) -> Text {
+  (lit, played) = (text_of(tab, ".lit kbd"), tab.count(css(".played")))
+  keys = lit.replace(" /", "").replace("←", "left").replace("→", "right").lower_ascii()
+  for key in keys.words() { tab.key_down(key) }
+  while text_of(tab, ".lit kbd") == lit and tab.count(css(".played")) == played { wait(50ms) }
+  wait(lateness)
+  for key in keys.words() { tab.key_up(key) }
+  wait(100ms)
+  lit
+}

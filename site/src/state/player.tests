@@ -1,6 +1,7 @@
 import test_tabs { BrowserTab, css, open_tab, wait }
 import ../helpers {
-  NoAudio, fingering, hold, open_on_two_rows, open_tune, percent_open, select_note, text_of,
+  NoAudio, fingering, follow_the_light, hold, open_on_two_rows, open_tune, percent_open,
+  select_note, steps, text_of,
 }
 import ./speaker { Audio }
 
@@ -198,19 +199,64 @@ test "in Practice the valve is lit just once, before the slur" {
   tab = open_on_two_rows("F:3 ( F - F:3 )")
   tab.set_frame_rate(20)
   tab.click("Practice")
-  for (lit, keys) in [
-    ("F / →", "f right"),
-    ("Space / ←", "space left"),
-    ("F / →", "f right"),
-    ("F / →", "f right"),
-  ] {
-    played = tab.count(css(".played"))
-    expect text_of(tab, ".lit kbd") == lit
-    for key in keys.words() { tab.key_down(key) }
-    while text_of(tab, ".lit kbd") == lit and tab.count(css(".played")) == played { wait(50ms) }
-    for key in keys.words() { tab.key_up(key) }
-    wait(100ms)
+  for lit in ["F / →", "Space / ←", "F / →", "F / →"] { expect follow_the_light(tab) == lit }
+  expect text_of(tab, "#advice") == "That's the whole tune. Well played!"
+}
+
+fn practice_slowly(notes: Str) -> BrowserTab {
+  tab = open_on_two_rows(notes)
+  tab.set_frame_rate(20)
+  tab.click("Practice")
+  tab
+}
+
+fn follow_to_the_end(tab: BrowserTab) {
+  while tab.count(css(".lit")) > 0 { _ = follow_the_light(tab) }
+  expect text_of(tab, "#advice") == "That's the whole tune. Well played!"
+}
+
+test "a breath that she has taken stays on the chart, and in the summary" {
+  set_time_limit(120s)
+  (notes, count, shown) = each(
+    ("F:2 F:2 | F F:2", 4, "Pull Pull Air ← Pull Pull"),
+    ("F:3 F - F:3", 3, "Pull Pull Air ← Pull"),
+  )
+
+  summary = "{count} notes · 0 reversals · 1 breath · medium"
+  tab = practice_slowly(notes)
+  for _ in 0..count { _ = follow_the_light(tab) }
+  expect text_of(tab, "#move-{count - 1} [aria-current=true]") == "Pull F F4"
+  expect (steps(tab), text_of(tab, "#summary")) == (shown, summary)
+  follow_to_the_end(tab)
+  expect (steps(tab), text_of(tab, "#summary")) == (shown, summary)
+}
+
+test "a slur that she has breathed in stays dashed" {
+  set_time_limit(120s)
+  tab = practice_slowly("(F:4 F:4)")
+  follow_to_the_end(tab)
+  expect steps(tab) == "Pull Air ← Pull" and tab.count(css(".slur.broken")) == 1
+  expect text_of(tab, "#summary") == "2 notes · 0 reversals · 1 breath · medium"
+}
+
+test "a breath that wasn't in the plan stays too, until Stop" {
+  set_time_limit(120s)
+  tab = practice_slowly("(F:2 F:2)")
+  _ = hold(tab, "g right", time: 2500ms)
+  follow_to_the_end(tab)
+  expect steps(tab) == "Air ← Pull Pull" and tab.count(css(".slur:not(.broken)")) == 1
+  expect text_of(tab, "#summary") == "2 notes · 0 reversals · 1 breath · medium"
+  tab.click("Stop")
+  expect text_of(tab, "#summary") == "2 notes · 0 reversals · 0 breaths · medium"
+}
+
+test "three breaths in a row get a late learner to her slur, and are shown as one" {
+  set_time_limit(120s)
+  tab = practice_slowly("F:5 (C:2 C:5)")
+  for lit in ["F / →", "Space / ←", "Space / →", "Space / ←", "R / →"] {
+    expect follow_the_light(tab, lateness: 300ms) == lit
   }
 
-  expect text_of(tab, "#advice") == "That's the whole tune. Well played!"
+  expect steps(tab).starts_with("Pull Air ← Pull")
+  follow_to_the_end(tab)
 }

@@ -1,6 +1,6 @@
 import test_tabs { BrowserTab, becomes_true, css, open_tab, wait }
 import ../helpers {
-  NoAudio, fingering, hold, open_on_two_rows, open_tune, percent_open, sounding, text_of,
+  NoAudio, fingering, hold, open_on_two_rows, open_tune, percent_open, sounding, steps, text_of,
 }
 import ../state/speaker { Audio }
 
@@ -195,8 +195,6 @@ fn slurs(tab: BrowserTab) -> List<(Int, Text?)> {
 
   found
 }
-
-fn steps(tab: BrowserTab) -> Text { text_of(tab, ".step b").replace(" /", "") }
 
 test "a slur moves the breath, and is on the chart, after a reload too" {
   tab = open_on_two_rows("F:2 F:2 | F F:2")
