@@ -8,8 +8,14 @@ import ./songs { Song }
 import ./tune { Slurring }
 import ./tuning { Button, Direction, RowChoice, Tuning }
 
-// `asked` has each breath that has lit or turned round, however briefly.
-data Pupil { lesson: Lesson, position: Position, asked: List<Cue> = [] }
+data Pupil {
+  lesson: Lesson,
+  position: Position,
+  // Each breath that has lit or turned round, however briefly.
+  asked: List<Cue> = [],
+  // The number of each note that she breathed before while the valve was lit.
+  breathed: Set<Int> = Set(),
+}
 
 fn Pupil.new(
   tuning: Tuning,
@@ -23,10 +29,28 @@ fn Pupil.new(
 
 fn Pupil.frame(edit self, hands: Hands, milliseconds: Size) {
   before = @light()
+  lit = @lesson.cue()
   motion = squeeze(@position, hands, milliseconds)
   @position = motion.to
   @lesson.hear(motion, milliseconds)
   if @lesson.cue() is some(cue) and cue.is_breath and @light() != before { @asked.push(cue) }
+
+  // If she has left a note to breathe, and it has counted, then the breath is before the next one.
+  if lit is some(cue) and cue.is_breath and hands.is_valve_open and motion.from != motion.to {
+    is_playing = motion.sound.pitches.sorted() == cue.move.chord.pitches().sorted()
+    @breathed.add(if is_playing { cue.index } else { @lesson.played.size })
+  }
+}
+
+// Up to the lit move, the chart has the breaths that she took when told to, and any that's lit.
+fn Pupil.check_breaths(self) {
+  cue = @lesson.cue()
+  for i, move in @lesson.moves() {
+    is_lit = cue?.index == i and cue?.is_breath == true
+    if i <= @lesson.played.size {
+      expect (move.breath() is not none) == (@breathed.has(i) or is_lit)
+    }
+  }
 }
 
 fn Pupil.light(self) -> (Int, List<Control>)? {
@@ -264,6 +288,7 @@ test "a late follower gets through any tune, and a note's fourth breath is only 
     var pupil = Pupil(tuning, chords, loudness: loudness)
     pupil.follow_late(rng.below(501), [loudness.pressure, 20, 100][rng.below(3)])
     expect pupil.lit() == "done"
+    pupil.check_breaths()
     for i, chord in chords {
       breaths = pupil.asked.filter(cue => cue.index == i)
       expect breaths.size <= 4
@@ -316,6 +341,20 @@ test "whatever she does, what's lit can be done from where the bellows are" (whi
         air_left = air_for(cue.move.chord, :medium) - pupil.lesson.credit
         expect air_left <= room(pupil.position, cue.direction())
       }
+    }
+  }
+}
+
+test "whatever she does, the chart keeps just the breaths that she took when told to" (seed: u64) {
+  var rng = random.new(seed)
+  var pupil = Pupil(:g_c, drawn_tune(edit rng, :medium))
+  for _ in 0..200 {
+    (fingers, direction) = (Fingers.all[rng.below(Fingers.all.size)], Direction.all[rng.below(2)])
+    whim = Whim { fingers, direction, touch: 50, frame: 100, frames: 1 + u8(rng.below(10)) }
+    hands = whim.hands(pupil.lesson.cue() else return)
+    for _ in 0..whim.frames {
+      pupil.frame(hands, whim.frame)
+      pupil.check_breaths()
     }
   }
 }
