@@ -28,7 +28,27 @@ pub data Hands { buttons: List<Button> = [], is_valve_open: Bool = false, arm: A
 pub data Sound { pitches: List<Pitch> = [], pressure: Pressure = 0 }
 
 // What the bellows did in a stretch of time.
-pub data Motion { from: Position, to: Position, sound: Sound = Sound {} }
+pub data Motion {
+  from: Position,
+  to: Position,
+  sound: Sound = Sound {},
+  is_through_valve: Bool = false,
+}
+
+// A stretch of travel that's made with the air valve.
+pub data Breath { from: Position, to: Position } where from != to
+
+pub fn Breath.between(from: Position, to: Position) -> Breath? {
+  if from == to { none } else { Breath { from, to } }
+}
+
+pub fn Breath.direction(self) -> Direction {
+  if @to < @from { :push } else { :pull }
+}
+
+pub fn Motion.breath(self) -> Breath? {
+  if @is_through_valve { Breath.between(@from, @to) } else { none }
+}
 
 pub fn Motion.still(position: Position) -> Motion { Motion { from: position, to: position } }
 
@@ -70,6 +90,8 @@ pub fn squeeze(from: Position, hands: Hands, milliseconds: Size) -> Motion {
 
   claim if result.to != from { result.sound.pressure == hands.arm.pressure }
 
+  claim (result.breath() is not none) == (hands.is_valve_open and result.to != from)
+
   // The bellows never go against the arm or past it, and with nothing open they're airtight.
   claim min(from, hands.arm.toward) <= result.to <= max(from, hands.arm.toward)
   claim if hands.buttons.is_empty() and not hands.is_valve_open { result.to == from }
@@ -84,7 +106,8 @@ pub fn squeeze(from: Position, hands: Hands, milliseconds: Size) -> Motion {
   to: Position = hands.arm.toward.clamp(from - air, from + air)
   direction = direction_between(from, to) else return Motion.still(from)
   pitches = hands.buttons.map(button => button.pitch(direction))
-  Motion { from, to, sound: Sound { pitches, pressure: hands.arm.pressure } }
+  sound = Sound { pitches, pressure: hands.arm.pressure }
+  Motion { from, to, sound, is_through_valve: hands.is_valve_open }
 }
 
 // One more button takes the bellows further in the same time, unless they've already arrived.

@@ -1,6 +1,6 @@
 // The coach as it follows a learner through a plan, at her own pace.
-import ./bellows { Motion, Position, Sound, direction_between, room, travel }
-import ./move { Cue, Move }
+import ./bellows { Breath, Motion, Position, Sound, direction_between, room, travel }
+import ./move { Cue, Move, ShownMove, as_planned }
 import ./note { Pitch }
 import ./obstacle { air_for }
 import ./plan { Plan, is_as_chosen }
@@ -13,8 +13,10 @@ import ./tuning { Direction }
 const most_tries = 3
 
 pub type Lesson {
-  played: List<Move>,
+  played: List<ShownMove>,
   ahead: Plan,
+  // The latest breath that she has taken when told to, since the last chord.
+  taken: Breath? = none,
   // The air that the lit chord has had so far.
   credit: Int = 0,
   // The last chord, for as long as it goes on sounding. A repeated note has to be played afresh.
@@ -24,7 +26,9 @@ pub type Lesson {
 }
   claim @credit >= 0
   // The chart still shows the moves that are over, so they obey the pins and the row too.
-  claim every move in @played { is_as_chosen(move.grip, move.chord, @ahead.box, @ahead.row) }
+  claim every shown in @played {
+    is_as_chosen(shown.move.grip, shown.move.chord, @ahead.box, @ahead.row)
+  }
   claim @lingering.is_empty() or @credit == 0
 
 // A lesson that begins at the move at `first`.
@@ -35,7 +39,7 @@ pub fn Lesson.new(plan: Plan, first: Size) -> Lesson {
   claim if plan.moves.get(first) is some(move) { result.can_be_followed_from(move.before) }
 
   ahead = plan.after(first)
-  Lesson { played: plan.moves[..first], ahead, tries: first_tries(ahead) }
+  Lesson { played: as_planned(plan.moves[..first]), ahead, tries: first_tries(ahead) }
 }
 
 fn first_breath(plan: Plan) -> Direction? { try plan.moves.first()?.breath() }
@@ -44,10 +48,29 @@ fn first_tries(plan: Plan) -> List<Direction> {
   if first_breath(plan) is some(way) { [way] } else { [] }
 }
 
-pub fn Lesson.moves(self) -> List<Move> { @played + @ahead.moves }
+spec fn Lesson.moves(self) -> [Move] { @played.map(shown => shown.move) + @ahead.moves }
 
 spec fn Lesson.tune(self) -> [Chord] {
-  @played.map(move => move.chord) + @ahead.moves.map(move => move.chord)
+  @played.map(shown => shown.move.chord) + @ahead.moves.map(move => move.chord)
+}
+
+// Whether she has breathed when told to, before a chord that she has reached.
+spec fn Lesson.has_breathed_before(self, index: Int) -> Bool {
+  if @played.get(index) is some(shown) { shown.breath is not none } else { @taken is not none }
+}
+
+pub fn Lesson.shown(self) -> List<ShownMove> {
+  claim result.map(shown => shown.move) == @moves()
+
+  // As far as she has got, the chart has just the breaths that she took, and any that's lit.
+  claim result[..@played.size] == @played
+  claim if @cue() is some(cue) {
+    (result[cue.index].breath is not none) == (cue.is_breath or @has_breathed_before(cue.index))
+  }
+
+  var ahead = as_planned(@ahead.moves)
+  if not ahead.is_empty() and ahead[0].breath is none { ahead[0].breath = @taken }
+  @played + ahead
 }
 
 // The cue is none once the tune is over.
@@ -131,16 +154,30 @@ pub fn Lesson.hear(edit self, motion: Motion, milliseconds: Size) {
     @lingering == if lingers { sounding } else { [] }
   }
 
+  // A breath that she takes while the valve is lit is kept for good, and no other is. If she has
+  // let go of a chord to take it, and that chord counts, then it comes before the next one.
+  spec breathes = old @cue()?.is_breath == true and motion.breath() is not none
+  claim @played[..index] == old @played
+  claim @has_breathed_before(index)
+    == (old @has_breathed_before(index) or (breathes and (counts or @played.size == index)))
+  claim if @played.size > index { @has_breathed_before(index + 1) == (breathes and not counts) }
+
   move = @ahead.moves.first() else return
   air = air_for(move.chord, @ahead.loudness)
+  is_valve_lit = move.breath() is not none
   heard = motion.sound.pitches.sorted()
   if heard != @lingering { @lingering = [] }
   is_right = heard == move.chord.pitches().sorted() and @lingering.is_empty()
+  prove is_right == counts
 
   // A chord is over when it has had either its time or its air.
   if is_right {
     @credit += heard.size * max(motion.sound.pressure, @ahead.loudness.pressure) * milliseconds
+    @taken = latest_breath(@taken, motion, is_valve_lit)
   }
+
+  prove @credit == earned
+  prove if is_right and milliseconds > 0 { @credit > old @credit }
 
   // People clip their notes, so one that's let go after a third of its length counts too.
   if @credit >= air or (not is_right and 3 * @credit >= air) {
@@ -149,10 +186,25 @@ pub fn Lesson.hear(edit self, motion: Motion, milliseconds: Size) {
   } else if @is_out_of_date(move, air, motion) {
     @plan_again(motion)
   }
+
+  if not is_right { @taken = latest_breath(@taken, motion, is_valve_lit) }
+}
+
+// A breath that she carries on with is kept to its end, even after its light has gone out.
+fn latest_breath(taken: Breath?, motion: Motion, is_valve_lit: Bool) -> Breath? {
+  breath = motion.breath() else return taken
+  if taken is some(last) and last.to == breath.from and last.direction() == breath.direction() {
+    return Breath { from: last.from, to: breath.to }
+  }
+
+  if is_valve_lit { breath } else { taken }
 }
 
 fn Lesson.plan_again(edit self, motion: Motion) {
   claim @can_be_followed_from(motion.to)
+  claim self == Lesson { ..old self, ahead: @ahead, tries: @tries }
+  claim @tune() == old @tune() and @ahead.loudness == old @ahead.loudness
+  claim @ahead.box == old @ahead.box and @ahead.row == old @ahead.row
 
   if @tries.size <= most_tries {
     plan = @ahead.resumed_at(motion.to)
@@ -172,7 +224,7 @@ fn Lesson.plan_again(edit self, motion: Motion) {
 }
 
 fn Lesson.move_on(edit self, position: Position) {
-  @played.push(@ahead.moves[0])
+  @played.push(ShownMove { move: @ahead.moves[0], breath: @taken.take() })
   @ahead = @ahead.after(1).resumed_at(position)
   @credit = 0
   @tries = first_tries(@ahead)

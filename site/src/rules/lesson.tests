@@ -45,10 +45,10 @@ fn Pupil.frame(edit self, hands: Hands, milliseconds: Size) {
 // Up to the lit move, the chart has the breaths that she took when told to, and any that's lit.
 fn Pupil.check_breaths(self) {
   cue = @lesson.cue()
-  for i, move in @lesson.moves() {
+  for i, shown in @lesson.shown() {
     is_lit = cue?.index == i and cue?.is_breath == true
     if i <= @lesson.played.size {
-      expect (move.breath() is not none) == (@breathed.has(i) or is_lit)
+      expect (shown.breath is not none) == (@breathed.has(i) or is_lit)
     }
   }
 }
@@ -359,6 +359,39 @@ test "whatever she does, the chart keeps just the breaths that she took when tol
   }
 }
 
+fn Pupil.shown_breaths(self) -> List<(Int, Int)?> {
+  @lesson.shown().map(shown => shown.breath.map(breath => (breath.from, breath.to)))
+}
+
+test "a breath is shown as far as she took it, and the last of several stands for them all" {
+  var pupil = Pupil(:one_row, slow_tune("F:4 F:4"))
+  pupil.play("F", :pull, 4000)
+  pupil.play(" ", :push, 400)
+  pupil.play(" ", :pull, 400)
+  expect pupil.position == 200_000
+  pupil.play(" ", :push, 300)
+  pupil.play("", :push, 100)
+  pupil.play(" ", :push, 300)
+  pupil.play("F", :pull, 4000)
+  expect pupil.shown_breaths() == [none, some((200_000, 20_000))]
+}
+
+test "a breath that she takes unasked isn't shown, and nor is one that she plays through" {
+  var pupil = Pupil(:one_row, slow_tune("F:4 F:4"))
+  pupil.play(" ", :pull, 100)
+  pupil.play("F", :pull, 4000)
+  pupil.play("", :pull, 20)
+  expect pupil.lit() == "air"
+  pupil.play("F", :pull, 1400)
+  pupil.play("", :pull, 20)
+  expect pupil.lit() == "done" and pupil.shown_breaths() == [none, none]
+}
+
+test "practicing from the middle leaves the breaths before it as they were planned" {
+  plan = Pupil(:one_row, slow_tune("F:4 F:4 F:4")).lesson.ahead
+  expect Lesson(plan, 2).shown().map(shown => shown.breath is not none) == [false, true, true]
+}
+
 // The ways that each row leaves for a note on the G/C box, worked out by hand.
 table Wish  | typed: Str    | any_row: Str | outer: Str | inner: Str {
   free      | "C:2"         | "←D →R"      | "→R"       | "←D"
@@ -383,14 +416,14 @@ test "whatever she does, every move obeys her pins and her row" (
   for whim in whims {
     pupil.frame(whim.hands(pupil.lesson.cue() else return), 10 * whim.frame)
     pupil.frame(Hands {}, 20)
-    for i, move in pupil.lesson.moves() {
+    for i, shown in pupil.lesson.shown() {
       ways = match row {
         :any_row => wanted[i].any_row
         :outer => wanted[i].outer
         :inner => wanted[i].inner
       }
 
-      way = "{move.grip.direction.arrow}{move.grip.caps().replace(" ", "")}"
+      way = "{shown.move.grip.direction.arrow}{shown.move.grip.caps().replace(" ", "")}"
       expect ways.words().list().has(way)
     }
   }

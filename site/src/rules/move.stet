@@ -1,5 +1,7 @@
 // One move of a fingering, which is a chord, its buttons, and the stretch of travel that it uses.
-import ./bellows { Arm, Hands, Loudness, Position, direction_between, end_of_travel, room, squeeze }
+import ./bellows {
+  Arm, Breath, Hands, Loudness, Position, direction_between, end_of_travel, room, squeeze,
+}
 import ./controls { Control }
 import ./grip { Grip }
 import ./obstacle { air_for }
@@ -44,8 +46,6 @@ pub spec fn is_faithful(move: Move, box: [Button], loudness: Loudness) -> Bool {
     and (motion.to - move.start).abs() == whole_distance
 }
 
-pub fn breaths(moves: [Move]) -> Int { moves.count(move => move.breath() is not none) }
-
 pub fn Move.breaks_slur(self) -> Bool { @chord.slur == :continues and @breath() is not none }
 
 pub fn breaths_in_slurs(moves: [Move]) -> Int { moves.count(move => move.breaks_slur()) }
@@ -59,6 +59,16 @@ pub fn reversals(moves: [Move]) -> Int {
 
   count
 }
+
+// A move as the chart has it. Its breath is the one that's planned, or in a practice, the one that
+// was taken.
+pub data ShownMove { move: Move, breath: Breath? }
+
+pub fn as_planned(moves: [Move]) -> List<ShownMove> {
+  moves.map(move => ShownMove { move, breath: Breath.between(move.before, move.start) })
+}
+
+pub fn breaths(moves: [ShownMove]) -> Int { moves.count(shown => shown.breath is not none) }
 
 // The part of a fingering that's lit, which is either a move's breath or its chord.
 pub data Cue { index: Int, move: Move, is_breath: Bool }

@@ -2,7 +2,7 @@
 import ../rules/bellows { Motion, squeeze, travel }
 import ../rules/controls { Control }
 import ../rules/lesson { Lesson }
-import ../rules/move { Cue, Move }
+import ../rules/move { Cue, Move, ShownMove, as_planned }
 import ../rules/recital { Recital }
 import ../rules/tuning { Button }
 import ./book
@@ -24,11 +24,13 @@ pub live cue: Cue? = match @mode {
 }
 
 // The plan, with any changes that the coach has made to it during a practice.
-pub live moves: List<Move> = if @mode is :practicing(lesson) {
-  lesson.moves()
+pub live shown: List<ShownMove> = if @mode is :practicing(lesson) {
+  lesson.shown()
 } else {
-  book.fingering?.moves else []
+  as_planned(book.fingering?.moves else [])
 }
+
+pub fn moves() -> List<Move> { @shown.map(it => it.move) }
 
 pub live percent_played = if @mode is :practicing(lesson) { lesson.percent_played() } else { 0 }
 

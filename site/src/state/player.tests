@@ -217,7 +217,7 @@ fn follow_to_the_end(tab: BrowserTab) {
 
 test "a breath that she has taken stays on the chart, and in the summary" {
   set_time_limit(120s)
-  (notes, count, shown) = each(
+  (notes, count, chart) = each(
     ("F:2 F:2 | F F:2", 4, "Pull Pull Air ← Pull Pull"),
     ("F:3 F - F:3", 3, "Pull Pull Air ← Pull"),
   )
@@ -226,9 +226,9 @@ test "a breath that she has taken stays on the chart, and in the summary" {
   tab = practice_slowly(notes)
   for _ in 0..count { _ = follow_the_light(tab) }
   expect text_of(tab, "#move-{count - 1} [aria-current=true]") == "Pull F F4"
-  expect (steps(tab), text_of(tab, "#summary")) == (shown, summary)
+  expect (steps(tab), text_of(tab, "#summary")) == (chart, summary)
   follow_to_the_end(tab)
-  expect (steps(tab), text_of(tab, "#summary")) == (shown, summary)
+  expect (steps(tab), text_of(tab, "#summary")) == (chart, summary)
 }
 
 test "a slur that she has breathed in stays dashed" {

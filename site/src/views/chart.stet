@@ -2,15 +2,17 @@
 // direction, the keys and the notes.
 import icons { Icon }
 import widgets/menus
-import ../rules/bellows { Position, percent_open }
-import ../rules/move { Cue, Move, breaths_in_slurs }
+import ../rules/bellows { Breath, Position, percent_open }
+import ../rules/move { Cue, Move, ShownMove, breaths }
 import ./ways { Ways }
 
 const moves_in_sight = 40
 
 // Widths are in pixels.
-fn silence_width(move: Move) -> Int {
-  if move.breath() is not none { 64 } else if move.chord.pause > 0 { 18 } else { 0 }
+const breath_width = 64
+
+fn silence_width(shown: ShownMove) -> Int {
+  if shown.breath is not none { breath_width } else if shown.move.chord.pause > 0 { 18 } else { 0 }
 }
 
 // A longer chord is wider, and every chord has room for its keys.
@@ -18,7 +20,11 @@ fn notes_width(move: Move) -> Int {
   max(min(34 + move.chord.milliseconds / 30, 160), 12 + 28 * move.grip.buttons.size)
 }
 
-pub view Chart(moves: [Move], cue: Cue?, percent_played: Int, on.practice: Size) {
+fn width_of(moves: [ShownMove]) -> Int {
+  moves.sum(shown => silence_width(shown) + notes_width(shown.move))
+}
+
+pub view Chart(moves: [ShownMove], cue: Cue?, percent_played: Int, on.practice: Size) {
   live reached = cue?.index
 
   // Every move ahead shifts a little with each note of a practice, so the far ones aren't drawn.
@@ -31,18 +37,19 @@ pub view Chart(moves: [Move], cue: Cue?, percent_played: Int, on.practice: Size)
 
     index = @reached else return
     out_of_sight = moves[..(index - 2).clamp(0, moves.size)]
-    Window.scroll("moves", out_of_sight.sum(move => silence_width(move) + notes_width(move)), 0)
+    Window.scroll("moves", width_of(out_of_sight), 0)
   }
 
   <div class="chart">
     <div class="axis" aria-hidden="true"><span>"open"</span><span>"shut"</span></div>
     <ol id="moves" aria-label="The fingering">
-      for i, move in moves[..@drawn_count] key i {
+      for i, shown in moves[..@drawn_count] key i {
+        move = shown.move
         <li id="move-{i}" class.bar={move.chord.starts_bar} class.played={i < (@reached else 0)}>
-          if move.breath() is not none {
-            <Breath move={move} is_lit={@reached == i and cue?.is_breath == true}/>
+          if shown.breath is some(breath) {
+            <Air breath={breath} is_lit={@reached == i and cue?.is_breath == true}/>
           } else if move.chord.pause > 0 {
-            <span class="step rest" style.width="{silence_width(move)}px">
+            <span class="step rest" style.width="{silence_width(shown)}px">
               <Slope from={move.start} to={move.start}/>
             </span>
           }
@@ -61,15 +68,15 @@ pub view Chart(moves: [Move], cue: Cue?, percent_played: Int, on.practice: Size)
   </div>
 }
 
-fn slur_from(moves: [Move]) -> [Move] {
-  later = moves[1..].find_where(move => move.chord.slur != :continues) else moves.size - 1
+fn slur_from(moves: [ShownMove]) -> [ShownMove] {
+  later = moves[1..].find_where(shown => shown.move.chord.slur != :continues) else moves.size - 1
   moves[..later + 1]
 }
 
 // It's drawn from its first move, and leaves out the silence before that.
-view Slur(moves: [Move]) {
-  live is_broken = breaths_in_slurs(moves) > 0
-  live width = moves.sum(move => silence_width(move) + notes_width(move)) - silence_width(moves[0])
+view Slur(moves: [ShownMove]) {
+  live is_broken = breaths(moves[1..]) > 0
+  live width = width_of(moves) - silence_width(moves[0])
   live remark = if @is_broken { ", with a breath in it" } else { "" }
 
   <span
@@ -82,14 +89,12 @@ view Slur(moves: [Move]) {
   ></span>
 }
 
-view Breath(move: Move, is_lit: Bool) {
-  direction = move.breath() else return
-
-  <span class="step valve" style.width="{silence_width(move)}px" aria-current={is_lit}>
-    <Slope from={move.before} to={move.start}/>
-    <b>"Air {direction.arrow}"</b>
+view Air(breath: Breath, is_lit: Bool) {
+  <span class="step valve" style.width="{breath_width}px" aria-current={is_lit}>
+    <Slope from={breath.from} to={breath.to}/>
+    <b>"Air {breath.direction().arrow}"</b>
     <span class="caps"><kbd>"Space"</kbd></span>
-    <small>"to {percent_open(move.start)}%"</small>
+    <small>"to {percent_open(breath.to)}%"</small>
   </span>
 }
 

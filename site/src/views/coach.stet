@@ -1,6 +1,6 @@
 // The coach's plan for the tune.
 import icons { Icon }
-import ../rules/move { Move, breaths, reversals }
+import ../rules/move { ShownMove, breaths, reversals }
 import ../rules/tuning { RowChoice }
 import ../state/book
 import ../state/player
@@ -17,15 +17,15 @@ pub view Coach() {
 
 view Fingering() {
   <div id="plan">
-    if not player.moves.is_empty() {
+    if not player.shown.is_empty() {
       <header>
         <h2>{book.song.title}</h2>
-        <p id="summary">{summary(player.moves)}</p>
+        <p id="summary">{summary(player.shown)}</p>
         <Transport/>
       </header>
       <Chart
         key={book.song}
-        moves={player.moves}
+        moves={player.shown}
         cue={player.cue}
         on.practice={practice(value)}
         percent_played={player.percent_played}
@@ -47,7 +47,7 @@ view Choices() {
       }
     </div>
     <div class="pins">
-      <button disabled={player.moves.is_empty()} on.click={book.keep_fingering(player.moves)}>
+      <button disabled={player.shown.is_empty()} on.click={book.keep_fingering(player.moves())}>
         <Icon name={icons.pin}/>"Keep this fingering"
       </button>
       <button class="ghost" disabled={not book.has_pins} on.click={book.remove_all_pins()}>
@@ -82,10 +82,10 @@ fn get_ready() {
   Window.scroll_into_view("instrument")
 }
 
-fn summary(moves: [Move]) -> Text {
+fn summary(moves: [ShownMove]) -> Text {
   [
     moves.size.with_noun("note", "notes"),
-    reversals(moves).with_noun("reversal", "reversals"),
+    reversals(moves.map(shown => shown.move)).with_noun("reversal", "reversals"),
     breaths(moves).with_noun("breath", "breaths"),
     settings.loudness.name,
   ].join(" · ")

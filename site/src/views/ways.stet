@@ -28,7 +28,7 @@ pub view Ways(index: Size, chord: Chord, on.practice) {
       class="ghost"
       on.click={
         menus.close_popover()
-        book.finger_matching_bars(player.moves, index)
+        book.finger_matching_bars(player.moves(), index)
       }
     >
       <Icon name={icons.repeat}/>"Finger matching bars like this"
