@@ -245,3 +245,47 @@ test "a slur that can't be played in one breath is pointed out, until it can" {
   tab.click("Soft")
   expect tab.count(css(".slur.broken, .broken-slurs")) == 0
 }
+
+fn is_in_sight(tab: BrowserTab, selector: Str) -> Bool {
+  (chart, part) = (tab.bounding_box(css("#moves")), tab.bounding_box(css(selector)))
+  chart.x <= part.x and part.x + part.width <= chart.x + chart.width
+}
+
+const lit_move = "#moves li:has([aria-current=true])"
+
+fn use_phone(tab: BrowserTab, width: Int, height: Int) {
+  tab.resize(width, height)
+  tab.set_reduced_motion(true)
+  tab.set_frame_rate(10)
+}
+
+test "on a phone, each long note is wholly in sight while it waits for her" {
+  set_time_limit(120s)
+  tab = open_on_two_rows("C:4 D:4 E:4 F:4 G:4")
+  use_phone(tab, 390, 844)
+  tab.click("Practice")
+  wait(100ms)
+  for i, keys in ["d left", "d right", "f left", "f right", "g left"] {
+    expect is_in_sight(tab, "#move-{i}") and tab.count(css(".played")) == i
+    _ = hold(tab, keys, time: 4s)
+    wait(100ms)
+  }
+
+  expect text_of(tab, "#advice") == "That's the whole tune. Well played!"
+}
+
+test "on a small phone, each chord of Silent Night is wholly in sight while it sounds" {
+  set_time_limit(120s)
+  tab = open_tab("/")
+  use_phone(tab, 360, 740)
+  tab.click("Silent Night")
+  tab.click("Listen")
+  var seen = Set<Int>()
+  while not tab.is_disabled("Stop") {
+    seen.add(tab.count(css(".played")))
+    expect is_in_sight(tab, lit_move)
+    wait(200ms)
+  }
+
+  expect seen.size == 23
+}
