@@ -1,6 +1,7 @@
 import test_tabs { BrowserTab, becomes_true, css, open_tab, wait }
 import ../helpers {
-  NoAudio, fingering, hold, open_on_two_rows, open_tune, percent_open, sounding, steps, text_of,
+  NoAudio, fingering, hold, open_on_two_rows, open_tune, percent_open, select_note, sounding, steps,
+  text_of,
 }
 import ../state/speaker { Audio }
 
@@ -288,4 +289,46 @@ test "on a small phone, each chord of Silent Night is wholly in sight while it s
   }
 
   expect seen.size == 23
+}
+
+table Breadth | text: Str {
+  narrow      | "C:1/4"
+  after_rest  | "-:1/4 G:1/4"
+  long        | "F:4"
+  five_notes  | "C+E+G+C5+E5:3/4"
+}
+
+fn check_sight(tab: BrowserTab) {
+  fits = tab.bounding_box(css(lit_move)).width < tab.bounding_box(css("#moves")).width
+  expect is_in_sight(tab, if fits { lit_move } else { "[aria-current=true] .caps" })
+}
+
+test "at any width, the lit move is in sight whatever came before it, or else its keys are" {
+  set_time_limit(120s)
+
+  // Only the narrowest has no room for a long note and its breath.
+  width = each(260, 360, 700)
+  pairs = Breadth.all.flat_map(first => Breadth.all.map(next => "{first.text} {next.text}"))
+  tab = open_on_two_rows("")
+  use_phone(tab, width, 800)
+  tab.paste("Notes", pairs.join(" "))
+  tab.click("Listen")
+  while not tab.is_disabled("Stop") {
+    check_sight(tab)
+    wait(if sounding(tab) == "F4" { 1s } else { 200ms })
+  }
+}
+
+test "the lit move stays in sight when the window narrows, or a breath is put before it" {
+  set_time_limit(120s)
+  tab = open_on_two_rows("F:4 F:4 F:4 G:4")
+  use_phone(tab, 844, 390)
+  select_note(tab, 3)
+  tab.click("Practice from here")
+  tab.resize(360, 740)
+  wait(200ms)
+  expect is_in_sight(tab, lit_move) and tab.count(css("#move-3 .valve")) == 0
+  _ = hold(tab, "space left")
+  wait(200ms)
+  expect is_in_sight(tab, lit_move) and tab.count(css("#move-3 .valve")) == 1
 }
