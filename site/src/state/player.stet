@@ -23,11 +23,14 @@ pub live cue: Cue? = match @mode {
   :practicing(lesson) => lesson.cue()
 }
 
+// This is apart from `shown`, so that Listen doesn't work it out again at every frame.
+live planned = as_planned(book.fingering?.moves else [])
+
 // The plan, with any changes that the coach has made to it during a practice.
 pub live shown: List<ShownMove> = if @mode is :practicing(lesson) {
   lesson.shown()
 } else {
-  as_planned(book.fingering?.moves else [])
+  @planned
 }
 
 pub fn moves() -> List<Move> { @shown.map(it => it.move) }
