@@ -18,6 +18,7 @@ It's written in Stet, whose pages are experimental. It has been tried only in Ch
 - **Undo** is offered under the notes after Restore, Convert, a change of key, keeping a fingering, matching bars, or removing all pins or those that don't fit. It takes back the latest of those, and stays until the notes are edited or another tune is opened, in any tab, or the page is reloaded.
 - **Listen** has the coach play its plan, as soon as the sound has loaded. A breath that has no rest to hide in holds up the tune for at most half a second.
 - **Practice** lights each move and waits for you. The right note counts on any button, once it has had its time or its air, or if you let go after a third of that. A repeated note has to be played afresh, so while the last one is still sounding, the advice names the keys to let go of. If you stray, the coach plans again from where the bellows are.
+- **The chart scrolls** in Listen and Practice to show the whole of the lit move, or its lit keys if the move is wider than the chart. Where there's room it shows the next move too, and then the two before. It glides, but jumps if the lit move is out of sight.
 - **The played part of the chart** keeps each breath that you took while the valve was lit, and the summary counts it. Several in a row count as one, drawn as the last of them, and a slur with one inside it is dashed. A breath that you take unasked isn't shown, and nor is a lit one that you skip. Each note is drawn as the coach last planned it, at full length even if you cut it short. So after any of those the line jumps, and may seem to use more travel than there is. Notes before "Practice from here" keep their planned breaths, and Stop brings back the first plan.
 
 The bellows are a simple model, in which air used is pressure × reeds × time. They hold six seconds of one note at medium loudness.
@@ -98,6 +99,7 @@ The rules in these tables are proved. The proofs don't rule out a crash or a han
 | The light moves on by one chord, just when that chord has had its time or its air, or is let go after a third. Silence and wrong notes count for nothing, and nor does holding on to the chord before. | `Lesson.hear` |
 | The coach knows when a repeated note has to be played afresh, which is just when holding it would get you no further. That the advice then says to let go is only tested. | `Lesson.hear`, `Lesson.is_held_over` |
 | From where the bellows really are, a lit chord has room for what's left of it at the stated loudness, and a lit breath points toward its mark. | `Lesson.new`, `Lesson.hear` |
+| The chart's scroll shows the whole of the lit move if that fits, and otherwise has what's lit in sight or centered. Measuring the moves and the chart is only tested. | `Sight.scroll` |
 | A chord lights just its own buttons and direction, and a breath lights the valve and no button. | `Cue.controls` |
 
 Apart from ABC's blank line, Undo and writing pins, the proofs don't cover reading your text, keys and mouse, or getting the answers to the screen and the speaker. These are only tested:

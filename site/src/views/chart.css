@@ -17,7 +17,6 @@ ol {
   padding: 0.4rem 2px;
   overflow-x: auto;
   list-style: none;
-  scroll-behavior: smooth;
   scrollbar-width: thin;
 }
 
@@ -84,6 +83,6 @@ kbd {
 
 .slur.broken::before { border-style: dashed; border-color: #ff8d7a; }
 
-@media (prefers-reduced-motion: reduce) {
-  ol { scroll-behavior: auto; }
+@media (prefers-reduced-motion: no-preference) {
+  .gliding { scroll-behavior: smooth; }
 }

@@ -1,9 +1,11 @@
 // A fingering from left to right. A line shows how far open the bellows are, and below it are the
 // direction, the keys and the notes.
 import icons { Icon }
+import page
 import widgets/menus
 import ../rules/bellows { Breath, Position, percent_open }
 import ../rules/move { Cue, Move, ShownMove, breaths }
+import ../rules/sight { Sight, Stretch, ring }
 import ./ways { Ways }
 
 const moves_in_sight = 40
@@ -24,8 +26,29 @@ fn width_of(moves: [ShownMove]) -> Int {
   moves.sum(shown => silence_width(shown) + notes_width(shown.move))
 }
 
+// The chart is padded, to leave room for the ring around its first move.
+fn stretch_of(moves: [ShownMove], first: Int, count: Int) -> Stretch {
+  (from, to) = (max(first, 0), min(first + count, moves.size))
+  Stretch { start: ring + width_of(moves[..from]), end: ring + width_of(moves[..to]) }
+}
+
+fn sight_of(moves: [ShownMove], cue: Cue) -> Sight? {
+  shown = try moves.get(cue.index)
+  move = stretch_of(moves, cue.index, 1)
+  notes_start = move.start + silence_width(shown)
+  lit = if cue.is_breath {
+    Stretch { ..move, end: notes_start }
+  } else {
+    Stretch { ..move, start: notes_start }
+  }
+
+  Sight { lit, move, around: stretch_of(moves, cue.index - 2, 4) }
+}
+
 pub view Chart(moves: [ShownMove], cue: Cue?, percent_played: Int, on.practice: Size) {
+  var is_gliding = false
   live reached = cue?.index
+  live lit_sight = if cue is some(lit) { sight_of(moves, lit) } else { none }
 
   // Every move ahead shifts a little with each note of a practice, so the far ones aren't drawn.
   live drawn_count = @reached.map(index => min(index + moves_in_sight, moves.size)) else moves.size
@@ -33,16 +56,26 @@ pub view Chart(moves: [ShownMove], cue: Cue?, percent_played: Int, on.practice: 
   // This scrolls only the chart. scroll_into_view would also move the page, under someone's
   // fingers.
   task keep_up {
-    restart on @reached
+    restart on @lit_sight
 
-    index = @reached else return
-    out_of_sight = moves[..(index - 2).clamp(0, moves.size)]
-    Window.scroll("moves", width_of(out_of_sight), 0)
+    (some(wanted), some(index)) = (@lit_sight, @reached) else return
+    loop {
+      await next_draw()
+      chart = page.rect("#moves") else return
+      lit = page.rect("#move-{index}") else return
+
+      // A glide can take longer than a short note, so the chart jumps to one that's out of sight.
+      @is_gliding = chart.x <= lit.x and lit.x + lit.width <= chart.x + chart.width
+      await next_draw()
+      width = chart.width.floor().to_int() else return
+      Window.scroll("moves", wanted.scroll(width), 0)
+      await Window.wait_for(["resize"])
+    }
   }
 
   <div class="chart">
     <div class="axis" aria-hidden="true"><span>"open"</span><span>"shut"</span></div>
-    <ol id="moves" aria-label="The fingering">
+    <ol id="moves" class.gliding={@is_gliding} aria-label="The fingering">
       for i, shown in moves[..@drawn_count] key i {
         move = shown.move
         <li id="move-{i}" class.bar={move.chord.starts_bar} class.played={i < (@reached else 0)}>

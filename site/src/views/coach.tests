@@ -256,7 +256,6 @@ const lit_move = "#moves li:has([aria-current=true])"
 
 fn use_phone(tab: BrowserTab, width: Int, height: Int) {
   tab.resize(width, height)
-  tab.set_reduced_motion(true)
   tab.set_frame_rate(10)
 }
 
@@ -291,12 +290,11 @@ test "on a small phone, each chord of Silent Night is wholly in sight while it s
   expect seen.size == 23
 }
 
-table Breadth | text: Str {
-  narrow      | "C:1/4"
-  after_rest  | "-:1/4 G:1/4"
-  long        | "F:4"
-  five_notes  | "C+E+G+C5+E5:3/4"
-}
+// Each of four kinds of move comes straight after each of them.
+const breadths = """
+  C:1/4 C:1/4 -:1/4 G:1/4 C:1/4 F:4 C:1/4 C+E+G+C5+E5:3/4 -:1/4 G:1/4 -:1/4 G:1/4 F:4 -:1/4 G:1/4
+  C+E+G+C5+E5:3/4 F:4 F:4 C+E+G+C5+E5:3/4 C+E+G+C5+E5:3/4 C:1/4
+  """
 
 fn check_sight(tab: BrowserTab) {
   fits = tab.bounding_box(css(lit_move)).width < tab.bounding_box(css("#moves")).width
@@ -308,10 +306,9 @@ test "at any width, the lit move is in sight whatever came before it, or else it
 
   // Only the narrowest has no room for a long note and its breath.
   width = each(260, 360, 700)
-  pairs = Breadth.all.flat_map(first => Breadth.all.map(next => "{first.text} {next.text}"))
   tab = open_on_two_rows("")
   use_phone(tab, width, 800)
-  tab.paste("Notes", pairs.join(" "))
+  tab.paste("Notes", breadths)
   tab.click("Listen")
   while not tab.is_disabled("Stop") {
     check_sight(tab)
@@ -328,7 +325,7 @@ test "the lit move stays in sight when the window narrows, or a breath is put be
   tab.resize(360, 740)
   wait(200ms)
   expect is_in_sight(tab, lit_move) and tab.count(css("#move-3 .valve")) == 0
-  _ = hold(tab, "space left")
+  _ = hold(tab, "space left", time: 300ms)
   wait(200ms)
   expect is_in_sight(tab, lit_move) and tab.count(css("#move-3 .valve")) == 1
 }
