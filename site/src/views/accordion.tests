@@ -106,3 +106,33 @@ test "nothing stays down once every finger is lifted, whatever changed under the
   wait(50ms)
   expect tab.count(css(".pad[aria-pressed=true]")) == 0
 }
+
+const picture = "#accordion"
+
+// Her first finger holds the D button, and her second has begun to drag.
+fn pull_by_touch() -> BrowserTab {
+  tab = open_tab("/")
+  tab.set_frame_rate(20)
+  tab.finger_down("Key D: push C4, pull D4", 20.0, 20.0)
+  tab.finger_down(css(picture), 500.0, 120.0, finger: 2)
+  tab
+}
+
+fn pull_further(tab: BrowserTab, step: Int) {
+  before = percent_open(tab)
+  tab.finger_move(css(picture), 530.0 + 10.0 * F64(step), 120.0, finger: 2)
+  wait(100ms)
+  expect sounding(tab) == "D4" and percent_open(tab) > before
+}
+
+test "a finger that brushes the picture leaves the drag alone" {
+  set_time_limit(120s)
+  tab = pull_by_touch()
+  pull_further(tab, 0)
+  tab.finger_down(css(picture), 400.0, 80.0, finger: 3)
+  pull_further(tab, 1)
+  tab.finger_move(css(picture), 200.0, 80.0, finger: 3)
+  pull_further(tab, 2)
+  tab.finger_up(finger: 3)
+  pull_further(tab, 3)
+}
