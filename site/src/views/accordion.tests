@@ -1,3 +1,4 @@
+import random
 import test_tabs { BrowserTab, css, open_tab, wait }
 import ../helpers { hold, percent_open, sounding, text_of }
 
@@ -135,4 +136,38 @@ test "a finger that brushes the picture leaves the drag alone" {
   pull_further(tab, 2)
   tab.finger_up(finger: 3)
   pull_further(tab, 3)
+}
+
+// Which way the strap is stretched, as -1, 0 or 1.
+fn strap_way(tab: BrowserTab) -> Int {
+  path = tab.attribute(css(".strap"), "d") else panic("the strap is a path")
+  x = path.words().list()[4].to_float() else panic("its curve begins with a number")
+  if x < 112.0 { -1 } else if x > 112.0 { 1 } else { 0 }
+}
+
+test "however fingers come and go, the bellows follow just the one that began the drag" {
+  set_time_limit(120s)
+  tab = open_tab("/")
+  tab.set_frame_rate(20)
+  var rng = random.new(1), down = Set<Int>(), way = 0
+  var dragging: Int? = none
+  for _ in 0..60 {
+    finger = 1 + rng.below(3)
+    x = 250.0 + 100.0 * F64(finger)
+    if not down.has(finger) {
+      tab.finger_down(css(picture), x, 120.0, finger: finger)
+      down.add(finger)
+      if dragging is none { dragging = finger }
+    } else if rng.below(3) == 0 {
+      tab.finger_up(finger: finger)
+      _ = down.swap_remove(finger)
+      if dragging == finger { (dragging, way) = (none, 0) }
+    } else {
+      side = 2 * rng.below(2) - 1
+      tab.finger_move(css(picture), x + 40.0 * F64(side), 120.0, finger: finger)
+      if dragging == finger { way = side }
+    }
+
+    expect (tab.count(css("#accordion.held")) == 1, strap_way(tab)) == (dragging is not none, way)
+  }
 }
