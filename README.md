@@ -11,7 +11,7 @@ It's written in Stet, whose pages are experimental. It has been tried only in Ch
 ## Playing
 
 - **Buttons** are the keyboard's rows from Q and from A, with the basses from Z. A finger holds a button, and a mouse click latches it. Changing the box lets go of everything.
-- **Bellows:** drag the picture left to push and right to pull. Dragging harder is louder. ← and → press steadily, at the chosen loudness. Space is the air valve.
+- **Bellows:** drag the picture left to push and right to pull. Dragging harder is louder. The finger that began a drag keeps it until it lifts, and other fingers on the picture do nothing. ← and → press steadily, at the chosen loudness. Space is the air valve.
 - **Sound** starts at the first click, key or tap, by the browser's rule. If a note is played before that, or after a phone has stopped the sound, the advice asks for a tap until it starts.
 - **A tune** can be chosen, picked out on the piano, or typed, as in `C D:1/2 F#5:2 | - C+E+G:3`. A `b` or `B` after a letter is a flat, and lengths are rounded to 48ths of a beat. It can have 600 notes, and is kept in the browser. If the box can't play it, the page says why, and offers another box, loudness or key, up to two octaves away, where one such change would do. Such a message takes its room from the notes, and scrolls if it's long, so the piano stays put.
 - **ABC** can be pasted and converted, for one tune with one voice. A blank line after the first note ends the tune, and the ABC is refused if anything but comments and fields such as `W:` comes after that. Repeat signs and their endings are written out, and the tune is refused if a first ending has no repeat sign or a second has one. An accidental applies in every octave, to the end of its bar. Ornaments, guitar chords and the tempo are left out. So are D.C., D.S., a coda, an order of parts and an octave shift, which the page names beside "Convert it". [Limits](#limits) says how it spots them.

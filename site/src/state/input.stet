@@ -16,8 +16,9 @@ pub fn hands(position: Position) -> Hands {
   Hands { ..on_keys, arm: bellows.drag(position, hand) }
 }
 
+// The pointer that began a drag keeps it until it's lifted.
 pub fn grab(event: PointerEvent, place: Int, position: Position) {
-  if event.button != 0 { return }
+  if event.button != 0 or (@drag is some(drag) and drag.pointer != event.id) { return }
   @drag = Drag { pointer: event.id, offset: position - place, hand: position }
 }
 

@@ -108,20 +108,18 @@ test "nothing stays down once every finger is lifted, whatever changed under the
   expect tab.count(css(".pad[aria-pressed=true]")) == 0
 }
 
-const picture = "#accordion"
-
 // Her first finger holds the D button, and her second has begun to drag.
 fn pull_by_touch() -> BrowserTab {
   tab = open_tab("/")
   tab.set_frame_rate(20)
   tab.finger_down("Key D: push C4, pull D4", 20.0, 20.0)
-  tab.finger_down(css(picture), 500.0, 120.0, finger: 2)
+  tab.finger_down(css("#accordion"), 500.0, 120.0, finger: 2)
   tab
 }
 
 fn pull_further(tab: BrowserTab, step: Int) {
   before = percent_open(tab)
-  tab.finger_move(css(picture), 530.0 + 10.0 * F64(step), 120.0, finger: 2)
+  tab.finger_move(css("#accordion"), 530.0 + 10.0 * F64(step), 120.0, finger: 2)
   wait(100ms)
   expect sounding(tab) == "D4" and percent_open(tab) > before
 }
@@ -130,9 +128,9 @@ test "a finger that brushes the picture leaves the drag alone" {
   set_time_limit(120s)
   tab = pull_by_touch()
   pull_further(tab, 0)
-  tab.finger_down(css(picture), 400.0, 80.0, finger: 3)
+  tab.finger_down(css("#accordion"), 400.0, 80.0, finger: 3)
   pull_further(tab, 1)
-  tab.finger_move(css(picture), 200.0, 80.0, finger: 3)
+  tab.finger_move(css("#accordion"), 200.0, 80.0, finger: 3)
   pull_further(tab, 2)
   tab.finger_up(finger: 3)
   pull_further(tab, 3)
@@ -155,7 +153,7 @@ test "however fingers come and go, the bellows follow just the one that began th
     finger = 1 + rng.below(3)
     x = 250.0 + 100.0 * F64(finger)
     if not down.has(finger) {
-      tab.finger_down(css(picture), x, 120.0, finger: finger)
+      tab.finger_down(css("#accordion"), x, 120.0, finger: finger)
       down.add(finger)
       if dragging is none { dragging = finger }
     } else if rng.below(3) == 0 {
@@ -164,10 +162,25 @@ test "however fingers come and go, the bellows follow just the one that began th
       if dragging == finger { (dragging, way) = (none, 0) }
     } else {
       side = 2 * rng.below(2) - 1
-      tab.finger_move(css(picture), x + 40.0 * F64(side), 120.0, finger: finger)
+      tab.finger_move(css("#accordion"), x + 40.0 * F64(side), 120.0, finger: finger)
       if dragging == finger { way = side }
     }
 
     expect (tab.count(css("#accordion.held")) == 1, strap_way(tab)) == (dragging is not none, way)
   }
+}
+
+test "a finger gives up the drag when it lifts, even if what it touched has gone" {
+  set_time_limit(120s)
+  tab = open_tab("/")
+  tab.key_down("d")
+  tab.key_down("left")
+  wait(100ms)
+  (whole, rail) = (tab.bounding_box(css("#accordion")), tab.bounding_box(css(".air-left")))
+  tab.finger_down(css("#accordion"), rail.x - whole.x + 20.0, rail.y + rail.height / 2.0 - whole.y)
+  wait(100ms)
+  expect tab.count(css(".air-left")) == 0 and tab.count(css("#accordion.held")) == 1
+  tab.finger_move(css("h1"), 5.0, 5.0)
+  tab.finger_up()
+  expect tab.count(css("#accordion.held")) == 0
 }
