@@ -68,6 +68,16 @@ test "a line that begins with a note and a repeat sign is music" {
   expect converted("C\nD::E:|") == "C4\nD4 | C4\nD4 | E4 | E4"
 }
 
+test "a thick bar line, a treble clef, double dots and a duplet are read" {
+  expect notation.print(read("X:1\nL:1/4\nK:D clef=treble\n[|F>>c|(2AB|F<<c|]").marks)
+    == "F#4:7/4 C#5:1/4 | A4:3/2 B4:3/2 | F#4:1/4 C#5:7/4"
+}
+
+test "the key can change within a line, but only to a key" {
+  expect converted("Fc|[K:C]Fc|", in_key: "D") == "F#4 C#5 | F4 C5"
+  expect converted("Fc|[K:H]Fc|", in_key: "D") fails Unreadable { near: "K:H" }
+}
+
 fn sounds(music: Str, in_key: Str = "C") -> List<Mark> {
   read("L:1/4\nK:{in_key}\n{music}").marks.filter(mark => mark is :notes(_, _, _) | :rest(_))
 }
