@@ -145,6 +145,45 @@ test "a tune is the notes up to its first blank line, and is refused if music co
   expect not is_refused and played == sounds(lines[..end].map(line => line.notes else "").join(""))
 }
 
+// Each spelling, and a plainer one that means the same.
+table Spelling  | text: Str                | plain: Str {
+  notes         | "Fc"                     | "Fc"
+  sharpened     | "^G"                     | "^G"
+  tied          | "F-"                     | "F-"
+  bar_line      | "G|"                     | "G|"
+  repeat_sign   | "G:|"                    | "G:|"
+  thick_bar     | "G[|"                    | "G||"
+  thick_repeat  | "G[|:"                   | "G||:"
+  inline_major  | "[K:D]"                  | "\nK:D\n"
+  inline_minor  | "[K: G minor ]"          | "\nK:Gm\n"
+  clef          | "\nK:Bb clef=treble\n"   | "\nK:Bb\n"
+  inline_clef   | "[K:E dor  clef=treble]" | "\nK:Edor\n"
+  dotted        | "F>c"                    | "F3/2c/"
+  double_dotted | "F>>[ce]"                | "F7/4[ce]/4"
+  snapped       | "z2<<c2"                 | "z/c7/2"
+  duplet        | "(2F[ce]"                | "F3/2[ce]3/2"
+  with_colons   | "(2::z/G/"               | "z3/4G3/4"
+  dotted_duplet | "((2F>>c)"               | "F21/8c3/8"
+  triplet       | "(3FGc"                  | "F2/3G2/3c2/3"
+}
+
+test "every spelling means the same as its plainer one, wherever it comes" (parts: List<Spelling>) {
+  // Each part begins with a note, so that no line is blank.
+  expect sounds(parts.map(part => "A{part.text}").join(""))
+    == sounds(parts.map(part => "A{part.plain}").join(""))
+}
+
+test "a clef, a field or a rhythm that would have to be guessed at is refused" {
+  for key in ["D clef=bass", "D clef=treble-8", "D clef=treble octave=1", "clef=treble"] {
+    expect converted("C", in_key: key) fails Unreadable { .. }
+    expect converted("C[K:{key}]C") fails Unreadable { .. }
+  }
+
+  for music in ["[K:D C", "[V:2]C", "A>>>B", "A><B", "(2:3:4ABCD", "(3A(2BCD", "(2A(3BCD"] {
+    expect converted(music) fails Unreadable { .. }
+  }
+}
+
 table Prefix | text: Str | semitones: Int? {
   bare       | ""        | none
   sharpened  | "^"       | 1
