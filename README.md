@@ -14,7 +14,7 @@ It's written in Stet, whose pages are experimental. It has been tried only in Ch
 - **Bellows:** drag the picture left to push and right to pull. Dragging harder is louder. The finger that began a drag keeps it until it lifts, and other fingers on the picture do nothing. ← and → press steadily, at the chosen loudness. Space is the air valve.
 - **Sound** starts at the first click, key or tap, by the browser's rule. If a note is played before that, or after a phone has stopped the sound, the advice asks for a tap until it starts.
 - **A tune** can be chosen, picked out on the piano, or typed, as in `C D:1/2 F#5:2 | - C+E+G:3`. A `b` or `B` after a letter is a flat, and lengths are rounded to 48ths of a beat. It can have 600 notes, and is kept in the browser. If the box can't play it, the page says why, and offers another box, loudness or key, up to two octaves away, where one such change would do. Such a message takes its room from the notes, and scrolls if it's long, so the piano stays put.
-- **ABC** can be pasted and converted, for one tune with one voice. A blank line after the first note ends the tune, and the ABC is refused if anything but comments and fields such as `W:` comes after that. Repeat signs and their endings are written out, and the tune is refused if a first ending has no repeat sign or a second has one. An accidental applies in every octave, to the end of its bar. Ornaments, guitar chords and the tempo are left out. So are D.C., D.S., a coda, an order of parts and an octave shift, which the page names beside "Convert it". [Limits](#limits) says how it spots them.
+- **ABC** can be pasted and converted, for one tune with one voice. A blank line after the first note ends the tune, and the ABC is refused if anything but comments and fields such as `W:` comes after that. Repeat signs and their endings are written out, and the tune is refused if a first ending has no repeat sign or a second has one. An accidental applies in every octave, to the end of its bar. It reads `[|` as `||`, `[K:D]` as a `K:D` line, `>`, `>>`, `<` and `<<`, and `(2` and `(3`, though not one of those two inside the other. Only `clef=treble` may follow a key. Ornaments, guitar chords and the tempo are left out. So are D.C., D.S., a coda, an order of parts and an octave shift, which the page names beside "Convert it". [Limits](#limits) says how it spots them.
 - **Undo** is offered under the notes after Restore, Convert, a change of key, keeping a fingering, matching bars, or removing all pins or those that don't fit. It takes back the latest of those, and stays until the notes are edited or another tune is opened, in any tab, or the page is reloaded.
 - **Listen** has the coach play its plan, as soon as the sound has loaded. A breath that has no rest to hide in holds up the tune for at most half a second.
 - **Practice** lights each move and waits for you. The right note counts on any button, once it has had its time or its air, or if you let go after a third of that. A repeated note has to be played afresh, so while the last one is still sounding, the advice names the keys to let go of. If you stray, the coach plans again from where the bellows are.

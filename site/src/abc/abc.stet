@@ -22,6 +22,9 @@ pub data PastTheEnd { near: Text }
 // A note, a chord, or a rest if it has no notes. `units` is its length as it's written.
 data Written { heads: List<Head>, units: F64 }
 
+// A group of notes that are played in the time of another number of them.
+data Tuplet { notes_left: Int = 0, stretch: F64 = 1.0 }
+
 data Reader {
   key: Key = Key {},
   // In ticks. The meter sets the unit of length only if the tune doesn't.
@@ -29,7 +32,7 @@ data Reader {
   meter_unit: F64 = whole_note / 8.0,
   // An accidental lasts until the end of its bar.
   accidentals: Map<Letter, Accidental> = Map(),
-  triplet_notes_left: Int = 0,
+  tuplet: Tuplet = Tuplet {},
   next_stretch: F64 = 1.0,
   symbols: List<Symbol> = [],
   omissions: Set<Omission> = Set(),
@@ -105,8 +108,10 @@ fn Reader.read_music(edit self, line: Str) {
   if line.is_empty() { return }
   var scanner = scan.new(line)
   while not scanner.is_at_end() {
-    if scanner.eat("(3::") or scanner.eat("(3") {
-      @triplet_notes_left = 3
+    if scanner.rest.bytes is ['(', '2' | '3', ..] {
+      @read_tuplet(edit scanner)
+    } else if read_between(edit scanner, "[K:", "]") is some(name) {
+      @read_field("K:{name}")
     } else if scanner.eat("-") {
       @symbols.push(:tie)
     } else if read_bar(edit scanner) is some(signs) {
@@ -122,6 +127,21 @@ fn Reader.read_music(edit self, line: Str) {
   @symbols.push(:line_break)
 }
 
+fn Reader.read_tuplet(edit self, edit scanner: Scanner) {
+  refusal = Unreadable { near: scanner.rest.first_bytes(12) }
+  _ = scanner.eat("(")
+  tuplet = if scanner.next() == '2' {
+    Tuplet { notes_left: 2, stretch: 3.0 / 2.0 }
+  } else {
+    Tuplet { notes_left: 3, stretch: 2.0 / 3.0 }
+  }
+
+  // These colons aren't a repeat.
+  _ = scanner.eat("::")
+  if @tuplet.notes_left > 0 and @tuplet.stretch != tuplet.stretch { fail refusal }
+  @tuplet = tuplet
+}
+
 // Each sign comes before any that it begins with.
 const bar_signs: List<(Text, List<Symbol>)> = [
   (":||:", [:repeat_end, :repeat_start]),
@@ -131,10 +151,12 @@ const bar_signs: List<(Text, List<Symbol>)> = [
   (":|]", [:repeat_end]),
   (":|", [:repeat_end]),
   ("||:", [:repeat_start]),
+  ("[|:", [:repeat_start]),
   ("|:", [:repeat_start]),
   ("|1", [:first_ending]),
   ("[1", [:first_ending]),
   ("||", [:double_bar]),
+  ("[|", [:double_bar]),
   ("|]", [:double_bar]),
   ("|2", [:second_ending]),
   ("[2", [:second_ending]),
@@ -185,13 +207,19 @@ fn Reader.read_sound(edit self, edit scanner: Scanner) {
   )
 }
 
-// What triplets and dotted pairs, such as "A>B", do to the length of the note that was just read.
+// What tuplets and dotted pairs, such as "A>B", do to the length of the note that was just read.
 fn Reader.read_stretch(edit self, edit scanner: Scanner) -> F64 {
-  dotted = if scanner.eat(">") { 1.5 } else if scanner.eat("<") { 0.5 } else { 1.0 }
+  dotted = read_dots(edit scanner)
   stretch = dotted * replace(edit @next_stretch, 2.0 - dotted)
-  if @triplet_notes_left == 0 { return stretch }
-  @triplet_notes_left -= 1
-  stretch * 2.0 / 3.0
+  if @tuplet.notes_left == 0 { return stretch }
+  @tuplet.notes_left -= 1
+  stretch * @tuplet.stretch
+}
+
+fn read_dots(edit scanner: Scanner) -> F64 {
+  if scanner.eat(">>") { return 1.75 }
+  if scanner.eat("<<") { return 0.25 }
+  if scanner.eat(">") { 1.5 } else if scanner.eat("<") { 0.5 } else { 1.0 }
 }
 
 fn Reader.read_chord(edit self, edit scanner: Scanner) -> Written? {

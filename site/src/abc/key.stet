@@ -6,9 +6,10 @@ type Sharps = Int where -7 <= it <= 7
 
 pub data Key { sharps: Sharps = 0 }
 
-// Reads a key such as "G", "Bb", "F#m" or "A dorian".
+// Reads a key such as "G", "Bb", "F#m" or "A dorian". A treble clef after it changes no note.
 pub fn Key.parse(text: Str) -> Key? {
-  name = text.lower_ascii().replace(" ", "")
+  words = text.lower_ascii().words().list().join(" ")
+  name = (words.strip_suffix(" clef=treble") else words).replace(" ", "")
   size = if name.bytes.get(1) is some('#' | 'b') { 2 } else { 1 }
   tonic = try Note.parse(name.first_bytes(size))
   shift = try mode_shift(name[size..])
