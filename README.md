@@ -50,7 +50,18 @@ The bellows are a simple model, in which air used is pressure × reeds × time. 
 - **Practice may leave a slur no slack,** even a short one that comes near the end of the travel. Hold one of its notes too long, even by a frame if it's an exact fit, and the valve lights inside it, since a lit note always has room.
 - **One slur over hundreds of very short notes is slow to plan,** if it ends in a note that takes the whole travel. That can take a second, and half a second for each new plan in Practice.
 - **A chord may have five notes on one side,** which takes more fingers than a player has there.
-- **ABC's signs are spotted by their spelling.** A sign in quotes, or between `!` marks with no space in it, counts if it has one of these as whole words, in either case: D.C, DC, da capo, dacapo; D.S, DS, segno; coda, alcoda, dacoda; 8va, 8vb, 15ma, 15mb, octave. An order of parts is a `P:` of more than one character, before the first `K:`. A `V:` shifts the octave if it has an `octave=` other than 0, or a word that ends in `+8` or `-8`. Anything else gets no warning, such as "back to the top", `transpose=-12` or a `%%` line, and a remark that merely has one of those words does get one.
+- **Keys are named for a QWERTY keyboard.** On another layout, press the key that's in the same place. On a German one, "Hold Y" means Z.
+- **During Listen and Practice the chart stops 40 notes ahead,** so a later note can't be selected until Stop.
+- **No button lights up in a high-contrast theme** (forced colors). The advice and the chart still name the keys.
+- **Undo is lost when you open another tune,** and with it the text that it would have brought back.
+- **ABC's signs are spotted by their spelling.** A sign in quotes, or between `!` marks with no space in it, counts if it has one of these as whole words, in either case: D.C, DC, da capo, dacapo; D.S, DS, segno; coda, alcoda, dacoda; 8va, 8vb, 15ma, 15mb, octave. An order of parts is a `P:` of more than one character, before the first `K:`. A `V:` shifts the octave if it has an `octave=` other than 0, or a word that ends in `+8` or `-8`. Anything else gets no warning, such as "back to the top", `transpose=-12` or a `%%` line, and a remark that merely has one of those words does get one. A sign that isn't spotted may be read as notes, so a bare `D.C.` or `!D. C.!` adds a D and a C.
+
+These are bugs that [the reviews](REVIEWS.md) found, and that are still there:
+
+- **Brushing a slur's first note can move a breath into the slur.** If you then waste air in Practice, no breath lights before the slur, so long as that note has room.
+- **"Remove the last note" can leave a misprint** if a slur's bracket has no space before it. `C(- D)` becomes `C-`.
+- **The piano adds wrong notes to ABC that hasn't been converted.** E5 becomes `E4:5`, so convert it first.
+- **Two rare ABC headers give a wrong tune, with no warning.** An `M:` just after `K:` can halve the unit of length, and a line of text before `K:`, such as the second line of an `H:`, is read as music if it spells notes.
 
 ## The rules, and how they're kept
 
@@ -108,7 +119,7 @@ Apart from ABC's blank line, Undo and writing pins, the proofs don't cover readi
 - That a tune with no pins or slurs is fingered as it was before the page had them. The tests compare three songs, and for slurs, 150 generated tunes too.
 - Which bars match, which pins each control writes or removes, and that a single note's ways are all listed.
 - What a note is called, and which notes each box has. The tests spell out all four boxes, and play every key of each.
-- That the page passes the right box, loudness, tempo, row and position to those rules, and shows their answers. That includes the keys, the mouse and touch.
+- That the page passes the right box, loudness, tempo, row and position to those rules, and shows their answers. That includes the keys, the mouse and touch, and which finger has the drag.
 - That a reason says why each chord is at fault, that another key is found where one would do, and that the key or loudness on offer is the nearest one.
 - That the search ends without a panic, and picks sensible places to breathe. It doesn't always find the best fingering.
 - When Practice plans again, and when it gives up on a mark. So it isn't proved that someone who follows the lights reaches the end, or breathes before a slur. The tests follow the lights of generated tunes to the end, up to half a second late.

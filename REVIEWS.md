@@ -1,5 +1,7 @@
 # Reviews
 
+Bugs 1, 4, 5 and 6 have since been mended, and the owner has decided that the page stays as it is for each question. README.md gives those, and bugs 2, 3, 7 and 8, as [limits](README.md#limits).
+
 ## 2027-01-08, after slurs
 
 Unless it says otherwise, each case is My own tune, G/C, medium, tempo 60 and Any row, and was seen in the built page in Chromium. "Following the lights 0.3 s late" means holding just the lit keys, and letting go of them 0.3 s after the light changes.

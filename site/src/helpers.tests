@@ -53,7 +53,8 @@ pub fn select_note(tab: BrowserTab, index: Int) { tab.click(css("#move-{index} >
 // The chart's directions and breaths, as in "Pull Air ← Pull".
 pub fn steps(tab: BrowserTab) -> Text { text_of(tab, ".step b").replace(" /", "") }
 
-// Holds the lit keys until `lateness` after the light changes, and returns what was lit.
+// Holds the lit keys until `lateness` after the light changes, and returns what was lit. It needs
+// a wide window, since a phone's levers don't name their keys.
 pub fn follow_the_light(tab: BrowserTab, lateness: Duration = 0ms) -> Text {
   (lit, played) = (text_of(tab, ".lit kbd"), tab.count(css(".played")))
   keys = lit.replace(" /", "").replace("←", "left").replace("→", "right").lower_ascii()

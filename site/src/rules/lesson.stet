@@ -35,7 +35,7 @@ pub type Lesson {
 pub fn Lesson.new(plan: Plan, first: Size) -> Lesson {
   claim result.moves() == plan.moves and result.ahead.loudness == plan.loudness
   claim result.ahead.box == plan.box and result.ahead.row == plan.row
-  claim result.played.size == first and result.credit == 0
+  claim result.played.size == first and result.credit == 0 and result.taken is none
   claim if plan.moves.get(first) is some(move) { result.can_be_followed_from(move.before) }
 
   ahead = plan.after(first)
