@@ -169,29 +169,37 @@ pub fn Lesson.hear(edit self, motion: Motion, milliseconds: Size) {
   if heard != @lingering { @lingering = [] }
   is_right = heard == move.chord.pitches().sorted() and @lingering.is_empty()
   prove is_right == counts
+  prove if old @asks_for(motion.sound) { old @is_held_over() != is_right }
+
+  // People clip their notes, so one that's let go after a third of its length counts too.
+  if not is_right and 3 * @credit >= air {
+    @move_on(motion.to)
+    @taken = latest_breath(none, motion, is_valve_lit)
+    return
+  }
+
+  @taken = latest_breath(@taken, motion, is_valve_lit)
 
   // A chord is over when it has had either its time or its air.
   if is_right {
     @credit += heard.size * max(motion.sound.pressure, @ahead.loudness.pressure) * milliseconds
-    @taken = latest_breath(@taken, motion, is_valve_lit)
   }
 
   prove @credit == earned
   prove if is_right and milliseconds > 0 { @credit > old @credit }
-
-  // People clip their notes, so one that's let go after a third of its length counts too.
-  if @credit >= air or (not is_right and 3 * @credit >= air) {
+  if @credit >= air {
     @move_on(motion.to)
-    @lingering = if is_right { heard } else { [] }
-  } else if @is_out_of_date(move, air, motion) {
-    @plan_again(motion)
+    @lingering = heard
+  } else {
+    @keep_up(motion)
   }
-
-  if not is_right { @taken = latest_breath(@taken, motion, is_valve_lit) }
 }
 
 // A breath that she carries on with is kept to its end, even after its light has gone out.
 fn latest_breath(taken: Breath?, motion: Motion, is_valve_lit: Bool) -> Breath? {
+  claim (result is not none)
+    == (taken is not none or (is_valve_lit and motion.breath() is not none))
+
   breath = motion.breath() else return taken
   if taken is some(last) and last.to == breath.from and last.direction() == breath.direction() {
     return Breath { from: last.from, to: breath.to }
@@ -200,15 +208,19 @@ fn latest_breath(taken: Breath?, motion: Motion, is_valve_lit: Bool) -> Breath? 
   if is_valve_lit { breath } else { taken }
 }
 
-fn Lesson.plan_again(edit self, motion: Motion) {
+// Plans again if what's lit has become wrong.
+fn Lesson.keep_up(edit self, motion: Motion) {
+  proved require not @ahead.moves.is_empty()
   claim @can_be_followed_from(motion.to)
   claim self == Lesson { ..old self, ahead: @ahead, tries: @tries }
   claim @tune() == old @tune() and @ahead.loudness == old @ahead.loudness
   claim @ahead.box == old @ahead.box and @ahead.row == old @ahead.row
 
+  move = @ahead.moves[0]
+  if not @is_out_of_date(move, air_for(move.chord, @ahead.loudness), motion) { return }
   if @tries.size <= most_tries {
     plan = @ahead.resumed_at(motion.to)
-    if first_breath(plan) is some(way) and way != first_breath(@ahead) {
+    if first_breath(plan) is some(way) and way != move.breath() {
       // Someone who's using up the air of her last breath hasn't missed its mark.
       is_used_up = @tries.last() == way and motion.direction() == way.opposite()
       if not is_used_up { @tries.push(way) }
@@ -224,6 +236,13 @@ fn Lesson.plan_again(edit self, motion: Motion) {
 }
 
 fn Lesson.move_on(edit self, position: Position) {
+  proved require not @ahead.moves.is_empty()
+  claim @can_be_followed_from(position)
+  claim @played == old @played + [ShownMove { move: old @ahead.moves[0], breath: old @taken }]
+  claim @credit == 0 and @taken is none and @lingering == old @lingering
+  claim @tune() == old @tune() and @ahead.loudness == old @ahead.loudness
+  claim @ahead.box == old @ahead.box and @ahead.row == old @ahead.row
+
   @played.push(ShownMove { move: @ahead.moves[0], breath: @taken.take() })
   @ahead = @ahead.after(1).resumed_at(position)
   @credit = 0
