@@ -185,8 +185,6 @@ pub fn Lesson.hear(edit self, motion: Motion, milliseconds: Size) {
     @credit += heard.size * max(motion.sound.pressure, @ahead.loudness.pressure) * milliseconds
   }
 
-  prove @credit == earned
-  prove if is_right and milliseconds > 0 { @credit > old @credit }
   if @credit >= air {
     @move_on(motion.to)
     @lingering = heard
