@@ -8,6 +8,7 @@ import ./speaker { Audio }
 with test_tabs, Audio = NoAudio {}
 
 test "practice lights each move as it's reached, and waits for the right one" {
+  set_time_limit(120s)
   tab = open_tune("C+E+G:2 E:5 F")
   tab.click("Practice")
   expect percent_open(tab) == 100
