@@ -7,13 +7,14 @@ pub NoAudio is Audio {
   fn is_supported(self) -> Bool { false }
 }
 
-// On this box a note has one button, and at this tempo a beat of it uses a sixth of the travel.
-pub fn open_tune(notes: Str) -> BrowserTab {
+// At tempo 60 a beat of one note uses a sixth of the travel. On the one-row box, a note has just one
+// button. The box is chosen last, which takes the keys back from the notes.
+pub fn open_own_tune(notes: Str, box: Str, tempo: Int) -> BrowserTab {
   tab = open_tab("/")
-  tab.click("One-row C")
   tab.click("My own tune")
-  tab.type("Beats a minute", "60")
+  tab.type("Beats a minute", "{tempo}")
   tab.type("Notes", notes)
+  tab.click(box)
   tab
 }
 
@@ -33,12 +34,6 @@ pub fn hold(tab: BrowserTab, keys: Str, time: Duration = 100ms) -> Text {
   for key in keys.words() { tab.key_up(key) }
   wait(50ms)
   heard
-}
-
-pub fn open_on_two_rows(notes: Str) -> BrowserTab {
-  tab = open_tune(notes)
-  tab.click("G/C")
-  tab
 }
 
 // The chart's directions and keys, as in "Push D / Pull R T", without its breaths.

@@ -1,7 +1,7 @@
 import test_tabs { BrowserTab, css, open_tab, wait }
 import ../helpers {
-  NoAudio, fingering, follow_the_light, hold, open_on_two_rows, open_tune, percent_open,
-  select_note, steps, text_of,
+  NoAudio, fingering, follow_the_light, hold, open_own_tune, percent_open, select_note, steps,
+  text_of,
 }
 import ./speaker { Audio }
 
@@ -9,7 +9,7 @@ with test_tabs, Audio = NoAudio {}
 
 test "practice lights each move as it's reached, and waits for the right one" {
   set_time_limit(120s)
-  tab = open_tune("C+E+G:2 E:5 F")
+  tab = open_own_tune("C+E+G:2 E:5 F", box: "One-row C", tempo: 60)
   tab.click("Practice")
   expect percent_open(tab) == 100
   expect text_of(tab, "#advice") == "Hold D F G and push ← for C4 + E4 + G4"
@@ -30,7 +30,7 @@ test "practice lights each move as it's reached, and waits for the right one" {
 }
 
 test "a learner who wastes air is given a breath that wasn't in the plan" {
-  tab = open_tune("C D")
+  tab = open_own_tune("C D", box: "One-row C", tempo: 60)
   tab.click("Practice")
   _ = hold(tab, "g left", time: 2500ms)
   expect text_of(tab, ".step") == "Air → Space to 50% / Push D C4 / Pull D D4"
@@ -38,7 +38,7 @@ test "a learner who wastes air is given a breath that wasn't in the plan" {
 }
 
 test "any move can be practiced from, Practice starts over, and Escape stops" {
-  tab = open_tune("C D E")
+  tab = open_own_tune("C D E", box: "One-row C", tempo: 60)
   select_note(tab, 1)
   tab.click("Practice from here")
   expect not tab.is_visible("Practice from here")
@@ -52,7 +52,7 @@ test "any move can be practiced from, Practice starts over, and Escape stops" {
 }
 
 test "changing the tune ends a practice" {
-  tab = open_tune("C D E")
+  tab = open_own_tune("C D E", box: "One-row C", tempo: 60)
   select_note(tab, 2)
   tab.click("Practice from here")
   tab.type("Notes", "G")
@@ -74,22 +74,14 @@ test "someone who gets no sound is told why" {
   expect text_of(tab, "#advice").starts_with(advice)
 }
 
-fn practice_on_two_rows(notes: Str) -> BrowserTab {
-  tab = open_tab("/")
-  tab.click("My own tune")
-  tab.type("Beats a minute", "120")
-  tab.paste("Notes", notes)
-  tab.click("Practice")
-  tab
-}
-
 fn keep_down(tab: BrowserTab, keys: Str, time: Duration) {
   for key in keys.words() { tab.key_down(key) }
   wait(time)
 }
 
 test "a repeated note that's still sounding has to be let go, and the advice says so" {
-  tab = practice_on_two_rows("C C D")
+  tab = open_own_tune("C C D", box: "G/C", tempo: 120)
+  tab.click("Practice")
   keep_down(tab, "d left", 800ms)
   expect text_of(tab, "#move-1 [aria-current=true]") == "Push D C4"
   expect text_of(tab, "#advice") == "Let go of D and play it again, with D and push ←"
@@ -101,19 +93,21 @@ test "a repeated note that's still sounding has to be let go, and the advice say
 }
 
 test "holding on before a different note brings the usual advice" {
-  tab = practice_on_two_rows("C E")
+  tab = open_own_tune("C E", box: "G/C", tempo: 120)
+  tab.click("Practice")
   keep_down(tab, "d left", 800ms)
   expect text_of(tab, "#advice") == "Hold F and push ← for E4"
 }
 
 test "the keys to let go of are those that are down, even if others are lit" {
-  tab = practice_on_two_rows("C C D")
+  tab = open_own_tune("C C D", box: "G/C", tempo: 120)
+  tab.click("Practice")
   keep_down(tab, "r right", 600ms)
   expect text_of(tab, "#advice") == "Let go of R and play it again, with D and push ←"
 }
 
 test "a breath before a repeated note keeps its own advice" {
-  tab = open_tune("C:4 C:4")
+  tab = open_own_tune("C:4 C:4", box: "One-row C", tempo: 60)
   tab.click("Practice")
   keep_down(tab, "d left", 4200ms)
   expect text_of(tab, "#sounding") == "C4"
@@ -141,7 +135,10 @@ fn progress(tab: BrowserTab) -> (Int, Text?) {
 test "whenever the advice is to hold a note, holding it counts" {
   set_time_limit(120s)
   first = each(Entry.all)
-  tab = practice_on_two_rows(Entry.all.map(next => "{first.text} {next.text}").join(" "))
+  notes = Entry.all.map(next => "{first.text} {next.text}").join(" ")
+  tab = open_own_tune("", box: "G/C", tempo: 120)
+  tab.paste("Notes", notes)
+  tab.click("Practice")
   tab.set_frame_rate(10)
   var down = List<Text>()
   for _ in 0..500 {
@@ -167,7 +164,7 @@ test "whenever the advice is to hold a note, holding it counts" {
 
 test "a pin outlasts every new plan in a practice, but its note counts on any button" {
   set_time_limit(120s)
-  tab = open_on_two_rows("F F F C:3@pull")
+  tab = open_own_tune("F F F C:3@pull", box: "G/C", tempo: 60)
   tab.set_frame_rate(20)
   tab.click("Practice")
   always(
@@ -197,18 +194,11 @@ fn take_any_breath(tab: BrowserTab) {
 
 test "in Practice the valve is lit just once, before the slur" {
   set_time_limit(120s)
-  tab = open_on_two_rows("F:3 ( F - F:3 )")
+  tab = open_own_tune("F:3 ( F - F:3 )", box: "G/C", tempo: 60)
   tab.set_frame_rate(20)
   tab.click("Practice")
   for lit in ["F / →", "Space / ←", "F / →", "F / →"] { expect follow_the_light(tab) == lit }
   expect text_of(tab, "#advice") == "That's the whole tune. Well played!"
-}
-
-fn practice_slowly(notes: Str) -> BrowserTab {
-  tab = open_on_two_rows(notes)
-  tab.set_frame_rate(20)
-  tab.click("Practice")
-  tab
 }
 
 fn follow_to_the_end(tab: BrowserTab) {
@@ -224,7 +214,9 @@ test "a breath that she has taken stays on the chart, and in the summary" {
   )
 
   summary = "{count} notes · 0 reversals · 1 breath · medium"
-  tab = practice_slowly(notes)
+  tab = open_own_tune(notes, box: "G/C", tempo: 60)
+  tab.set_frame_rate(20)
+  tab.click("Practice")
   for _ in 0..count { _ = follow_the_light(tab) }
   expect text_of(tab, "#move-{count - 1} [aria-current=true]") == "Pull F F4"
   expect (steps(tab), text_of(tab, "#summary")) == (chart, summary)
@@ -234,7 +226,9 @@ test "a breath that she has taken stays on the chart, and in the summary" {
 
 test "a slur that she has breathed in stays dashed" {
   set_time_limit(120s)
-  tab = practice_slowly("(F:4 F:4)")
+  tab = open_own_tune("(F:4 F:4)", box: "G/C", tempo: 60)
+  tab.set_frame_rate(20)
+  tab.click("Practice")
   follow_to_the_end(tab)
   expect steps(tab) == "Pull Air ← Pull" and tab.count(css(".slur.broken")) == 1
   expect text_of(tab, "#summary") == "2 notes · 0 reversals · 1 breath · medium"
@@ -242,7 +236,9 @@ test "a slur that she has breathed in stays dashed" {
 
 test "a breath that wasn't in the plan stays too, until Stop" {
   set_time_limit(120s)
-  tab = practice_slowly("(F:2 F:2)")
+  tab = open_own_tune("(F:2 F:2)", box: "G/C", tempo: 60)
+  tab.set_frame_rate(20)
+  tab.click("Practice")
   _ = hold(tab, "g right", time: 2500ms)
   follow_to_the_end(tab)
   expect steps(tab) == "Air ← Pull Pull" and tab.count(css(".slur:not(.broken)")) == 1
@@ -253,7 +249,9 @@ test "a breath that wasn't in the plan stays too, until Stop" {
 
 test "three breaths in a row get a late learner to her slur, and are shown as one" {
   set_time_limit(120s)
-  tab = practice_slowly("F:5 (C:2 C:5)")
+  tab = open_own_tune("F:5 (C:2 C:5)", box: "G/C", tempo: 60)
+  tab.set_frame_rate(20)
+  tab.click("Practice")
   for lit in ["F / →", "Space / ←", "Space / →", "Space / ←", "R / →"] {
     expect follow_the_light(tab, lateness: 300ms) == lit
   }

@@ -1,14 +1,13 @@
 import test_tabs { BrowserTab, becomes_true, css, open_tab, wait }
 import ../helpers {
-  NoAudio, fingering, hold, open_on_two_rows, open_tune, percent_open, select_note, sounding, steps,
-  text_of,
+  NoAudio, fingering, hold, open_own_tune, percent_open, select_note, sounding, steps, text_of,
 }
 import ../state/speaker { Audio }
 
 with test_tabs, Audio = NoAudio {}
 
 test "the chart lists each move, and draws the bellows through it" {
-  tab = open_tune("C:6 D:3 C+E:3")
+  tab = open_own_tune("C:6 D:3 C+E:3", box: "One-row C", tempo: 60)
   expect text_of(tab, ".step") == "Push D C4 / Pull D D4 / Air → Space to 100% / Push D F C4 E4"
   expect text_of(tab, "#summary") == "3 notes · 2 reversals · 1 breath · medium"
   expect tab.attribute(css("li:first-child polyline"), "points") == "0,0 100,100"
@@ -17,7 +16,7 @@ test "the chart lists each move, and draws the bellows through it" {
 }
 
 test "the plan follows the loudness and the tempo" {
-  tab = open_tune("C:3 C:3 C:3")
+  tab = open_own_tune("C:3 C:3 C:3", box: "One-row C", tempo: 60)
   tab.click("Loud")
   expect text_of(tab, "#summary") == "3 notes · 0 reversals · 2 breaths · loud"
   tab.type("Beats a minute", "180")
@@ -25,7 +24,7 @@ test "the plan follows the loudness and the tempo" {
 }
 
 test "there's no fingering for a tune that's unplayable or empty" {
-  tab = open_tune("C C# D")
+  tab = open_own_tune("C C# D", box: "One-row C", tempo: 60)
   expect text_of(tab, "#plan")
     == "The coach can't plan this tune yet. The reason is under its notes."
   expect tab.is_disabled("Keep this fingering")
@@ -35,7 +34,7 @@ test "there's no fingering for a tune that's unplayable or empty" {
 }
 
 test "Listen plays the plan on the instrument, and lights each step" {
-  tab = open_tune("C+E+G:2 C+E+G:2 D")
+  tab = open_own_tune("C+E+G:2 C+E+G:2 D", box: "One-row C", tempo: 60)
   tab.click("Listen")
   wait(1s)
   expect (sounding(tab), percent_open(tab)) == ("C4 E4 G4", 50)
@@ -51,7 +50,7 @@ test "Listen plays the plan on the instrument, and lights each step" {
 }
 
 test "listening ends at Stop, or when the plan changes" {
-  tab = open_tune("C:3")
+  tab = open_own_tune("C:3", box: "One-row C", tempo: 60)
   tab.click("Listen")
   wait(100ms)
   expect sounding(tab) == "C4"
@@ -72,7 +71,7 @@ test "the chart scrolls to keep the lit move in sight" {
 }
 
 test "pins hold at any tempo and loudness, and after a reload" {
-  tab = open_on_two_rows("C@pull D@push E@PULL G:2@push=y C+E@push=DF")
+  tab = open_own_tune("C@pull D@push E@PULL G:2@push=y C+E@push=DF", box: "G/C", tempo: 60)
   (tempo, loudness) = each(("60", "Medium"), ("40", "Loud"), ("200", "Soft"))
   tab.type("Beats a minute", tempo)
   tab.click(loudness)
@@ -82,7 +81,7 @@ test "pins hold at any tempo and loudness, and after a reload" {
 }
 
 test "Listen takes the breath that two pins call for" {
-  tab = open_on_two_rows("C:4 C:4")
+  tab = open_own_tune("C:4 C:4", box: "G/C", tempo: 60)
   expect text_of(tab, ".step") == "Push D C4 / Pull R C4"
   tab.type("Notes", "C:4@push C:4@push")
   expect fingering(tab) == "Push D / Push D"
@@ -96,7 +95,7 @@ test "Listen takes the breath that two pins call for" {
 }
 
 test "a chosen row is used wherever it can be, and pinned keys outrank it" {
-  tab = open_on_two_rows("G A B C5 F")
+  tab = open_own_tune("G A B C5 F", box: "G/C", tempo: 60)
   tab.click("Outer")
   expect fingering(tab) == "Push Y / Pull U / Push U / Pull I / Pull F"
   tab.click("Inner")
@@ -108,7 +107,7 @@ test "a chosen row is used wherever it can be, and pinned keys outrank it" {
 fn chosen_row(tab: BrowserTab) -> Text { text_of(tab, "[aria-label=Row] [aria-pressed=true]") }
 
 test "each tune keeps its own row, through edits, a new tempo and a reload" {
-  tab = open_on_two_rows("G")
+  tab = open_own_tune("G", box: "G/C", tempo: 60)
   expect chosen_row(tab) == "Any row"
   tab.click("Inner")
   tab.type("Notes", "B")
@@ -127,7 +126,7 @@ test "a tune that was saved before there were rows opens on any row" {
 }
 
 test "pinned notes are marked on the chart, and so are pinned keys" {
-  tab = open_on_two_rows("C D@pull E@push=F")
+  tab = open_own_tune("C D@pull E@push=F", box: "G/C", tempo: 60)
   expect [0, 1, 2].map(i => tab.count(css("#move-{i} [aria-label=pinned]"))) == [0, 1, 1]
   expect tab.texts(css(".keyed small")) == ["E4"]
 }
@@ -150,7 +149,7 @@ test "a fingering that's kept no longer changes with the tempo or the loudness" 
 }
 
 test "keeping a fingering twice leaves the first Undo" {
-  tab = open_on_two_rows("f@PULL=f  g@PUSH")
+  tab = open_own_tune("f@PULL=f  g@PUSH", box: "G/C", tempo: 60)
   tab.click("Outer")
   tab.double_click("Keep this fingering")
   expect tab.value("Notes") == "f@PULL=f  g@push=Y"
@@ -159,7 +158,7 @@ test "keeping a fingering twice leaves the first Undo" {
 }
 
 test "what's kept during a practice is what the coach has changed the plan to" {
-  tab = open_on_two_rows("E E E E")
+  tab = open_own_tune("E E E E", box: "G/C", tempo: 60)
   tab.click("Practice")
   expect fingering(tab) == "Push F / Push F / Push F / Push F"
   _ = hold(tab, "g left", time: 2300ms)
@@ -169,7 +168,7 @@ test "what's kept during a practice is what the coach has changed the plan to" {
 }
 
 test "in Listen the bellows are still during a slur's rest" {
-  tab = open_on_two_rows("F:3 ( F - F:3 )")
+  tab = open_own_tune("F:3 ( F - F:3 )", box: "G/C", tempo: 60)
   tab.click("Listen")
   wait(3100ms)
   expect text_of(tab, ".lit kbd") == "Space / ←"
@@ -198,7 +197,7 @@ fn slurs(tab: BrowserTab) -> List<(Int, Text?)> {
 }
 
 test "a slur moves the breath, and is on the chart, after a reload too" {
-  tab = open_on_two_rows("F:2 F:2 | F F:2")
+  tab = open_own_tune("F:2 F:2 | F F:2", box: "G/C", tempo: 60)
   expect steps(tab) == "Pull Pull Air ← Pull Pull" and slurs(tab).is_empty()
   tab.type("Notes", "")
   tab.paste("Notes", "F:2 (F:2{each(" | ", "\n")}F F:2)")
@@ -210,7 +209,7 @@ test "a slur moves the breath, and is on the chart, after a reload too" {
 }
 
 test "two slurs that touch are drawn as two, and one note has a slur of its own" {
-  tab = open_on_two_rows("(F:2|F:2)(F:2|F:2)")
+  tab = open_own_tune("(F:2|F:2)(F:2|F:2)", box: "G/C", tempo: 60)
   expect steps(tab) == "Pull Pull Air ← Pull Pull"
   expect slurs(tab) == [(0, "Slur over 2 notes"), (2, "Slur over 2 notes")]
   tab.type("Notes", "(C) D E")
@@ -219,7 +218,7 @@ test "two slurs that touch are drawn as two, and one note has a slur of its own"
 
 test "a slur's arc reaches from its first note to its last, and no further" {
   set_time_limit(120s)
-  tab = open_on_two_rows("F:3 (- F - F+A:1/2 | F:2 -)(C D) E")
+  tab = open_own_tune("F:3 (- F - F+A:1/2 | F:2 -)(C D) E", box: "G/C", tempo: 60)
   arcs = tab.bounding_boxes(css(".slur"))
   notes = tab.bounding_boxes(css("button.step"))
   expect arcs.map(arc => (arc.x, arc.x + arc.width))
@@ -238,7 +237,7 @@ test "a slur in Silent Night moves the breath from between “All” and “is�
 }
 
 test "a slur that can't be played in one breath is pointed out, until it can" {
-  tab = open_on_two_rows("(C D) (F:4 F:4)")
+  tab = open_own_tune("(C D) (F:4 F:4)", box: "G/C", tempo: 60)
   expect slurs(tab) == [(0, "Slur over 2 notes"), (2, "Slur over 2 notes, with a breath in it")]
   expect tab.count(css(".slur.broken")) == 1
   expect text_of(tab, ".broken-slurs")
@@ -261,7 +260,7 @@ fn use_phone(tab: BrowserTab, width: Int, height: Int) {
 
 test "on a phone, each long note is wholly in sight while it waits for her" {
   set_time_limit(120s)
-  tab = open_on_two_rows("C:4 D:4 E:4 F:4 G:4")
+  tab = open_own_tune("C:4 D:4 E:4 F:4 G:4", box: "G/C", tempo: 60)
   use_phone(tab, 390, 844)
   tab.click("Practice")
   wait(100ms)
@@ -306,7 +305,7 @@ test "at any width, the lit move is in sight whatever came before it, or else it
 
   // Only the narrowest has no room for a long note and its breath.
   width = each(260, 360, 700)
-  tab = open_on_two_rows("")
+  tab = open_own_tune("", box: "G/C", tempo: 60)
   use_phone(tab, width, 800)
   tab.paste("Notes", breadths)
   tab.click("Listen")
@@ -318,7 +317,7 @@ test "at any width, the lit move is in sight whatever came before it, or else it
 
 test "the lit move stays in sight when the window narrows, or a breath is put before it" {
   set_time_limit(120s)
-  tab = open_on_two_rows("F:4 F:4 F:4 G:4")
+  tab = open_own_tune("F:4 F:4 F:4 G:4", box: "G/C", tempo: 60)
   use_phone(tab, 844, 390)
   select_note(tab, 3)
   tab.click("Practice from here")

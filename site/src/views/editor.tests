@@ -1,5 +1,5 @@
 import test_tabs { BoundingBox, BrowserTab, css, open_tab, wait }
-import ../helpers { NoAudio, fingering, hold, open_on_two_rows, open_tune, percent_open, text_of }
+import ../helpers { NoAudio, fingering, hold, open_own_tune, percent_open, text_of }
 import ../state/speaker { Audio }
 
 with test_tabs, Audio = NoAudio {}
@@ -27,11 +27,12 @@ test "a malformed pin is quoted, and so is one on a rest" {
     ("-@push", "is a rest, which can't have a pin."),
   )
 
-  expect text_of(open_on_two_rows("G {word}"), ".troubles p") == "“{word}” {advice}"
+  tab = open_own_tune("G {word}", box: "G/C", tempo: 60)
+  expect text_of(tab, ".troubles p") == "“{word}” {advice}"
 }
 
 test "another box or key is offered if the pins would fit it, and leaves them as they are" {
-  tab = open_on_two_rows("G@push=G A@pull=G")
+  tab = open_own_tune("G@push=G A@pull=G", box: "G/C", tempo: 60)
   expect fingering(tab) == "Push G / Pull G"
   tab.click("D/G")
   expect (fingering(tab), tab.value("Notes")) == ("", "G@push=G A@pull=G")
@@ -42,7 +43,7 @@ test "another box or key is offered if the pins would fit it, and leaves them as
 }
 
 test "the pins that don't fit are named, and can be removed by themselves" {
-  tab = open_on_two_rows("C F@push G@push=D A@pull=U")
+  tab = open_own_tune("C F@push G@push=D A@pull=U", box: "G/C", tempo: 60)
   expect fingering(tab) == ""
   expect text_of(tab, ".troubles p") == "Can't be played as pinned: F4@push, G4@push=D."
   tab.click("Remove the pins that don't fit")
@@ -52,7 +53,7 @@ test "the pins that don't fit are named, and can be removed by themselves" {
 }
 
 test "a pin on a missing note, or on one that's too long, isn't one that doesn't fit" {
-  tab = open_on_two_rows("C#@push f@PUSH  c:7@PULL")
+  tab = open_own_tune("C#@push f@PUSH  c:7@PULL", box: "G/C", tempo: 60)
   tab.click("Remove the pins that don't fit")
   expect tab.value("Notes") == "C#@push f  c:7@PULL"
   expect not tab.is_visible("Remove the pins that don't fit")
@@ -64,7 +65,7 @@ test "all the pins can be removed, with or without a fingering" {
     ("F@push C#@pull", "F C#"),
     ("C@up H@push -@pull", "C H -"),
   )
-  tab = open_on_two_rows(typed)
+  tab = open_own_tune(typed, box: "G/C", tempo: 60)
   tab.click("Remove all pins")
   expect tab.value("Notes") == bare and tab.is_disabled("Remove all pins")
   tab.click("Undo")
@@ -88,26 +89,27 @@ test "a misprinted slur says what's wrong, and has no fingering" {
     ("C (-) D", "A slur on line 1 has no note. It needs at least one."),
   )
 
-  tab = open_on_two_rows(notes)
+  tab = open_own_tune(notes, box: "G/C", tempo: 60)
   expect (text_of(tab, ".troubles p"), fingering(tab)) == (message, "")
 }
 
 test "a change of key keeps the slurs on the same notes" {
-  tab = open_tune("(G A B) C5 (D5 | E5 F#5)")
+  tab = open_own_tune("(G A B) C5 (D5 | E5 F#5)", box: "One-row C", tempo: 60)
   expect text_of(tab, ".troubles p") == "Not on this box: F♯5."
   tab.click("Move it up 5 semitones")
   expect tab.value("Notes") == "(C5 D5 E5) F5 (G5 | A5 B5)"
 }
 
 test "ABC's own slurs are left out" {
-  tab = open_on_two_rows("")
+  tab = open_own_tune("", box: "G/C", tempo: 60)
   tab.paste("Notes", "X:1\nL:1/4\nK:C\n(CD) EF|")
   tab.click("Convert it")
   expect tab.value("Notes") == "C4 D4 E4 F4"
 }
 
 test "an @ in ABC isn't a pin" {
-  expect paste_abc("GA|", header: "Z:me@home\n").is_disabled("Remove all pins")
+  tab = open_own_tune(abc_in_g("GA|", header: "Z:me@home\n"), box: "G/C", tempo: 100)
+  expect tab.is_disabled("Remove all pins")
 }
 
 test "what's typed outlasts opening another tune, and a reload" {
@@ -216,23 +218,18 @@ test "ABC whose endings are unclear says how to mend them" {
   expect tab.is_visible("Convert it")
 }
 
-fn paste_abc(music: Str, header: Str = "") -> BrowserTab {
-  tab = open_tab("/")
-  tab.click("My own tune")
-  tab.paste("Notes", "X:1\nL:1/4\n{header}K:G\n{music}")
-  tab
-}
+fn abc_in_g(music: Str, header: Str = "") -> Text { "X:1\nL:1/4\n{header}K:G\n{music}" }
 
 test "words or a second tune after a blank line are refused, and quoted" {
   (rest, quoted) = each(("Added a bad edge", "Added a bad edge"), ("T:Second\nK:D\nFc|", "Fc|"))
-  tab = paste_abc("GA|\n\n{rest}")
+  tab = open_own_tune(abc_in_g("GA|\n\n{rest}"), box: "G/C", tempo: 100)
   expect text_of(tab, ".troubles p")
     == "A blank line ends a tune, but this ABC goes on with “{quoted}”. Remove that, or the blank line if the tune isn't over."
   expect not tab.is_visible("Convert it")
 }
 
 test "a blank line is fine before the notes, and so are comments and fields after one" {
-  tab = paste_abc("\nGA|\n\n% from Sligo\nW:some words")
+  tab = open_own_tune(abc_in_g("\nGA|\n\n% from Sligo\nW:some words"), box: "G/C", tempo: 100)
   tab.click("Convert it")
   expect tab.value("Notes") == "G4 A4"
 }
@@ -253,25 +250,31 @@ test "a D.C. is named before it's left out, but guitar chords and ornaments aren
     (`"D"GA|"C"!trill!Bc|`, none),
   )
 
-  tab = paste_abc(music)
+  tab = open_own_tune(abc_in_g(music), box: "G/C", tempo: 100)
   expect left_out(tab) == expected
   tab.click("Convert it")
   expect tab.value("Notes") == "G4 A4 | B4 C5" and text_of(tab, ".troubles p") == ""
 }
 
 test "several kinds are named in one sentence" {
-  tab = paste_abc("!segno!GA!coda!|Bc!D.S.!|", header: "P:AAB\n")
+  tab = open_own_tune(
+    abc_in_g("!segno!GA!coda!|Bc!D.S.!|", header: "P:AAB\n"),
+    box: "G/C",
+    tempo: 100,
+  )
   expect left_out(tab) == "D.S., a coda and an order of parts"
 }
 
 test "an order of parts is named, but their labels aren't" {
   (header, expected) = each(("", none), ("P:ABA\n", some("an order of parts")))
-  expect left_out(paste_abc("P:A\nG|\nP:B\nB|", header: header)) == expected
+  tab = open_own_tune(abc_in_g("P:A\nG|\nP:B\nB|", header: header), box: "G/C", tempo: 100)
+  expect left_out(tab) == expected
 }
 
 test "an octave shift is named, in the music or in the voice" {
   (header, music) = each(("", "GA|!8va(!Bc!8va)!|"), ("V:1 octave=-1\n", "GA|"))
-  expect left_out(paste_abc(music, header: header)) == "an octave shift"
+  tab = open_own_tune(abc_in_g(music, header: header), box: "G/C", tempo: 100)
+  expect left_out(tab) == "an octave shift"
 }
 
 test "setting the tempo on a phone leaves the slider in sight" {
@@ -444,7 +447,7 @@ test "Undo gives back a replaced edit that this tab never heard of" {
 }
 
 test "a change of pins doesn't overwrite an edit that this tab never heard of" {
-  tab = open_on_two_rows("G@push A")
+  tab = open_own_tune("G@push A", box: "G/C", tempo: 60)
   edit_unheard(tab, "G@push A", "G@push A B")
   tab.click("Remove all pins")
   expect tab.value("Notes") == "G@push A B" and not tab.is_visible("Undo")
@@ -538,7 +541,7 @@ test "nothing that the page says about a tune moves the piano, at any width" {
 
 test "on a small phone, the reasons can be read beside Undo and every offer" {
   set_time_limit(120s)
-  tab = open_on_two_rows("G A")
+  tab = open_own_tune("G A", box: "G/C", tempo: 60)
   tab.set_reduced_motion(true)
   tab.resize(360, 700)
   tab.click("Inner")

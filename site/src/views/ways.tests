@@ -1,5 +1,5 @@
 import test_tabs { BrowserTab, css, wait }
-import ../helpers { NoAudio, fingering, hold, open_on_two_rows, select_note, text_of }
+import ../helpers { NoAudio, fingering, hold, open_own_tune, select_note, text_of }
 import ../state/speaker { Audio }
 
 with test_tabs, Audio = NoAudio {}
@@ -9,7 +9,7 @@ fn ways(tab: BrowserTab) -> Text { text_of(tab, ".ways button") }
 fn chosen_way(tab: BrowserTab) -> Text { text_of(tab, ".ways [aria-pressed=true]") }
 
 test "a selected note lists its ways on this box, whatever its pin and the row" {
-  tab = open_on_two_rows("C@push - F | G+B")
+  tab = open_own_tune("C@push - F | G+B", box: "G/C", tempo: 60)
   tab.click("Inner")
   select_note(tab, 0)
   expect ways(tab) == "Push D / Pull R / Let the coach choose"
@@ -21,7 +21,7 @@ test "a selected note lists its ways on this box, whatever its pin and the row" 
 }
 
 test "picking a way writes its pin, and letting the coach choose removes it" {
-  tab = open_on_two_rows("-  c@PUSH|e+C:2 G")
+  tab = open_own_tune("-  c@PUSH|e+C:2 G", box: "G/C", tempo: 60)
   select_note(tab, 1)
   expect chosen_way(tab) == "Let the coach choose"
   tab.click("Pull T R")
@@ -32,7 +32,7 @@ test "picking a way writes its pin, and letting the coach choose removes it" {
 }
 
 test "picking a way is an ordinary edit, which ends an Undo and a practice" {
-  tab = open_on_two_rows("C D")
+  tab = open_own_tune("C D", box: "G/C", tempo: 60)
   tab.click("Keep this fingering")
   tab.click("Practice")
   select_note(tab, 1)
@@ -42,7 +42,7 @@ test "picking a way is an ordinary edit, which ends an Undo and a practice" {
 }
 
 test "matching bars take the selected bar's pins, and removing them gives back what was typed" {
-  tab = open_on_two_rows("c  D:2 | E | C4 D:2 | C D")
+  tab = open_own_tune("c  D:2 | E | C4 D:2 | C D", box: "G/C", tempo: 60)
   select_note(tab, 0)
   expect ways(tab) == "Push D / Pull R / Let the coach choose"
   tab.click("Pull R")
@@ -56,7 +56,7 @@ test "matching bars take the selected bar's pins, and removing them gives back w
 }
 
 test "matching bars pins the coach's own choices, replaces other pins, and can be undone" {
-  tab = open_on_two_rows("C@pull G@push=Y\nC G")
+  tab = open_own_tune("C@pull G@push=Y\nC G", box: "G/C", tempo: 60)
   tab.click("Inner")
   select_note(tab, 3)
   tab.click("Finger matching bars like this")
@@ -66,7 +66,7 @@ test "matching bars pins the coach's own choices, replaces other pins, and can b
 }
 
 test "bars match whatever their slurs, which pinning and unpinning leave alone" {
-  tab = open_on_two_rows("(F A)|F (A|F) A")
+  tab = open_own_tune("(F A)|F (A|F) A", box: "G/C", tempo: 60)
   tab.click("Inner")
   select_note(tab, 0)
   tab.click("Finger matching bars like this")
@@ -76,7 +76,7 @@ test "bars match whatever their slurs, which pinning and unpinning leave alone" 
 }
 
 test "during a practice, matching bars take what the coach has changed the plan to" {
-  tab = open_on_two_rows("E E | E E")
+  tab = open_own_tune("E E | E E", box: "G/C", tempo: 60)
   tab.click("Practice")
   _ = hold(tab, "g left", time: 2300ms)
   expect fingering(tab) == "Push F / Push F / Pull T / Pull T"
@@ -87,7 +87,7 @@ test "during a practice, matching bars take what the coach has changed the plan 
 
 test "the keyboard selects a note, picks a way and comes back to the chart" {
   set_time_limit(120s)
-  tab = open_on_two_rows("C D")
+  tab = open_own_tune("C D", box: "G/C", tempo: 60)
   tab.set_reduced_motion(true)
   tab.press_in(css("#move-0 > button"), "enter")
   tab.press("tab")
@@ -98,7 +98,7 @@ test "the keyboard selects a note, picks a way and comes back to the chart" {
 }
 
 test "a key that's let go while a note is selected comes up" {
-  tab = open_on_two_rows("C D")
+  tab = open_own_tune("C D", box: "G/C", tempo: 60)
   tab.key_down("g")
   select_note(tab, 0)
   tab.key_up("g")
@@ -107,7 +107,7 @@ test "a key that's let go while a note is selected comes up" {
 
 test "on a phone the ways are in sight and in reach, and don't move the piano" {
   set_time_limit(120s)
-  tab = open_on_two_rows("C E G C E G C2+G3+C+E+G:1/2")
+  tab = open_own_tune("C E G C E G C2+G3+C+E+G:1/2", box: "G/C", tempo: 60)
   tab.set_reduced_motion(true)
   tab.resize(360, 700)
   for index in [0, 6] {
