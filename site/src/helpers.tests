@@ -26,14 +26,39 @@ pub fn percent_open(tab: BrowserTab) -> Int {
   text_of(tab, "#opening").replace("%", "").to_int() else panic("the opening is a percentage")
 }
 
-// Holds some keys, such as "d left", and returns what was sounding just before they were let go.
-pub fn hold(tab: BrowserTab, keys: Str, time: Duration = 100ms) -> Text {
+pub fn lit_keys(tab: BrowserTab) -> Text { text_of(tab, ".lit kbd") }
+
+// The keys are named as in "d left".
+pub fn keys_down(tab: BrowserTab, keys: Str) {
   for key in keys.words() { tab.key_down(key) }
+}
+
+// Holds some keys for a time, and returns what was sounding just before they were let go.
+pub fn hold(tab: BrowserTab, keys: Str, time: Duration = 100ms) -> Text {
+  keys_down(tab, keys)
+  let_go_after(tab, keys, time)
+}
+
+fn let_go_after(tab: BrowserTab, keys: Str, time: Duration) -> Text {
   wait(time)
   heard = sounding(tab)
   for key in keys.words() { tab.key_up(key) }
   wait(50ms)
   heard
+}
+
+// Holds the lit keys until `lateness` after the light changes, and returns what was lit. It needs
+// a wide window, since a phone's levers don't name their keys.
+pub fn follow_the_light(tab: BrowserTab, lateness: Duration = 0ms) -> Text {
+  (lit, played) = (lit_keys(tab), tab.count(css(".played")))
+  keys = lit.replace(" /", "").replace("←", "left").replace("→", "right").lower_ascii()
+  keys_down(tab, keys)
+  while lit_keys(tab) == lit and tab.count(css(".played")) == played { wait(50ms) }
+  _ = let_go_after(tab, keys, lateness)
+
+  // She pauses before she looks at the lights again.
+  wait(50ms)
+  lit
 }
 
 // The chart's directions and keys, as in "Push D / Pull R T", without its breaths.
@@ -48,15 +73,3 @@ pub fn select_note(tab: BrowserTab, index: Int) { tab.click(css("#move-{index} >
 // The chart's directions and breaths, as in "Pull Air ← Pull".
 pub fn steps(tab: BrowserTab) -> Text { text_of(tab, ".step b").replace(" /", "") }
 
-// Holds the lit keys until `lateness` after the light changes, and returns what was lit. It needs
-// a wide window, since a phone's levers don't name their keys.
-pub fn follow_the_light(tab: BrowserTab, lateness: Duration = 0ms) -> Text {
-  (lit, played) = (text_of(tab, ".lit kbd"), tab.count(css(".played")))
-  keys = lit.replace(" /", "").replace("←", "left").replace("→", "right").lower_ascii()
-  for key in keys.words() { tab.key_down(key) }
-  while text_of(tab, ".lit kbd") == lit and tab.count(css(".played")) == played { wait(50ms) }
-  wait(lateness)
-  for key in keys.words() { tab.key_up(key) }
-  wait(100ms)
-  lit
-}

@@ -57,8 +57,8 @@ fn Pupil.light(self) -> (Int, List<Control>)? {
   @lesson.cue().map(cue => (cue.index, cue.controls()))
 }
 
-fn Pupil.hold(edit self, hands: Hands, milliseconds: Int) {
-  for _ in 0..milliseconds / 20 { @frame(hands, 20) }
+fn Pupil.hold(edit self, hands: Hands, milliseconds: Int, frame: Size = 20) {
+  for _ in 0..milliseconds / frame { @frame(hands, frame) }
 }
 
 // A space among the keys is the air valve.
@@ -71,6 +71,38 @@ fn Pupil.play(edit self, keys: Str, direction: Direction, milliseconds: Int) {
 fn Pupil.lit(self) -> Text {
   cue = @lesson.cue() else return "done"
   if cue.is_breath { "air" } else { "{cue.index}: {cue.move.chord.name()}" }
+}
+
+fn hands_for(cue: Cue, pressure: Pressure) -> Hands {
+  arm = Arm { toward: end_of_travel(cue.direction()), pressure }
+  if cue.is_breath {
+    Hands { is_valve_open: true, arm }
+  } else {
+    Hands { buttons: cue.move.grip.buttons, arm }
+  }
+}
+
+// She holds what's lit, and looks up after each `glance`. Once she has seen the light change, she
+// holds on for `lateness`, and lets go before she looks again. Times are in milliseconds.
+data Habits { touch: Pressure, glance: Int, lateness: Int = 0, frame: Size = 20 }
+
+// Gives the number of the note that each breath came before, of those that she saw lit.
+fn Pupil.follow(edit self, habits: Habits) -> List<Int> {
+  var breaths = List<Int>()
+  for _ in 0..60 {
+    cue = @lesson.cue() else break
+    if cue.is_breath { breaths.push(cue.index) }
+    (hands, light) = (hands_for(cue, habits.touch), @light())
+    while @light() == light {
+      expect room(@position, cue.direction()) > 0
+      @hold(hands, habits.glance, frame: habits.frame)
+    }
+
+    @hold(hands, habits.lateness, frame: habits.frame)
+    @frame(Hands {}, habits.frame)
+  }
+
+  breaths
 }
 
 test "the light waits through silence, the wrong direction and an extra note" {
@@ -157,36 +189,8 @@ test "someone who follows the lights gets to the end, however late or hard she p
 ) {
   song = each(Song.saints, Song.silent_night)
   var pupil = Pupil(:g_c, tune.chords_of(notation.parse(song.text), song.tempo))
-  _ = pupil.follow(reaction, touch)
+  _ = pupil.follow(Habits { touch, glance: reaction })
   expect pupil.lit() == "done"
-}
-
-fn hands_for(cue: Cue, pressure: Pressure) -> Hands {
-  arm = Arm { toward: end_of_travel(cue.direction()), pressure }
-  if cue.is_breath {
-    Hands { is_valve_open: true, arm }
-  } else {
-    Hands { buttons: cue.move.grip.buttons, arm }
-  }
-}
-
-// Does what's lit, and gives the number of the note that each lit breath came before.
-fn Pupil.follow(edit self, reaction: Reaction, touch: Touch) -> List<Int> {
-  var breaths = List<Int>()
-  for _ in 0..100 {
-    cue = @lesson.cue() else break
-    if cue.is_breath { breaths.push(cue.index) }
-    hands = hands_for(cue, touch)
-    lit = (@lit(), some(cue.direction()))
-    while (@lit(), @lesson.cue()?.direction()) == lit {
-      expect room(@position, cue.direction()) > 0
-      @hold(hands, reaction)
-    }
-
-    @hold(Hands {}, 20)
-  }
-
-  breaths
 }
 
 test "she gets to the end of slurs that are tight, too long or have one place to start" (
@@ -201,7 +205,7 @@ test "she gets to the end of slurs that are tight, too long or have one place to
   )
 
   var pupil = Pupil(:g_c, slow_tune(notes))
-  _ = pupil.follow(reaction, touch)
+  _ = pupil.follow(Habits { touch, glance: reaction })
   expect pupil.lit() == "done"
 }
 
@@ -209,7 +213,7 @@ type Promptly = Int where 20 <= it <= 300
 
 test "someone who follows the lights breathes once, before the slur" (reaction: Promptly) {
   var pupil = Pupil(:g_c, slow_tune(each("F:3 ( F - F:3 )", "F:2 (F:2 | F F:2)")))
-  expect pupil.follow(reaction, 50) == [1]
+  expect pupil.follow(Habits { touch: 50, glance: reaction }) == [1]
 }
 
 test "a breath before a tight slur stays lit right up to its mark" {
@@ -236,19 +240,7 @@ test "running short in a slur brings other buttons if there are any, and otherwi
 
 test "someone who keeps overshooting the mark before a slur is turned round twice, and no more" {
   var pupil = Pupil(:one_row, slow_tune("F:6 (F:2 E:6)"))
-  expect pupil.follow(20, 50) == [1, 1, 1, 2]
-}
-
-// She holds what's lit until `lateness` after the light changes, and lets go before she looks
-// again.
-fn Pupil.follow_late(edit self, lateness: Int, pressure: Pressure) {
-  for _ in 0..60 {
-    hands = hands_for(@lesson.cue() else return, pressure)
-    light = @light()
-    while @light() == light { @frame(hands, 10) }
-    for _ in 0..lateness / 10 { @frame(hands, 10) }
-    @frame(Hands {}, 10)
-  }
+  expect pupil.follow(Habits { touch: 50, glance: 20 }) == [1, 1, 1, 2]
 }
 
 test "a slur whose first note goes either way doesn't turn her round for ever" {
@@ -259,7 +251,7 @@ test "a slur whose first note goes either way doesn't turn her round for ever" {
   )
 
   var pupil = Pupil(tuning, slow_tune(notes), loudness: loudness)
-  pupil.follow_late(lateness, loudness.pressure)
+  _ = pupil.follow(Habits { touch: loudness.pressure, glance: 10, lateness, frame: 10 })
   expect pupil.asked.count(cue => cue.index == 1) <= 3
   expect pupil.lit() == "done"
 }
@@ -286,7 +278,8 @@ test "a late follower gets through any tune, and a note's fourth breath is only 
     loudness = Loudness.all[rng.below(3)]
     chords = drawn_tune(edit rng, loudness)
     var pupil = Pupil(tuning, chords, loudness: loudness)
-    pupil.follow_late(rng.below(501), [loudness.pressure, 20, 100][rng.below(3)])
+    (lateness, touch) = (rng.below(501), [loudness.pressure, 20, 100][rng.below(3)])
+    _ = pupil.follow(Habits { touch, glance: 10, lateness, frame: 10 })
     expect pupil.lit() == "done"
     pupil.check_breaths()
     for i, chord in chords {

@@ -1,7 +1,7 @@
 import test_tabs { BrowserTab, css, open_tab, wait }
 import ../helpers {
-  NoAudio, fingering, follow_the_light, hold, open_own_tune, percent_open, select_note, steps,
-  text_of,
+  NoAudio, fingering, follow_the_light, hold, keys_down, lit_keys, open_own_tune, percent_open,
+  select_note, steps, text_of,
 }
 import ./speaker { Audio }
 
@@ -14,15 +14,15 @@ test "practice lights each move as it's reached, and waits for the right one" {
   expect percent_open(tab) == 100
   expect text_of(tab, "#advice") == "Hold D F G and push ← for C4 + E4 + G4"
   _ = hold(tab, "d f g left", time: 2100ms)
-  expect text_of(tab, ".lit kbd") == "Space / →"
+  expect lit_keys(tab) == "Space / →"
   expect text_of(tab, "#advice") == "Breathe: hold Space and pull → to the mark at 100%"
   expect tab.attribute(css(".mark"), "d") == "M 706 4 l -7 13 h 14 z"
   _ = hold(tab, "space right", time: 1100ms)
-  expect text_of(tab, ".lit kbd") == "F / ←"
+  expect lit_keys(tab) == "F / ←"
   _ = hold(tab, "f left", time: 1025ms)
   expect tab.attribute(css(".progress"), "style") == "width: 20%;"
   _ = hold(tab, "f left", time: 1s)
-  expect text_of(tab, ".lit kbd") == "F / →"
+  expect lit_keys(tab) == "F / →"
   _ = hold(tab, "g right", time: 500ms)
   expect text_of(tab, "[aria-current=true]") == "Pull F F4"
   _ = hold(tab, "f right", time: 1100ms)
@@ -69,47 +69,47 @@ test "someone who gets no sound is told why" {
   )
 
   tab = open_tab("/")
-  for key in keys.words() { tab.key_down(key) }
+  keys_down(tab, keys)
   wait(1s)
   expect text_of(tab, "#advice").starts_with(advice)
-}
-
-fn keep_down(tab: BrowserTab, keys: Str, time: Duration) {
-  for key in keys.words() { tab.key_down(key) }
-  wait(time)
 }
 
 test "a repeated note that's still sounding has to be let go, and the advice says so" {
   tab = open_own_tune("C C D", box: "G/C", tempo: 120)
   tab.click("Practice")
-  keep_down(tab, "d left", 800ms)
+  keys_down(tab, "d left")
+  wait(800ms)
   expect text_of(tab, "#move-1 [aria-current=true]") == "Push D C4"
   expect text_of(tab, "#advice") == "Let go of D and play it again, with D and push ←"
   tab.key_up("d")
   expect text_of(tab, "#advice") == "Hold D and push ← for C4"
   wait(50ms)
-  keep_down(tab, "d", 600ms)
+  keys_down(tab, "d")
+  wait(600ms)
   expect text_of(tab, "#advice") == "Hold D and pull → for D4"
 }
 
 test "holding on before a different note brings the usual advice" {
   tab = open_own_tune("C E", box: "G/C", tempo: 120)
   tab.click("Practice")
-  keep_down(tab, "d left", 800ms)
+  keys_down(tab, "d left")
+  wait(800ms)
   expect text_of(tab, "#advice") == "Hold F and push ← for E4"
 }
 
 test "the keys to let go of are those that are down, even if others are lit" {
   tab = open_own_tune("C C D", box: "G/C", tempo: 120)
   tab.click("Practice")
-  keep_down(tab, "r right", 600ms)
+  keys_down(tab, "r right")
+  wait(600ms)
   expect text_of(tab, "#advice") == "Let go of R and play it again, with D and push ←"
 }
 
 test "a breath before a repeated note keeps its own advice" {
   tab = open_own_tune("C:4 C:4", box: "One-row C", tempo: 60)
   tab.click("Practice")
-  keep_down(tab, "d left", 4200ms)
+  keys_down(tab, "d left")
+  wait(4200ms)
   expect text_of(tab, "#sounding") == "C4"
   expect text_of(tab, "#advice").starts_with("Breathe: hold Space and pull →")
 }
@@ -173,12 +173,12 @@ test "a pin outlasts every new plan in a practice, but its note counts on any bu
       _ = hold(tab, "space right", time: 1100ms)
       expect percent_open(tab) == 100
       for _ in 0..3 {
-        take_any_breath(tab)
+        while lit_keys(tab) == "Space / ←" { _ = follow_the_light(tab) }
         expect text_of(tab, "#advice") == "Hold F and pull → for F4"
         _ = hold(tab, "f right", time: 1s)
       }
 
-      take_any_breath(tab)
+      while lit_keys(tab) == "Space / ←" { _ = follow_the_light(tab) }
       expect text_of(tab, "#advice") == "Hold R and pull → for C4" and percent_open(tab) <= 50
       _ = hold(tab, "d left", time: 3s)
     },
@@ -186,10 +186,6 @@ test "a pin outlasts every new plan in a practice, but its note counts on any bu
 
   expect text_of(tab, "#advice") == "That's the whole tune. Well played!"
   expect tab.value("Notes") == "F F F C:3@pull"
-}
-
-fn take_any_breath(tab: BrowserTab) {
-  while text_of(tab, ".lit kbd") == "Space / ←" { _ = hold(tab, "space left") }
 }
 
 test "in Practice the valve is lit just once, before the slur" {

@@ -1,6 +1,6 @@
 import test_tabs { BrowserTab, becomes_true, css, open_tab, wait }
 import ../helpers {
-  NoAudio, fingering, hold, open_own_tune, percent_open, select_note, sounding, steps, text_of,
+  NoAudio, fingering, hold, lit_keys, open_own_tune, percent_open, select_note, sounding, steps, text_of,
 }
 import ../state/speaker { Audio }
 
@@ -38,9 +38,9 @@ test "Listen plays the plan on the instrument, and lights each step" {
   tab.click("Listen")
   wait(1s)
   expect (sounding(tab), percent_open(tab)) == ("C4 E4 G4", 50)
-  expect text_of(tab, ".lit kbd") == "D / F / G / ←"
+  expect lit_keys(tab) == "D / F / G / ←"
   wait(1250ms)
-  expect (sounding(tab), text_of(tab, ".lit kbd")) == ("–", "Space / →")
+  expect (sounding(tab), lit_keys(tab)) == ("–", "Space / →")
   expect text_of(tab, "[aria-current=true]") == "Air → Space to 100%"
   wait(2500ms)
   expect (sounding(tab), text_of(tab, "[aria-current=true]")) == ("D4", "Pull D D4")
@@ -87,11 +87,11 @@ test "Listen takes the breath that two pins call for" {
   expect fingering(tab) == "Push D / Push D"
   tab.click("Listen")
   wait(2s)
-  expect (sounding(tab), text_of(tab, ".lit kbd")) == ("C4", "D / ←")
+  expect (sounding(tab), lit_keys(tab)) == ("C4", "D / ←")
   wait(2150ms)
-  expect (sounding(tab), text_of(tab, ".lit kbd")) == ("–", "Space / →")
+  expect (sounding(tab), lit_keys(tab)) == ("–", "Space / →")
   wait(2s)
-  expect (sounding(tab), text_of(tab, ".lit kbd")) == ("C4", "D / ←")
+  expect (sounding(tab), lit_keys(tab)) == ("C4", "D / ←")
 }
 
 test "a chosen row is used wherever it can be, and pinned keys outrank it" {
@@ -171,7 +171,7 @@ test "in Listen the bellows are still during a slur's rest" {
   tab = open_own_tune("F:3 ( F - F:3 )", box: "G/C", tempo: 60)
   tab.click("Listen")
   wait(3100ms)
-  expect text_of(tab, ".lit kbd") == "Space / ←"
+  expect lit_keys(tab) == "Space / ←"
   expect becomes_true(1s, () => sounding(tab) == "F4")
   wait(1100ms)
   opening = percent_open(tab)
