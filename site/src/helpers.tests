@@ -18,6 +18,21 @@ pub fn open_own_tune(notes: Str, box: Str, tempo: Int) -> BrowserTab {
   tab
 }
 
+// Only a real browser has a layout, and fields with undo. The simulated one hands over any test
+// that asks for reduced motion.
+pub fn open_in_chromium() -> BrowserTab {
+  tab = open_tab("/")
+  tab.set_reduced_motion(true)
+  tab
+}
+
+// A tab that the browser has frozen misses what another one saves.
+pub fn edit_unheard(tab: BrowserTab, from: Str, to: Str) {
+  book = tab.stored(:local, "tunes") else panic("the tunes have been saved")
+  expect book.contains(from)
+  tab.store(:local, "tunes", book.replace(from, to), is_heard: false)
+}
+
 pub fn text_of(tab: BrowserTab, selector: Str) -> Text { tab.texts(css(selector)).join(" / ") }
 
 pub fn sounding(tab: BrowserTab) -> Text { text_of(tab, "#sounding") }

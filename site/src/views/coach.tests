@@ -1,7 +1,5 @@
 import test_tabs { BrowserTab, becomes_true, css, open_tab, wait }
-import ../helpers {
-  NoAudio, fingering, hold, lit_keys, open_own_tune, percent_open, sounding, text_of,
-}
+import ../helpers { NoAudio, fingering, lit_keys, open_own_tune, percent_open, sounding, text_of }
 import ../state/speaker { Audio }
 
 with test_tabs, Audio = NoAudio {}
@@ -103,42 +101,6 @@ test "a tune that was saved before there were rows opens on any row" {
   tab.store(:local, "tunes", `{"open":"own","drafts":[{"song":"own","text":"C:4 C:4","tempo":60}]}`)
   tab.reload()
   expect (chosen_row(tab), fingering(tab)) == ("Any row", "Push D / Pull R")
-}
-
-test "a fingering that's kept no longer changes with the tempo or the loudness" {
-  tab = open_tab("/")
-  tab.click("Drunken Sailor")
-  (original, shown) = (tab.value("Notes"), fingering(tab))
-  tab.click("Keep this fingering")
-  kept = tab.value("Notes")
-  expect kept.starts_with("D2+A@pull=XG A:1/2@pull=G ") and kept.count("=") == 36
-  expect fingering(tab) == shown and tab.count(css(".keyed")) == 36
-  tab.type("Beats a minute", "80")
-  expect fingering(tab) == shown
-  tab.click("Restore the original")
-  expect tab.value("Notes") == original and fingering(tab) != shown
-  tab.click("Undo")
-  tab.click("Soft")
-  expect (tab.value("Notes"), fingering(tab)) == (kept, shown)
-}
-
-test "keeping a fingering twice leaves the first Undo" {
-  tab = open_own_tune("f@PULL=f  g@PUSH", box: "G/C", tempo: 60)
-  tab.click("Outer")
-  tab.double_click("Keep this fingering")
-  expect tab.value("Notes") == "f@PULL=f  g@push=Y"
-  tab.click("Undo")
-  expect tab.value("Notes") == "f@PULL=f  g@PUSH"
-}
-
-test "what's kept during a practice is what the coach has changed the plan to" {
-  tab = open_own_tune("E E E E", box: "G/C", tempo: 60)
-  tab.click("Practice")
-  expect fingering(tab) == "Push F / Push F / Push F / Push F"
-  _ = hold(tab, "g left", time: 2300ms)
-  expect fingering(tab) == "Push F / Push F / Pull T / Pull T"
-  tab.click("Keep this fingering")
-  expect tab.value("Notes") == "E@push=F E@push=F E@pull=T E@pull=T"
 }
 
 test "in Listen the bellows are still during a slur's rest" {
