@@ -1,6 +1,6 @@
 // The controls that write or remove pins. views/ways.tests has those of a selected note.
 import test_tabs { css, open_tab }
-import ../helpers { NoAudio, edit_unheard, fingering, hold, open_own_tune, text_of }
+import ../helpers { NoAudio, edit_unheard, fingering, hold, open_own_tune, select_note, text_of }
 import ./speaker { Audio }
 
 with test_tabs, Audio = NoAudio {}
@@ -89,4 +89,23 @@ test "a change of pins doesn't overwrite an edit that this tab never heard of" {
   expect tab.value("Notes") == "G@push A B" and not tab.is_visible("Undo")
   tab.click("Remove all pins")
   expect tab.value("Notes") == "G A B"
+}
+
+test "each control has its own notice, and picking a way has none" {
+  tab = open_own_tune("C D | C D", box: "G/C", tempo: 60)
+  pinned = "C@push=D D@pull=D | C@push=D D@pull=D"
+  tab.click("Keep this fingering")
+  expect (tab.value("Notes"), text_of(tab, ".undo p")) == (pinned, "Every note is pinned.")
+  tab.click("Remove all pins")
+  expect (tab.value("Notes"), text_of(tab, ".undo p")) == ("C D | C D", "All the pins are gone.")
+  select_note(tab, 0)
+  tab.click("Finger matching bars like this")
+  matched = (pinned, "That bar and any like it are pinned.")
+  expect (tab.value("Notes"), text_of(tab, ".undo p")) == matched
+  select_note(tab, 0)
+  tab.click("Push D")
+  expect (tab.value("Notes"), text_of(tab, ".undo p")) == matched and tab.is_visible("Undo")
+  tab.click("Pull R")
+  expect tab.value("Notes") == "C@pull=R D@pull=D | C@push=D D@pull=D"
+  expect not tab.is_visible("Undo")
 }

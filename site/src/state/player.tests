@@ -255,3 +255,30 @@ test "three breaths in a row get a late learner to her slur, and are shown as on
   expect steps(tab).starts_with("Pull Air ← Pull")
   follow_to_the_end(tab)
 }
+
+test "a fourth breath lights for a note that goes one way, and has no room after the third" {
+  set_time_limit(120s)
+  tab = open_own_tune("F:5 (G:2 F:5)", box: "G/C", tempo: 60)
+  tab.set_frame_rate(20)
+  tab.click("Practice")
+  (air_out, air_in) = ("Space / ←", "Space / →")
+  for lit in ["F / →", air_out, air_in, air_out, air_in, "G / ←", air_out, "F / →"] {
+    expect follow_the_light(tab, lateness: 300ms) == lit
+  }
+
+  expect text_of(tab, "#advice") == "That's the whole tune. Well played!"
+  expect text_of(tab, "#summary") == "3 notes · 2 reversals · 2 breaths · medium"
+  expect tab.count(css(".slur.broken")) == 1
+}
+
+test "practicing from the last note lights its breath, and keeps the planned one before it" {
+  set_time_limit(120s)
+  tab = open_own_tune("F:4 F:4 F:4", box: "G/C", tempo: 60)
+  tab.set_frame_rate(20)
+  select_note(tab, 2)
+  tab.click("Practice from here")
+  expect text_of(tab, "#advice") == "Breathe: hold Space and push ← to the mark at 15%"
+  follow_to_the_end(tab)
+  expect steps(tab) == "Pull Air ← Pull Air ← Pull"
+  expect text_of(tab, "#summary") == "3 notes · 0 reversals · 2 breaths · medium"
+}

@@ -1,6 +1,6 @@
 // What the chart draws, and how it scrolls.
 import test_tabs { BrowserTab, css, open_tab, wait }
-import ../helpers { NoAudio, hold, open_own_tune, select_note, sounding, steps, text_of }
+import ../helpers { NoAudio, fingering, hold, open_own_tune, select_note, sounding, steps, text_of }
 import ../state/speaker { Audio }
 
 with test_tabs, Audio = NoAudio {}
@@ -40,6 +40,25 @@ test "the chart lists each move, and draws the bellows through it" {
   expect tab.attribute(css("li:first-child polyline"), "points") == "0,0 100,100"
   expect tab.attribute(css(".step.pull polyline"), "points") == "0,100 100,50"
   expect tab.attribute(css(".step.valve polyline"), "points") == "0,50 100,0"
+}
+
+test "README.md's first tune has the chart and the summary that it gives" {
+  tab = open_own_tune("C E G | (F:2 F:2) F:3", box: "G/C", tempo: 60)
+  expect text_of(tab, "#summary") == "6 notes · 1 reversal · 1 breath · medium"
+  expect fingering(tab) == "Push D / Push F / Push G / Pull F / Pull F / Pull F"
+  expect steps(tab) == "Push Push Push Pull Pull Air ← Pull"
+  expect slurs(tab) == [(3, "Slur over 2 notes")] and tab.count(css(".slur.broken")) == 0
+}
+
+test "a practice draws only 40 notes from the lit one on, but counts them all" {
+  set_time_limit(120s)
+  tab = open_own_tune("", box: "G/C", tempo: 60)
+  tab.paste("Notes", "C D E ".repeat(40))
+  select_note(tab, 9)
+  tab.click("Practice from here")
+  expect tab.count(css("#moves li")) == 49 and text_of(tab, "#summary").starts_with("120 notes")
+  tab.click("Stop")
+  expect tab.count(css("#moves li")) == 120
 }
 
 test "pinned notes are marked on the chart, and so are pinned keys" {

@@ -94,3 +94,9 @@ test "an octave shift is named, in the music or in the voice" {
   tab = open_own_tune(abc_in_g(music, header: header), box: "G/C", tempo: 100)
   expect left_out(tab) == "an octave shift"
 }
+
+test "a change of key inside a repeat is undone when the repeat begins again" {
+  tab = open_own_tune(abc_in_g("|:F[K:C]F:|"), box: "G/C", tempo: 60)
+  tab.click("Convert it")
+  expect tab.value("Notes") == "F#4 F4 | F#4 F4"
+}
