@@ -7,8 +7,8 @@ pub NoAudio is Audio {
   fn is_supported(self) -> Bool { false }
 }
 
-// At tempo 60 a beat of one note uses a sixth of the travel. On the one-row box, a note has just one
-// button. The box is chosen last, which takes the keys back from the notes.
+// At tempo 60 a beat of one note uses a sixth of the travel. On the one-row box, a note has just
+// one button. The box is chosen last, which takes the keys back from the notes.
 pub fn open_own_tune(notes: Str, box: Str, tempo: Int) -> BrowserTab {
   tab = open_tab("/")
   tab.click("My own tune")
@@ -87,4 +87,3 @@ pub fn select_note(tab: BrowserTab, index: Int) { tab.click(css("#move-{index} >
 
 // The chart's directions and breaths, as in "Pull Air ← Pull".
 pub fn steps(tab: BrowserTab) -> Text { text_of(tab, ".step b").replace(" /", "") }
-

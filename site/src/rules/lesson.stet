@@ -1,10 +1,12 @@
 // The coach as it follows a learner through a plan, at her own pace.
 import ./bellows { Breath, Motion, Position, Sound, direction_between, room, travel }
-import ./move { Cue, Move, ShownMove, as_planned }
+import ./cue { Cue }
+import ./move { Move }
 import ./note { Pitch }
 import ./obstacle { air_for }
 import ./plan { Plan, is_as_chosen }
 import ./route { spare_in_slur, still_breathes }
+import ./shown { ShownMove, as_planned }
 import ./tune { Chord }
 import ./tuning { Direction }
 
@@ -42,7 +44,7 @@ pub fn Lesson.new(plan: Plan, first: Size) -> Lesson {
   Lesson { played: as_planned(plan.moves[..first]), ahead, tries: first_tries(ahead) }
 }
 
-fn first_breath(plan: Plan) -> Direction? { try plan.moves.first()?.breath() }
+fn first_breath(plan: Plan) -> Direction? { plan.moves.first()?.breath()?.direction() }
 
 fn first_tries(plan: Plan) -> List<Direction> {
   if first_breath(plan) is some(way) { [way] } else { [] }
@@ -218,7 +220,7 @@ fn Lesson.keep_up(edit self, motion: Motion) {
   if not @is_out_of_date(move, air_for(move.chord, @ahead.loudness), motion) { return }
   if @tries.size <= most_tries {
     plan = @ahead.resumed_at(motion.to)
-    if first_breath(plan) is some(way) and way != move.breath() {
+    if first_breath(plan) is some(way) and way != move.breath()?.direction() {
       // Someone who's using up the air of her last breath hasn't missed its mark.
       is_used_up = @tries.last() == way and motion.direction() == way.opposite()
       if not is_used_up { @tries.push(way) }
@@ -251,8 +253,8 @@ fn Lesson.move_on(edit self, position: Position) {
 // lit has become wrong.
 fn Lesson.is_out_of_date(self, move: Move, air: Int, motion: Motion) -> Bool {
   if motion.direction() is none and @credit == 0 { return motion.to != move.before }
-  if move.breath() is not none {
-    is_past_mark = direction_between(motion.to, move.start) != move.breath()
+  if move.breath() is some(breath) {
+    is_past_mark = direction_between(motion.to, breath.to) != breath.direction()
     return is_past_mark or not still_breathes(@ahead.moves, air, motion.to)
   }
 

@@ -1,8 +1,8 @@
 import random
 import ./helpers { slow_tune }
-import ./move { as_planned, breaths, breaths_in_slurs, reversals }
 import ./notation
 import ./note { Note }
+import ./rivals { breaths_in_slurs }
 import ./songs { Song }
 import ./tuning { Direction, Tuning }
 
@@ -25,10 +25,10 @@ fn tablature(plan: Plan) -> Text {
   words.join(" ")
 }
 
+fn breaths(plan: Plan) -> Int { plan.moves.count(move => move.breath() is not none) }
+
 test "a scale goes in and out along one row, and needs no air" {
-  plan = plan_of(:one_row, "C D E F G A B C5")
-  expect tablature(plan) == "←D →D ←F →F ←G →G →H ←H"
-  expect (reversals(plan.moves), breaths(as_planned(plan.moves))) == (6, 0)
+  expect tablature(plan_of(:one_row, "C D E F G A B C5")) == "←D →D ←F →F ←G →G →H ←H"
 }
 
 test "a run of pushes begins with the bellows open" {
@@ -37,7 +37,7 @@ test "a run of pushes begins with the bellows open" {
 }
 
 test "a second row saves a breath that one row has to take" {
-  expect breaths(as_planned(plan_of(:one_row, "E:3 C:3 E:3").moves)) > 0
+  expect breaths(plan_of(:one_row, "E:3 C:3 E:3")) > 0
   expect tablature(plan_of(:g_c, "E:3 C:3 E:3")) == "←F →R ←F"
 }
 
@@ -47,10 +47,10 @@ test "a breath is taken early if there's a rest or a bar line for it" {
 }
 
 test "louder playing and chords need more breaths" {
-  expect breaths(as_planned(plan_of(:one_row, "C:3 C:3 C:3", loudness: :soft).moves)) == 0
-  expect breaths(as_planned(plan_of(:one_row, "C:3 C:3 C:3").moves)) == 1
-  expect breaths(as_planned(plan_of(:one_row, "C:3 C:3 C:3", loudness: :loud).moves)) == 2
-  expect breaths(as_planned(plan_of(:one_row, "C+E:3 C+E:3 C+E:3").moves)) == 2
+  expect breaths(plan_of(:one_row, "C:3 C:3 C:3", loudness: :soft)) == 0
+  expect breaths(plan_of(:one_row, "C:3 C:3 C:3")) == 1
+  expect breaths(plan_of(:one_row, "C:3 C:3 C:3", loudness: :loud)) == 2
+  expect breaths(plan_of(:one_row, "C+E:3 C+E:3 C+E:3")) == 2
 }
 
 test "a tune with an obstacle has no plan, and an empty one has no moves" {

@@ -1,6 +1,7 @@
 // The coach's own performance of a plan, on the same bellows that the learner uses.
 import ./bellows { Arm, Hands, Motion, Position, end_of_travel, squeeze, valve_reeds }
-import ./move { Cue, Move }
+import ./cue { Cue }
+import ./move { Move }
 import ./plan { Plan }
 
 // Holding the hands in one way for a while.

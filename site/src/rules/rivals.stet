@@ -1,11 +1,13 @@
 // The proof that a plan whose stages allow its moves has as few breaths in slurs as any other.
 import ./bellows { Loudness }
 import ./grip { Grip, gives }
-import ./move { Move, breaths_in_slurs }
+import ./move { Move }
 import ./obstacle { air_for }
 import ./plan { Plan, is_as_chosen }
 import ./stage { Stage, has_right_ends, look_ahead, owes_breath }
 import ./tuning { Button, RowChoice }
+
+pub fn breaths_in_slurs(moves: [Move]) -> Int { moves.count(move => move.breaks_slur()) }
 
 // No fingering has fewer breaths inside slurs. So if they can all be avoided, they are.
 pub spec fn keeps_slurs(plan: Plan) -> Bool {

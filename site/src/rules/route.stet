@@ -140,9 +140,9 @@ pub fn retrace(
 // Whether the first move's breath has yet to be taken. A slur that's short of air needs all of it.
 pub fn still_breathes(moves: [Move], air: Int, position: Position) -> Bool {
   move = moves[0]
-  direction = move.breath() else return false
+  breath = move.breath() else return false
   is_tight = spare_in_slur(moves, position) is some(spare) and spare < reserve
-  (move.start - position) * direction.sign > (if is_tight { 0 } else { near_enough })
+  (breath.to - position) * breath.direction().sign > (if is_tight { 0 } else { near_enough })
     or air > room(position, move.grip.direction)
 }
 

@@ -1,9 +1,11 @@
 // The instrument as it's played, from frame to frame.
 import ../rules/bellows { Motion, squeeze, travel }
 import ../rules/controls { Control }
+import ../rules/cue { Cue }
 import ../rules/lesson { Lesson }
-import ../rules/move { Cue, Move, ShownMove, as_planned }
+import ../rules/move { Move }
 import ../rules/recital { Recital }
+import ../rules/shown { ShownMove, as_planned }
 import ../rules/tuning { Button }
 import ./book
 import ./input

@@ -1,6 +1,6 @@
 // One line that says what to do next.
 import ../rules/bellows { Hands, Motion, percent_open, travel }
-import ../rules/move { Cue }
+import ../rules/cue { Cue }
 import ../state/player
 import ../state/speaker
 

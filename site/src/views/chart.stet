@@ -4,7 +4,9 @@ import icons { Icon }
 import page
 import widgets/menus
 import ../rules/bellows { Breath, Position, percent_open }
-import ../rules/move { Cue, Move, ShownMove, breaths }
+import ../rules/cue { Cue }
+import ../rules/move { Move }
+import ../rules/shown { ShownMove, breaths }
 import ../rules/sight { Sight, Stretch, ring }
 import ./ways { Ways }
 

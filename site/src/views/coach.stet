@@ -1,6 +1,6 @@
 // The coach's plan for the tune.
 import icons { Icon }
-import ../rules/move { ShownMove, breaths, reversals }
+import ../rules/shown { ShownMove, breaths, reversals }
 import ../rules/tuning { RowChoice }
 import ../state/book
 import ../state/player
@@ -85,7 +85,7 @@ fn get_ready() {
 fn summary(moves: [ShownMove]) -> Text {
   [
     moves.size.with_noun("note", "notes"),
-    reversals(moves.map(shown => shown.move)).with_noun("reversal", "reversals"),
+    reversals(moves).with_noun("reversal", "reversals"),
     breaths(moves).with_noun("breath", "breaths"),
     settings.loudness.name,
   ].join(" · ")
