@@ -4,15 +4,11 @@ import ./cue { Cue }
 import ./move { Move }
 import ./note { Pitch }
 import ./obstacle { air_for }
+import ./patience { Patience }
 import ./plan { Plan, is_as_chosen }
 import ./route { spare_in_slur, still_breathes }
 import ./shown { ShownMove, as_planned }
 import ./tune { Chord }
-import ./tuning { Direction }
-
-// A slur may have room only from a place that's too small to hit, so the coach doesn't insist. Once
-// it has lit this many breaths before a chord, it lights another only if the chord has no room.
-const most_tries = 3
 
 pub type Lesson {
   played: List<ShownMove>,
@@ -23,8 +19,7 @@ pub type Lesson {
   credit: Int = 0,
   // The last chord, for as long as it goes on sounding. A repeated note has to be played afresh.
   lingering: List<Pitch> = [],
-  // The way of each breath that has lit, or turned round, since the last chord.
-  tries: List<Direction>,
+  patience: Patience,
 }
   claim @credit >= 0
   // The chart still shows the moves that are over, so they obey the pins and the row too.
@@ -41,13 +36,7 @@ pub fn Lesson.new(plan: Plan, first: Size) -> Lesson {
   claim if plan.moves.get(first) is some(move) { result.can_be_followed_from(move.before) }
 
   ahead = plan.after(first)
-  Lesson { played: as_planned(plan.moves[..first]), ahead, tries: first_tries(ahead) }
-}
-
-fn first_breath(plan: Plan) -> Direction? { plan.moves.first()?.breath()?.direction() }
-
-fn first_tries(plan: Plan) -> List<Direction> {
-  if first_breath(plan) is some(way) { [way] } else { [] }
+  Lesson { played: as_planned(plan.moves[..first]), ahead, patience: Patience(ahead) }
 }
 
 spec fn Lesson.moves(self) -> [Move] { @played.map(shown => shown.move) + @ahead.moves }
@@ -212,27 +201,11 @@ fn latest_breath(taken: Breath?, motion: Motion, is_valve_lit: Bool) -> Breath? 
 fn Lesson.keep_up(edit self, motion: Motion) {
   proved require not @ahead.moves.is_empty()
   claim @can_be_followed_from(motion.to)
-  claim self == Lesson { ..old self, ahead: @ahead, tries: @tries }
+  claim self == Lesson { ..old self, ahead: @ahead, patience: @patience }
   claim @tune() == old @tune() and @ahead.loudness == old @ahead.loudness
   claim @ahead.box == old @ahead.box and @ahead.row == old @ahead.row
 
-  move = @ahead.moves[0]
-  if not @is_out_of_date(move, air_for(move.chord, @ahead.loudness), motion) { return }
-  if @tries.size <= most_tries {
-    plan = @ahead.resumed_at(motion.to)
-    if first_breath(plan) is some(way) and way != move.breath()?.direction() {
-      // Someone who's using up the air of her last breath hasn't missed its mark.
-      is_used_up = @tries.last() == way and motion.direction() == way.opposite()
-      if not is_used_up { @tries.push(way) }
-    }
-
-    if @tries.size <= most_tries {
-      @ahead = plan
-      return
-    }
-  }
-
-  @ahead = @ahead.resumed_at(motion.to, must_begin: true)
+  if @is_out_of_date(motion) { @ahead = @patience.plan_again(@ahead, motion) }
 }
 
 fn Lesson.move_on(edit self, position: Position) {
@@ -246,18 +219,36 @@ fn Lesson.move_on(edit self, position: Position) {
   @played.push(ShownMove { move: @ahead.moves[0], breath: @taken.take() })
   @ahead = @ahead.after(1).resumed_at(position)
   @credit = 0
-  @tries = first_tries(@ahead)
+  @patience = Patience(@ahead)
 }
 
-// While the bellows are moving, or a chord is partly played, the plan is left alone unless what's
-// lit has become wrong.
-fn Lesson.is_out_of_date(self, move: Move, air: Int, motion: Motion) -> Bool {
-  if motion.direction() is none and @credit == 0 { return motion.to != move.before }
-  if move.breath() is some(breath) {
-    is_past_mark = direction_between(motion.to, breath.to) != breath.direction()
-    return is_past_mark or not still_breathes(@ahead.moves, air, motion.to)
+// Between chords, the plan follows the bellows to wherever they come to rest. While they're moving,
+// or a chord is partly played, it's left alone unless what's lit has become wrong.
+fn Lesson.is_out_of_date(self, motion: Motion) -> Bool {
+  move = @ahead.moves[0]
+  is_between_chords = motion.direction() is none and @credit == 0
+  if is_between_chords { return motion.to != move.before }
+  match move.breath() {
+    some(breath) => has_reached_mark(breath, motion.to) or @is_near_enough(motion.to)
+    none => @chord_lacks_room(motion.to) or @slur_lacks_room(motion.to)
   }
+}
 
-  air - @credit > room(motion.to, move.grip.direction)
-    or (@credit == 0 and spare_in_slur(@ahead.moves, motion.to) is some(spare) and spare < 0)
+fn has_reached_mark(breath: Breath, position: Position) -> Bool {
+  direction_between(position, breath.to) != breath.direction()
+}
+
+// Whether the lit breath has gone far enough, though it may be short of its mark.
+fn Lesson.is_near_enough(self, position: Position) -> Bool {
+  not still_breathes(@ahead.moves, air_for(@ahead.moves[0].chord, @ahead.loudness), position)
+}
+
+fn Lesson.chord_lacks_room(self, position: Position) -> Bool {
+  move = @ahead.moves[0]
+  air_for(move.chord, @ahead.loudness) - @credit > room(position, move.grip.direction)
+}
+
+// Once the lit chord has begun, it isn't interrupted for the sake of the rest of its slur.
+fn Lesson.slur_lacks_room(self, position: Position) -> Bool {
+  @credit == 0 and spare_in_slur(@ahead.moves, position) is some(spare) and spare < 0
 }

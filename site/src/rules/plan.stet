@@ -5,7 +5,7 @@ import ./move { Move, is_faithful }
 import ./obstacle { air_for, can_play }
 import ./rivals { is_allowed, is_complete, keeps_slurs, searching_keeps_slurs }
 import ./route { Choice, are_allowed, first_breath_can_be_skipped }
-import ./stage { Stage, with_ends }
+import ./stage { Stage, look_ahead, with_ends }
 import ./tune { Chord }
 import ./tuning { Button, RowChoice }
 
@@ -69,35 +69,48 @@ pub fn Plan.of(
 }
 
 fn first_thoughts(box: [Button], row: RowChoice, chord: Chord) -> Stage {
-  grips = allowed_grips(box, chord.pitches(), chord.pin, row)
-  Stage { chord, grips, is_joined: chord.slur == :continues }
+  Stage { chord, grips: allowed_grips(box, chord.pitches(), chord.pin, row) }
 }
 
 // The same tune, for bellows that have turned out to be at `position`. It keeps its fingering if
-// that still has enough air. With `must_begin`, no breath comes first if the first chord has room
-// on any grip, whatever that costs its slur.
-pub fn Plan.resumed_at(self, position: Position, must_begin: Bool = false) -> Plan {
-  claim result.box == @box and result.row == @row and result.loudness == @loudness
-  claim result.moves.map(move => move.chord) == @moves.map(move => move.chord)
-  claim if result.moves.first() is some(first) {
-    first.before == position
-      and air_for(first.chord, @loudness) <= room(first.start, first.grip.direction)
-  }
+// that still has enough air.
+pub fn Plan.resumed_at(self, position: Position) -> Plan {
+  claim result.resumes(self, position)
+  claim keeps_slurs(result)
 
-  claim must_begin or keeps_slurs(result)
-  claim if must_begin and result.moves.first() is some(first) and first.breath() is not none {
+  stages = @second_thoughts()
+  plan = @planned_again(stages, position)
+  proof searching_keeps_slurs(plan, stages)
+  plan
+}
+
+// This is `resumed_at` for a coach that has given up on a mark. No breath comes first if the first
+// chord has room on any grip, whatever that costs its slur.
+pub fn Plan.begun_at(self, position: Position) -> Plan {
+  claim result.resumes(self, position)
+  claim if result.moves.first() is some(first) and first.breath() is not none {
     @has_no_room(first.chord, position)
   }
 
-  begins_at = if must_begin { some(position) } else { none }
-  stages = with_ends(List.filled_by(@moves.size, i => @second_thoughts(i, begins_at)), @loudness)
-  prove every stage in stages { is_sound(stage, @box, @row, @loudness) }
-  choices = route.retrace(@moves, stages, @loudness, position)
-    else route.cheapest(stages, @loudness, [position])
-  plan = laid_out(@box, @row, @loudness, stages, choices, position)
-  prove must_begin or every stage in stages { is_complete(stage, @box, @row) }
-  proof searching_keeps_slurs(plan, stages)
-  plan
+  var stages = @second_thoughts()
+  if not stages.is_empty() {
+    air = air_for(stages[0].chord, @loudness)
+    stages[0].must_begin = stages[0].grips.any(grip => air <= room(position, grip.direction))
+  }
+
+  @planned_again(stages, position)
+}
+
+// Whether this has the earlier plan's chords and terms, and can be followed from `position`.
+pub spec fn Plan.resumes(self, earlier: Plan, position: Position) -> Bool {
+  @box == earlier.box
+    and @row == earlier.row
+    and @loudness == earlier.loudness
+    and @moves.map(move => move.chord) == earlier.moves.map(move => move.chord)
+    and if @moves.first() is some(first) {
+      first.before == position
+        and air_for(first.chord, @loudness) <= room(first.start, first.grip.direction)
+    }
 }
 
 // Whether the chord would run out of air from here, on every grip that the pin and the row allow.
@@ -107,25 +120,42 @@ spec fn Plan.has_no_room(self, chord: Chord, position: Position) -> Bool {
   }
 }
 
-// A move's own grip comes first, and is settled for a move that the fingers are reaching for.
-fn Plan.second_thoughts(self, index: Int, begins_at: Position?) -> Stage {
-  claim result.chord == @moves[index].chord and is_sound(result, @box, @row, @loudness)
-  claim begins_at is not none or is_complete(result, @box, @row)
-  claim if index == 0 and begins_at is some(position) and result.may_breathe {
-    @has_no_room(result.chord, position)
+fn Plan.second_thoughts(self) -> List<Stage> {
+  claim result.size == @moves.size and look_ahead(result, @loudness)
+  claim every i, stage in result { stage.chord == @moves[i].chord }
+  claim every stage in result { is_sound(stage, @box, @row, @loudness) }
+  claim every stage in result { is_complete(stage, @box, @row) }
+  claim if result.first() is some(stage) {
+    every grip in allowed_grips(@box, stage.chord.pitches(), stage.chord.pin, @row) {
+      stage.grips.has(grip)
+    }
   }
+
+  with_ends(List.filled_by(@moves.size, i => @stage_of(i)), @loudness)
+}
+
+// A move's own grip comes first, and is settled for a move that the fingers are reaching for.
+fn Plan.stage_of(self, index: Int) -> Stage {
+  claim result.chord == @moves[index].chord and is_sound(result, @box, @row, @loudness)
+  claim is_complete(result, @box, @row)
 
   move = @moves[index]
   var stage = first_thoughts(@box, @row, move.chord)
   stage.grips = [move.grip] + stage.grips.filter(grip => grip != move.grip)
   stage.is_settled = index < settled_moves
-  if index == 0 and begins_at is some(position) {
-    air = air_for(move.chord, @loudness)
-    stage.is_joined = true
-    stage.may_breathe = stage.grips.all(grip => air > room(position, grip.direction))
-  }
-
   stage
+}
+
+fn Plan.planned_again(self, stages: [Stage], position: Position) -> Plan {
+  proved require stages.size == @moves.size
+  proved require every i, stage in stages { stage.chord == @moves[i].chord }
+  proved require every stage in stages { is_sound(stage, @box, @row, @loudness) }
+  claim result.resumes(self, position)
+  claim every i, move in result.moves { is_allowed(move, stages[i], @loudness) }
+
+  choices = route.retrace(@moves, stages, @loudness, position)
+    else route.cheapest(stages, @loudness, [position])
+  laid_out(@box, @row, @loudness, stages, choices, position)
 }
 
 spec fn is_sound(stage: Stage, box: [Button], row: RowChoice, loudness: Loudness) -> Bool {

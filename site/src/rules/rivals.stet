@@ -32,9 +32,9 @@ spec fn competes(plan: Plan, rival: Plan) -> Bool {
       or rival.moves[0].before == plan.moves[0].before)
 }
 
-// Whether the stage has its chord's own slur, and every direction that a fingering could take.
+// Whether the stage is free to breathe, and has every direction that a fingering could take.
 pub spec fn is_complete(stage: Stage, box: [Button], row: RowChoice) -> Bool {
-  stage.is_joined == (stage.chord.slur == :continues) and every other: Grip {
+  not stage.must_begin and every other: Grip {
     if gives(other, box, stage.chord.pitches()) and is_as_chosen(other, stage.chord, box, row) {
       any grip in stage.grips { grip.direction == other.direction }
     }
@@ -74,7 +74,8 @@ proof fn beats_rival(plan: Plan, rival: Plan, stages: [Stage]) {
 
 // Whether the move plays the stage's chord, in a direction that the stage has.
 spec fn plays(move: Move, stage: Stage, loudness: Loudness) -> Bool {
-  stage.is_joined == (move.chord.slur == :continues)
+  stage.chord == move.chord
+    and not stage.must_begin
     and (any grip in stage.grips { grip.direction == move.grip.direction })
     and move.end == move.start + move.grip.direction.sign * air_for(stage.chord, loudness)
 }
@@ -114,7 +115,7 @@ proof fn allowed_moves_are_best(
 ) {
   require look_ahead(stages, loudness) and 0 <= count <= stages.size and stages.size > 0
   require goes_through(ours, stages, loudness) and goes_through(rival, stages, loudness)
-  require not stages[0].is_joined or ours[0].before == rival[0].before
+  require not stages[0].is_joined() or ours[0].before == rival[0].before
   require every i, move in ours { is_allowed(move, stages[i], loudness) }
   claim debt(stages, loudness, ours, count) <= debt(stages, loudness, rival, count)
 

@@ -10,15 +10,16 @@ import ./tuning { Direction }
 pub data Stage {
   chord: Chord,
   grips: List<Grip>,
-  // Whether a breath before the chord would be inside a slur.
-  is_joined: Bool,
-  // Whether a breath may come before the chord at all.
-  may_breathe: Bool = true,
+  // Whether the chord has to begin where it finds the bellows, whatever that costs its slur.
+  must_begin: Bool = false,
   // Whether the first grip is to be kept, unless a slur needs another.
   is_settled: Bool = false,
   // Where the chord should leave the bellows. From anywhere else, its slur takes one breath more.
   ends: Region = Region.whole(),
 }
+
+// Whether a breath before the chord would be inside a slur.
+pub fn Stage.is_joined(self) -> Bool { @chord.slur == :continues }
 
 // Whether the chord can get to its `ends` from here, with no breath first.
 spec fn Stage.lasts_from(self, air: Int, start: Int) -> Bool {
@@ -28,7 +29,7 @@ spec fn Stage.lasts_from(self, air: Int, start: Int) -> Bool {
 // Whether finding the bellows here costs the stage's slur one breath more.
 pub spec fn owes_breath(next: Stage?, loudness: Loudness, position: Int) -> Bool {
   next is some(stage)
-    and stage.is_joined
+    and stage.is_joined()
     and not stage.lasts_from(air_for(stage.chord, loudness), position)
 }
 
@@ -48,11 +49,12 @@ pub spec fn look_ahead(stages: [Stage], loudness: Loudness) -> Bool {
   every i, stage in stages { has_right_ends(stage, stages.get(i + 1), loudness) }
 }
 
-// A move may take a breath in a slur, or leave one owing, only in place of one that was owed.
+// A move may take a breath in a slur, or leave one owing, only in place of one that was owed. One
+// that must begin takes none, and leaves one owing only if every grip would.
 pub spec fn Stage.wastes_no_breath(self, air: Int, before: Int, start: Int, end: Int) -> Bool {
-  if start != before and not @may_breathe { return false }
-  (takes, leaves_owing) = (@is_joined and start != before, not @ends.holds(end))
-  was_owed = @is_joined and not @lasts_from(air, before)
+  if @must_begin { return start == before and (@ends.holds(end) or not @lasts_from(air, before)) }
+  (takes, leaves_owing) = (@is_joined() and start != before, not @ends.holds(end))
+  was_owed = @is_joined() and not @lasts_from(air, before)
   if was_owed { not (takes and leaves_owing) } else { not (takes or leaves_owing) }
 }
 
@@ -92,7 +94,7 @@ pub fn with_ends(take stages: List<Stage>, loudness: Loudness) -> List<Stage> {
     }
 
     prove has_right_ends(stage, stages.get(i + 1), loudness)
-    onward = if stage.is_joined { starts } else { Region.whole() }
+    onward = if stage.is_joined() { starts } else { Region.whole() }
     stages[i] = stage
   }
 
@@ -121,11 +123,10 @@ pub fn Stage.slur_marks(self, air: Int) -> List<Position> {
 pub fn Stage.allows(self, air: Int, before: Position, start: Position, end: Position) -> Bool {
   claim result == @wastes_no_breath(air, before, start, end)
 
-  if start != before and not @may_breathe { return false }
-  if not @is_joined { return @ends.has(end) }
+  if not @is_joined() and not @must_begin { return @ends.has(end) }
   if @grips.any(grip => @ends.has(before + grip.direction.sign * air)) {
     start == before and @ends.has(end)
   } else {
-    start == before or @ends.has(end)
+    start == before or (@ends.has(end) and not @must_begin)
   }
 }
