@@ -1,6 +1,7 @@
 // The way that a tune is typed, as in "(C D:1/2) F#5:2 | - C+E+G:3@push".
 import ./note { Note }
 import ./pin { Pin }
+import ./words { before_last_word, gaps, is_chord, without_byte_order_mark }
 
 // This many ticks can make halves, quarters, triplets and dotted notes.
 pub const ticks_per_beat = 48
@@ -21,9 +22,6 @@ pub type Mark =
   | line_break
   | slur_start
   | slur_end
-
-// What comes between two words.
-pub const gaps = ascii_set(" \t\n\r\u{c}|()")
 
 pub type Misprint =
   | not_a_note(word: Text)
@@ -55,16 +53,30 @@ pub fn Misprint.message(self) -> Text {
 }
 
 pub fn parse(text: Str) -> List<Mark> fails Misprint {
-  var marks = List<Mark>()
-  for number, line in text.lines() {
-    if number > 0 { marks.push(:line_break) }
-    spaced = line.replace("|", " | ").replace("(", " ( ").replace(")", " ) ")
-    for word in spaced.words() { marks.push(parse_word(word)) }
-  }
-
+  // A line break at the very end begins no new line.
+  marks = marks_in(without_byte_order_mark(text).trim_suffix("\n"))
   check_slurs(marks)
   if marks.count(mark => mark is :notes(_, _, _)) > longest_tune { fail Misprint.too_long }
   marks
+}
+
+fn marks_in(text: Str) -> List<Mark> fails Misprint {
+  var marks = List<Mark>(), rest = text
+  loop {
+    (word, after_gap) = rest.cut_in(gaps)
+    if not word.is_empty() { marks.push(parse_word(word)) }
+    next = after_gap else return marks
+    if mark_of_gap(rest[word.size]) is some(mark) { marks.push(mark) }
+    rest = next
+  }
+}
+
+table mark_of_gap(gap: u8) -> Mark? {
+  '|'  => :bar
+  '('  => :slur_start
+  ')'  => :slur_end
+  '\n' => :line_break
+  else => none
 }
 
 fn check_slurs(marks: [Mark]) {
@@ -91,13 +103,10 @@ fn check_slurs(marks: [Mark]) {
 }
 
 fn parse_word(word: Str) -> Mark {
-  if word == "|" { return :bar }
-  if word == "(" { return :slur_start }
-  if word == ")" { return :slur_end }
   (unpinned, typed_pin) = word.cut('@')
   (names, beats) = unpinned.cut(':')
   length = parse_length(beats else "1") else fail Misprint.bad_length(word)
-  if names == "-" {
+  if not is_chord(word) {
     if typed_pin is not none { fail Misprint.pinned_rest(word) }
     return :rest(length)
   }
@@ -157,23 +166,24 @@ pub fn with_mark(text: Str, mark: Mark) -> Text {
   if needs_space { "{text} {mark.word()}" } else { "{text}{mark.word()}" }
 }
 
-// A slur keeps its brackets for as long as it has a note.
+// If the text ends with a slur, its last word is the last one inside the brackets.
 pub fn without_last_word(text: Str) -> Text {
   trimmed = text.trim()
   unclosed = trimmed.strip_suffix(")") else return before_last_word(trimmed)
-  (before, some(slurred)) = unclosed.cut_last('(') else return unclosed.trim()
-  kept = before_last_word(slurred.trim_end())
-  _ = parse("({kept})") catch misprint {
-    if misprint is :empty_slur(_) { return "{before}{kept}".trim() }
-  }
 
-  "{before}({kept})"
+  // A bracket that closes nothing goes by itself.
+  (before_slur, some(slurred)) = unclosed.cut_last('(') else return unclosed.trim()
+
+  // A slur keeps its brackets for as long as it has a note.
+  kept = before_last_word(slurred.trim_end())
+  if has_no_note(kept) { "{before_slur}{kept}".trim() } else { "{before_slur}({kept})" }
 }
 
-// A bar line or an opening bracket that touches the last word goes with it.
-fn before_last_word(text: Str) -> Str {
-  gap = text.bytes.find_last_where(byte => gaps.has(byte)) else return ""
-  if text[gap] == ')' { text[..gap + 1] } else { text[..gap].trim_end() }
+// `slurred` is what follows an opening bracket. A misprint in it may have been meant for a note.
+fn has_no_note(slurred: Str) -> Bool {
+  marks = marks_in(slurred) catch _ { return false }
+  end = marks.find(:slur_end) else marks.size
+  not marks[..end].any(mark => mark is :notes(_, _, _))
 }
 
 // Returns none if a note would become too high or too low to write.

@@ -8,6 +8,12 @@ test "notes, chords, rests and bars are read, each with its length" {
   expect parse("  ").is_empty()
 }
 
+test "a byte order mark at the start and a line break at the end make no mark" {
+  expect tidied("\u{feff}C\r\nD\r\n") == "C4\nD4"
+  expect tidied("C\n\n") == "C4\n"
+  expect parse("\u{feff}\u{feff}C") fails Misprint.not_a_note("\u{feff}C")
+}
+
 test "a pitch that's written twice in a chord counts once" { expect tidied("C#+E+Db") == "C#4+E4" }
 
 test "a misprint is quoted" {
@@ -135,6 +141,8 @@ test "removing the last word never leaves half a slur, or an empty one" {
     ("C (D", "C"),
     ("C D)", "C D"),
     ("(H D)", "(H)"),
+    ("(-:x D)", "(-:x)"),
+    ("(-) C D)", "-) C"),
   )
 
   expect without_last_word(text) == expected

@@ -1,6 +1,6 @@
 // Changing the pins in a typed tune, and nothing else in it.
-import ./notation { gaps }
 import ./pin { Pin }
+import ./words { gaps, is_chord, without_byte_order_mark }
 
 // Whether the last byte is part of a pin, which runs from an "@" to the end of its word.
 spec fn ends_in_pin(text: [u8]) -> Bool {
@@ -48,7 +48,8 @@ pub fn without_pins(text: Str) -> Text {
 pub fn with_pins(text: Str, pins: [Pin?]) -> Text {
   claim unpinned(result.bytes) == unpinned(text.bytes)
 
-  var written = "", rest = text, chords = 0
+  var rest = without_byte_order_mark(text), chords = 0
+  var written: Text = text[..text.size - rest.size]
   loop {
     invariant unpinned(written.bytes) + unpinned(rest.bytes) == unpinned(text.bytes)
 
@@ -66,11 +67,6 @@ pub fn with_pins(text: Str, pins: [Pin?]) -> Text {
     written.push(rest[word.size])
     rest = next
   }
-}
-
-// A pasted tune may begin with a byte order mark, which is passed over when it's read.
-fn is_chord(word: Str) -> Bool {
-  word.trim_prefix("\u{feff}").bytes.first() is some(first) and first != '-'
 }
 
 // A pin that's already right keeps its spelling.
