@@ -16,8 +16,14 @@ pub data Conversion { marks: List<Mark>, omissions: List<Omission> }
 
 pub data Unreadable { near: Text }
 
+pub fn Unreadable.message(self) -> Text { "This ABC can't be read at “{@near}”." }
+
 // A line that would be read as music, after the blank line that ends the tune.
 pub data PastTheEnd { near: Text }
+
+pub fn PastTheEnd.message(self) -> Text {
+  "A blank line ends a tune, but this ABC goes on with “{@near}”. Remove that, or the blank line if the tune isn't over."
+}
 
 // A note, a chord, or a rest if it has no notes. `units` is its length as it's written.
 data Written { heads: List<Head>, units: F64 }

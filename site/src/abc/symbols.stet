@@ -20,6 +20,10 @@ pub type Symbol =
 // A first ending that isn't repeated, or a second that is, leaves the order of the bars to a guess.
 pub data UnclearEndings {}
 
+pub fn UnclearEndings.message(self) -> Text {
+  "This ABC's endings are unclear. End each first ending with “:|”, and each second with “||”."
+}
+
 pub fn as_played(symbols: [Symbol]) -> List<Mark> {
   var marks = List<Mark>(), is_tied = false
   for symbol in with_repeats(symbols) {

@@ -1,9 +1,7 @@
 // The tune that's open, and the coach's plan for it.
 import json { Json }
 import storage
-import ../abc/abc { PastTheEnd, Unreadable }
-import ../abc/omission
-import ../abc/symbols { UnclearEndings }
+import ../abc/abc
 import ../rules/bars { pins_for_matching_bars }
 import ../rules/move { Move }
 import ../rules/notation { Mark }
@@ -11,6 +9,7 @@ import ../rules/obstacle { has_unfit_pin }
 import ../rules/pin { Pin }
 import ../rules/pinning { with_pins, without_pins }
 import ../rules/plan { Plan }
+import ../rules/reading { Reading }
 import ../rules/remedy { Remedy, remedies_for }
 import ../rules/songs { Song }
 import ../rules/tune { Tempo, chords_of }
@@ -79,61 +78,33 @@ fn Book.undo(edit self, replacement: Replacement) {
   }
 }
 
-// A tune in ABC isn't planned until it's been converted, so that its notes can be seen and edited.
-data Reading {
-  marks: List<Mark> = [],
-  complaint: Text? = none,
-  converted: Text? = none,
-  warning: Text? = none,
-}
-
-fn reading_of(typed: Str) -> Reading {
-  if abc.is_abc(typed) { return reading_of_abc(typed) }
-  marks = notation.parse(typed) catch misprint { return Reading { complaint: misprint.message() } }
-  Reading { marks }
-}
-
-fn reading_of_abc(typed: Str) -> Reading {
-  conversion = abc.read(typed) catch e {
-    complaint = match e {
-      Unreadable(place) => "This ABC can't be read at “{place.near}”."
-      PastTheEnd(line) => "A blank line ends a tune, but this ABC goes on with “{line.near}”. Remove that, or the blank line if the tune isn't over."
-      UnclearEndings(_) => "This ABC's endings are unclear. End each first ending with “:|”, and each second with “||”."
-    }
-
-    return Reading { complaint }
-  }
-
-  Reading {
-    complaint: "This is in ABC, and has to be converted.",
-    converted: notation.print(conversion.marks),
-    warning: omission.warning(conversion.omissions),
-  }
-}
+const needs_converting = "This is in ABC, and has to be converted."
 
 var undoable: Replacement? = none
 
 live saved = storage.slot("tunes", Book {})
-live reading = reading_of(@text)
+live reading = Reading.of(@text)
+live marks: List<Mark> = if @reading is :tune(read) { read } else { [] }
 
 pub live song = @saved.value.open
 pub live text = @saved.value.draft(@song).text
 pub live tempo = @saved.value.draft(@song).tempo
 pub live row = @saved.value.draft(@song).row
-pub live chords = chords_of(@reading.marks, @tempo)
+pub live chords = chords_of(@marks, @tempo)
 pub live fingering = Plan.of(settings.box, @chords, settings.loudness, row: @row)
-pub live remedies = remedies_for(@reading.marks, @tempo, settings.tuning, settings.loudness)
-pub live can_convert = @reading.converted is not none
-pub live conversion_warning = @reading.warning
+pub live remedies = remedies_for(@marks, @tempo, settings.tuning, settings.loudness)
+pub live can_convert = @reading is :convertible(_, _)
 pub live undo_notice: Text? = @undoable?.notice
 pub live can_restore = @song != :own and @text != @song.text
 pub live has_pins = @text.has('@') and not abc.is_abc(@text)
 pub live has_unfit_pins = @chords.any(chord => has_unfit_pin(settings.box, chord))
 
-pub live troubles: List<Text> = if @reading.complaint is some(complaint) {
-  [complaint]
-} else {
-  obstacle.explain(settings.box, @chords, settings.loudness)
+// Why there's no fingering.
+pub live troubles: List<Text> = match @reading {
+  :tune(_) => obstacle.explain(settings.box, @chords, settings.loudness)
+  :convertible(_, none) => [needs_converting]
+  :convertible(_, some(warning)) => [needs_converting, warning]
+  :refused(reason) => [reason]
 }
 
 pub fn open(chosen: Song) { @saved.change(it => it.open = chosen) }
@@ -168,7 +139,7 @@ pub fn set_row(chosen: RowChoice) {
 pub fn restore() { rewrite(@song.text, "The original notes are back.") }
 
 pub fn convert() {
-  converted = @reading.converted else return
+  :convertible(converted, _) = @reading else return
   rewrite(converted, "Converted, with repeats written out and ornaments left out.")
 }
 
@@ -177,7 +148,7 @@ pub fn apply(remedy: Remedy) {
     :soften(loudness) => settings.choose_loudness(loudness)
     :change_box(tuning) => settings.choose_tuning(tuning)
     :transpose(semitones) => {
-      moved = notation.transposed(@reading.marks, semitones) else return
+      moved = notation.transposed(@marks, semitones) else return
       rewrite(notation.print(moved), "The tune is in a new key.")
     }
   }
@@ -201,7 +172,7 @@ pub fn keep_fingering(shown: [Move]) {
 }
 
 pub fn finger_matching_bars(shown: [Move], selected: Size) {
-  pins = pins_for_matching_bars(@reading.marks, shown.map(move => move.grip.pin()), selected)
+  pins = pins_for_matching_bars(@marks, shown.map(move => move.grip.pin()), selected)
   repin(with_pins(@text, pins), "That bar and any like it are pinned.")
 }
 

@@ -1,72 +1,39 @@
-const kinds: List<Text> = ["D.C.", "D.S.", "a coda", "an order of parts", "an octave shift"]
+// What each tune keeps in the browser.
+import test_tabs { BrowserTab, open_tab }
+import ../helpers { NoAudio, fingering, open_own_tune, text_of }
+import ./speaker { Audio }
 
-// Those with spaces can only be quoted.
-table Sign   | text: Str          | kinds: List<Text> {
-  dc         | "D.C."             | ["D.C."]
-  bare_dc    | "DC"               | ["D.C."]
-  spaced_dc  | "d. c. al Fine"    | ["D.C."]
-  dacapo     | "dacapo"           | ["D.C."]
-  da_capo    | "^Da Capo"         | ["D.C."]
-  dc_al_fine | "D.C.alfine"       | ["D.C."]
-  dc_al_coda | "D.C.alcoda"       | ["D.C.", "a coda"]
-  ds         | "D.S."             | ["D.S."]
-  segno      | "segno"            | ["D.S."]
-  dal_segno  | "_Dal Segno"       | ["D.S."]
-  ds_al_coda | "DS al Coda"       | ["D.S.", "a coda"]
-  coda       | "coda"             | ["a coda"]
-  dacoda     | "dacoda"           | ["a coda"]
-  to_coda    | "<To Coda"         | ["a coda"]
-  above      | "8va("             | ["an octave shift"]
-  below      | "8vb)"             | ["an octave shift"]
-  far_above  | "15ma("            | ["an octave shift"]
-  in_words   | "^an octave lower" | ["an octave shift"]
-  fine       | "fine"             | []
-  trill      | "trill"            | []
-  suspended  | "Dsus4"            | []
-  over_c     | "D/C"              | []
-  two_chords | "D C"              | []
-  capo       | "Capo 2"           | []
-  origin     | "^Trad. Scottish"  | []
+with test_tabs, Audio = NoAudio {}
+
+fn chosen_row(tab: BrowserTab) -> Text { text_of(tab, "[aria-label=Row] [aria-pressed=true]") }
+
+test "what's typed outlasts opening another tune, and a reload" {
+  tab = open_tab("/")
+  tab.click("My own tune")
+  tab.type("Notes", "C D E")
+  tab.type("Beats a minute", "72")
+  tab.click("First scale")
+  expect text_of(tab, "#tempo") == "Tempo 80"
+  tab.reload()
+  tab.click("My own tune")
+  expect (tab.value("Notes"), text_of(tab, "#tempo")) == ("C D E", "Tempo 72")
 }
 
-table Header | text: Str                  | kinds: List<Text> {
-  order      | "P:ABA"                    | ["an order of parts"]
-  counted    | "P:A2"                     | ["an order of parts"]
-  one_part   | "P:A"                      | []
-  lowered    | "V:1 octave=-1"            | ["an octave shift"]
-  tenor      | "V:T clef=treble-8"        | ["an octave shift"]
-  level      | "V:1 clef=treble octave=0" | []
-  title      | "T:Coda for D.C."          | []
+test "each tune keeps its own row, through edits, a new tempo and a reload" {
+  tab = open_own_tune("G", box: "G/C", tempo: 60)
+  expect chosen_row(tab) == "Any row"
+  tab.click("Inner")
+  tab.type("Notes", "B")
+  tab.type("Beats a minute", "70")
+  tab.reload()
+  expect (chosen_row(tab), fingering(tab)) == ("Inner", "Pull H")
+  tab.click("When the Saints")
+  expect chosen_row(tab) == "Any row"
 }
 
-// None of these is a sign, whatever it spells.
-table Decoy   | text: Str {
-  nothing     | ""
-  grace_notes | "\{dc}"
-  label       | "\nP:Coda\n"
-  comment     | "% \"D.C.\"\n"
-  lyrics      | "\nw:!segno!\n"
-}
-
-test "ABC converts as if it had no signs, and just the kinds that it has are named, once each" (
-  headers: List<Header>,
-  steps: List<(Sign, Bool, Decoy)>,
-) {
-  var music = "G|"
-  for (sign, is_quoted, decoy) in steps {
-    mark = if is_quoted or sign.text.has(' ') { "\"" } else { "!" }
-    music.add("{decoy.text}{mark}{sign.text}{mark}A")
-  }
-
-  top = headers.map(header => "{header.text}\n").join("")
-  signed = reading_of("X:1\n{top}K:G\n{music}\n\nP:BAB")
-  plain = reading_of("X:1\nK:G\nG|{"A".repeat(steps.size)}")
-  expect signed.converted?.replace("\n", " ").replace(" |", "")
-    == plain.converted?.replace(" |", "")
-
-  present = headers.flat_map(header => header.kinds) + steps.flat_map(step => step.0.kinds)
-  said = signed.warning else ""
-  for kind in kinds {
-    expect said.split_text(kind).list().size - 1 == if present.has(kind) { 1 } else { 0 }
-  }
+test "a tune that was saved before there were rows opens on any row" {
+  tab = open_tab("/")
+  tab.store(:local, "tunes", `{"open":"own","drafts":[{"song":"own","text":"C:4 C:4","tempo":60}]}`)
+  tab.reload()
+  expect (chosen_row(tab), fingering(tab)) == ("Any row", "Push D / Pull R")
 }

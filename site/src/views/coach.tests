@@ -1,10 +1,8 @@
-import test_tabs { BrowserTab, becomes_true, css, open_tab, wait }
+import test_tabs { becomes_true, css, wait }
 import ../helpers { NoAudio, fingering, lit_keys, open_own_tune, percent_open, sounding, text_of }
 import ../state/speaker { Audio }
 
 with test_tabs, Audio = NoAudio {}
-
-fn chosen_row(tab: BrowserTab) -> Text { text_of(tab, "[aria-label=Row] [aria-pressed=true]") }
 
 test "the plan follows the loudness and the tempo" {
   tab = open_own_tune("C:3 C:3 C:3", box: "One-row C", tempo: 60)
@@ -82,25 +80,6 @@ test "a chosen row is used wherever it can be, and pinned keys outrank it" {
   expect fingering(tab) == "Push G / Pull G / Pull H / Push H / Pull F"
   tab.type("Notes", "C@pull G@push=Y G@push")
   expect fingering(tab) == "Pull R / Push Y / Push G"
-}
-
-test "each tune keeps its own row, through edits, a new tempo and a reload" {
-  tab = open_own_tune("G", box: "G/C", tempo: 60)
-  expect chosen_row(tab) == "Any row"
-  tab.click("Inner")
-  tab.type("Notes", "B")
-  tab.type("Beats a minute", "70")
-  tab.reload()
-  expect (chosen_row(tab), fingering(tab)) == ("Inner", "Pull H")
-  tab.click("When the Saints")
-  expect chosen_row(tab) == "Any row"
-}
-
-test "a tune that was saved before there were rows opens on any row" {
-  tab = open_tab("/")
-  tab.store(:local, "tunes", `{"open":"own","drafts":[{"song":"own","text":"C:4 C:4","tempo":60}]}`)
-  tab.reload()
-  expect (chosen_row(tab), fingering(tab)) == ("Any row", "Push D / Pull R")
 }
 
 test "in Listen the bellows are still during a slur's rest" {

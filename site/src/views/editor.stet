@@ -78,7 +78,6 @@ view Troubles() {
     <div class="troubles" role="alert">
       <div class="reasons">
         for trouble in book.troubles { <p>{trouble}</p> }
-        if book.conversion_warning is some(warning) { <p>{warning}</p> }
       </div>
       <div class="offers">
         if book.can_convert {

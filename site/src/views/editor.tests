@@ -61,18 +61,6 @@ test "a change of key keeps the slurs on the same notes" {
   expect tab.value("Notes") == "(C5 D5 E5) F5 (G5 | A5 B5)"
 }
 
-test "what's typed outlasts opening another tune, and a reload" {
-  tab = open_tab("/")
-  tab.click("My own tune")
-  tab.type("Notes", "C D E")
-  tab.type("Beats a minute", "72")
-  tab.click("First scale")
-  expect text_of(tab, "#tempo") == "Tempo 80"
-  tab.reload()
-  tab.click("My own tune")
-  expect (tab.value("Notes"), text_of(tab, "#tempo")) == ("C D E", "Tempo 72")
-}
-
 test "typing doesn't play, until Escape gives the keys back" {
   tab = open_tab("/")
   tab.focus("Notes")
