@@ -52,7 +52,10 @@ pub spec fn look_ahead(stages: [Stage], loudness: Loudness) -> Bool {
 // A move may take a breath in a slur, or leave one owing, only in place of one that was owed. One
 // that must begin takes none, and leaves one owing only if every grip would.
 pub spec fn Stage.wastes_no_breath(self, air: Int, before: Int, start: Int, end: Int) -> Bool {
-  if @must_begin { return start == before and (@ends.holds(end) or not @lasts_from(air, before)) }
+  if @must_begin {
+    return start == before and (@ends.holds(end) or not @lasts_from(air, before))
+  }
+
   (takes, leaves_owing) = (@is_joined() and start != before, not @ends.holds(end))
   was_owed = @is_joined() and not @lasts_from(air, before)
   if was_owed { not (takes and leaves_owing) } else { not (takes or leaves_owing) }

@@ -3,6 +3,7 @@ import icons { Icon }
 import ../rules/shown { ShownMove, breaths, reversals }
 import ../rules/tuning { RowChoice }
 import ../state/book
+import ../state/pins
 import ../state/player
 import ../state/settings
 import ../state/speaker
@@ -47,10 +48,10 @@ view Choices() {
       }
     </div>
     <div class="pins">
-      <button disabled={player.shown.is_empty()} on.click={book.keep_fingering(player.moves())}>
+      <button disabled={player.shown.is_empty()} on.click={pins.keep_fingering(player.moves())}>
         <Icon name={icons.pin}/>"Keep this fingering"
       </button>
-      <button class="ghost" disabled={not book.has_pins} on.click={book.remove_all_pins()}>
+      <button class="ghost" disabled={not pins.has_pins} on.click={pins.remove_all_pins()}>
         "Remove all pins"
       </button>
     </div>

@@ -3,6 +3,8 @@ import ../rules/bellows { Loudness }
 import ../rules/songs { Song }
 import ../rules/tune { fastest, slowest }
 import ../state/book
+import ../state/pins
+import ../state/rewrites
 import ../state/settings
 import ./piano { Piano }
 
@@ -10,8 +12,8 @@ pub view Editor() {
   <section id="editor" aria-label="The tune">
     <header>
       <h2>"The tune"</h2>
-      if book.can_restore {
-        <button class="link" on.click={book.restore()}>"Restore the original"</button>
+      if rewrites.can_restore {
+        <button class="link" on.click={rewrites.restore()}>"Restore the original"</button>
       }
     </header>
     <div class="songs" role="group" aria-label="Tunes">
@@ -65,10 +67,10 @@ view Notes() {
 }
 
 view Undo() {
-  if book.undo_notice is some(notice) {
+  if rewrites.undo_notice is some(notice) {
     <div class="undo">
       <p role="alert">{notice}</p>
-      <button class="small" on.click={book.undo()}>"Undo"</button>
+      <button class="small" on.click={rewrites.undo()}>"Undo"</button>
     </div>
   }
 }
@@ -80,16 +82,16 @@ view Troubles() {
         for trouble in book.troubles { <p>{trouble}</p> }
       </div>
       <div class="offers">
-        if book.can_convert {
-          <button class="small" on.click={book.convert()}>"Convert it"</button>
+        if rewrites.can_convert {
+          <button class="small" on.click={rewrites.convert()}>"Convert it"</button>
         }
-        if book.has_unfit_pins {
-          <button class="small" on.click={book.remove_unfit_pins()}>
+        if pins.has_unfit_pins {
+          <button class="small" on.click={pins.remove_unfit_pins()}>
             "Remove the pins that don't fit"
           </button>
         }
         for remedy in book.remedies key remedy.label() {
-          <button class="small" on.click={book.apply(remedy)}>{remedy.label()}</button>
+          <button class="small" on.click={rewrites.apply(remedy)}>{remedy.label()}</button>
         }
       </div>
     </div>

@@ -3,7 +3,7 @@ import icons { Icon }
 import widgets/menus
 import ../rules/grip { grips_for }
 import ../rules/tune { Chord }
-import ../state/book
+import ../state/pins
 import ../state/player
 import ../state/settings
 
@@ -15,12 +15,12 @@ pub view Ways(index: Size, chord: Chord, on.practice) {
         <button
           class={grip.direction.name}
           aria-pressed={chord.pin == grip.pin()}
-          on.click={book.set_pin(index, grip.pin())}
+          on.click={pins.set_pin(index, grip.pin())}
         >
           "{grip.direction.title} {grip.caps()}"
         </button>
       }
-      <button aria-pressed={chord.pin is none} on.click={book.set_pin(index, none)}>
+      <button aria-pressed={chord.pin is none} on.click={pins.set_pin(index, none)}>
         "Let the coach choose"
       </button>
     </div>
@@ -28,7 +28,7 @@ pub view Ways(index: Size, chord: Chord, on.practice) {
       class="ghost"
       on.click={
         menus.close_popover()
-        book.finger_matching_bars(player.moves(), index)
+        pins.finger_matching_bars(player.moves(), index)
       }
     >
       <Icon name={icons.repeat}/>"Finger matching bars like this"
