@@ -1,3 +1,5 @@
+/* --lit-ring comes from rules/sight.stet. The scroll is worked out from that and from
+   rules/widths.stet, so nothing here may add to the width of a move. */
 .chart { --graph: 3.6rem; display: flex; gap: 0.5rem; }
 
 .axis {
@@ -14,7 +16,7 @@ ol {
   flex: 1;
   min-width: 0;
   margin: 0;
-  padding: 0.4rem 2px;
+  padding: 0.4rem var(--lit-ring);
   overflow-x: auto;
   list-style: none;
   scrollbar-width: thin;
@@ -34,14 +36,14 @@ li.bar { box-shadow: -1px 0 0 #ffffff30; }
   white-space: nowrap;
 }
 
-.step[aria-current="true"] { z-index: 1; border-radius: 6px; background: #ffffff1a; box-shadow: 0 0 0 2px var(--tone); }
+.step[aria-current="true"] { z-index: 1; border-radius: 6px; background: #ffffff1a; box-shadow: 0 0 0 var(--lit-ring) var(--tone); }
 
 /* This bar fills as the lit chord is played. */
 .progress { position: absolute; inset: 0 auto 0 0; background: var(--tone); opacity: 0.25; }
 
 button.step { cursor: pointer; }
 button.step:hover { background: #ffffff12; }
-button.step[aria-expanded="true"] { z-index: 1; border-radius: 6px; background: #e3b55322; box-shadow: 0 0 0 2px var(--brass); }
+button.step[aria-expanded="true"] { z-index: 1; border-radius: 6px; background: #e3b55322; box-shadow: 0 0 0 var(--lit-ring) var(--brass); }
 .played > .step { opacity: 0.4; }
 .rest { --tone: #8d8178; }
 

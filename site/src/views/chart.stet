@@ -7,57 +7,23 @@ import ../rules/bellows { Breath, Position, percent_open }
 import ../rules/cue { Cue }
 import ../rules/move { Move }
 import ../rules/shown { ShownMove, breaths }
-import ../rules/sight { Sight, Stretch, ring }
+import ../rules/sight { Sight, ring }
+import ../rules/widths { breath_width, notes_width, silence_width, width_of }
 import ./ways { Ways }
 
-const moves_in_sight = 40
-
-// Widths are in pixels.
-const breath_width = 64
-
-fn silence_width(shown: ShownMove) -> Int {
-  if shown.breath is not none { breath_width } else if shown.move.chord.pause > 0 { 18 } else { 0 }
-}
-
-// A longer chord is wider, and every chord has room for its keys.
-fn notes_width(move: Move) -> Int {
-  max(min(34 + move.chord.milliseconds / 30, 160), 12 + 28 * move.grip.buttons.size)
-}
-
-fn width_of(moves: [ShownMove]) -> Int {
-  moves.sum(shown => silence_width(shown) + notes_width(shown.move))
-}
-
-// The chart is padded, to leave room for the ring around its first move.
-fn stretch_of(moves: [ShownMove], first: Int, count: Int) -> Stretch {
-  (from, to) = (max(first, 0), min(first + count, moves.size))
-  Stretch { start: ring + width_of(moves[..from]), end: ring + width_of(moves[..to]) }
-}
-
-fn sight_of(moves: [ShownMove], cue: Cue) -> Sight? {
-  shown = try moves.get(cue.index)
-  move = stretch_of(moves, cue.index, 1)
-  notes_start = move.start + silence_width(shown)
-  lit = if cue.is_breath {
-    Stretch { ..move, end: notes_start }
-  } else {
-    Stretch { ..move, start: notes_start }
-  }
-
-  Sight { lit, move, around: stretch_of(moves, cue.index - 2, 4) }
-}
+// Every move ahead shifts a little with each note of a practice, so the far ones aren't drawn.
+const moves_drawn_ahead = 40
 
 pub view Chart(moves: [ShownMove], cue: Cue?, percent_played: Int, on.practice: Size) {
   var is_gliding = false
   live reached = cue?.index
-  live lit_sight = if cue is some(lit) { sight_of(moves, lit) } else { none }
-
-  // Every move ahead shifts a little with each note of a practice, so the far ones aren't drawn.
-  live drawn_count = @reached.map(index => min(index + moves_in_sight, moves.size)) else moves.size
+  live lit_sight = if cue is some(lit) { Sight.of(moves, lit) } else { none }
+  live drawn_count =
+    @reached.map(index => min(index + moves_drawn_ahead, moves.size)) else moves.size
 
   // This scrolls only the chart. scroll_into_view would also move the page, under someone's
   // fingers.
-  task keep_up {
+  task scroll_to_the_light {
     restart on @lit_sight
 
     (some(wanted), some(index)) = (@lit_sight, @reached) else return
@@ -75,7 +41,7 @@ pub view Chart(moves: [ShownMove], cue: Cue?, percent_played: Int, on.practice: 
     }
   }
 
-  <div class="chart">
+  <div class="chart" style.--lit-ring="{ring}px">
     <div class="axis" aria-hidden="true"><span>"open"</span><span>"shut"</span></div>
     <ol id="moves" class.gliding={@is_gliding} aria-label="The fingering">
       for i, shown in moves[..@drawn_count] key i {
