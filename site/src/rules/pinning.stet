@@ -50,6 +50,9 @@ pub fn with_pins(text: Str, pins: [Pin?]) -> Text {
 
   var rest = without_byte_order_mark(text), chords = 0
   var written: Text = text[..text.size - rest.size]
+  prove written.is_empty() or written == "\u{feff}"
+  prove written.bytes + rest.bytes == text.bytes
+  proof unpinned_in_parts(written.bytes, rest.bytes)
   loop {
     invariant unpinned(written.bytes) + unpinned(rest.bytes) == unpinned(text.bytes)
 
