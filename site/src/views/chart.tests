@@ -48,6 +48,9 @@ test "README.md's first tune has the chart and the summary that it gives" {
   expect fingering(tab) == "Push D / Push F / Push G / Pull F / Pull F / Pull F"
   expect steps(tab) == "Push Push Push Pull Pull Air ← Pull"
   expect slurs(tab) == [(3, "Slur over 2 notes")] and tab.count(css(".slur.broken")) == 0
+  expect text_of(tab, ".step small") == "C4 / E4 / G4 / F4 / F4 / to 15% / F4"
+  tab.click("Practice")
+  expect text_of(tab, "#advice") == "Hold D and push ← for C4"
 }
 
 test "a practice draws only 40 notes from the lit one on, but counts them all" {
