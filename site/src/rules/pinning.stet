@@ -50,6 +50,8 @@ pub fn with_pins(text: Str, pins: [Pin?]) -> Text {
 
   var rest = without_byte_order_mark(text), chords = 0
   var written: Text = text[..text.size - rest.size]
+
+  // A byte order mark is kept, and is no part of a pin.
   prove written.is_empty() or written == "\u{feff}"
   prove written.bytes + rest.bytes == text.bytes
   proof unpinned_in_parts(written.bytes, rest.bytes)

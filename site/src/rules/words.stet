@@ -7,8 +7,8 @@ pub const gaps = ascii_set(" \t\n\r\u{c}|()")
 // A pasted tune may begin with a byte order mark, which is no part of its first word.
 pub fn without_byte_order_mark(text: Str) -> Str { text.trim_prefix("\u{feff}") }
 
-// It isn't if it's the nothing between two gaps, or a rest, which is a "-" before any length or pin.
-// A misprint counts as a chord.
+// Every word is a chord, even a misprint, except a rest and the empty one between two gaps. A rest
+// is a "-", with nothing after it but a length or a pin.
 pub fn is_chord(word: Str) -> Bool { word.bytes is not [] | ['-'] | ['-', ':' | '@', ..] }
 
 // A bar line or an opening bracket that touches the last word goes with it.
